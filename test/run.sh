@@ -3,4 +3,4 @@
 set -eu
 
 "$PROGRAM" --help | grep -q usage
-"$PROGRAM" --seed 1 < /dev/null | grep -q '60 homes'
+"$PROGRAM" --seed 1 < /dev/null | grep -q 'Strip C'

@@ -1,0 +1,30 @@
+import ./samples { flat_strip, grown }
+
+test "a profile shows the ground, the trees, the works and the flooding" {
+  var strip = flat_strip(-300)
+  for at, ground in [600, 300, 390, 100, 0] { strip.plots[at].ground = ground }
+  strip.homes = 18
+  strip.plots[0].stand = grown(:cedar)
+  strip.plots[1].stand = Stand { ..grown(:red), stress: 1 }
+  strip.plots[2].stand = Stand { species: :red, age: 2 }
+  strip.plots[3].stand = Stand { species: :apple }
+  strip.plots[4].fence_years = 2
+  strip.plots[19].has_creek = true
+
+  expect draw(strip, 1, 0).join("\n") == """
+    Strip B  ⌂⌂⌂⌂⌂⌂⌂⌂⌂⌂⌂⌂⌂⌂⌂⌂⌂⌂xx  18 homes
+     1.2m |(C)
+     0.8m |/|\\!R! r  .  .  .  .  .  .  .  .  .  .  .  .  .  .  .  .  .  high tide
+     0.4m |▅▅▅/|\\ |  a ###
+     0.0m |███▇▇▇███▃▃▃▁▁▁~~~~~~~~~~~~~~~~~~~~~~~~~~~~~~~~~~~~~~~~~~~~~ mean sea
+    -0.4m |███████████████▃▃▃▃▃▃▃▃▃▃▃▃▃▃▃▃▃▃▃▃▃▃▃▃▃▃▃▃▃▃▃▃▃▃▃▃▃▃▃▃▃▃▃▃▃
+     creek                                                          ===
+      plot  1  2  3  4  5  6  7  8  9 10 11 12 13 14 15 16 17 18 19 20
+     wet % 20 44*30 45 50 65 65 65 65 65 65 65 65 65 65 65 65 65 65 65
+     suits  c ar  r  a  a
+    """
+}
+
+test "any strip fits in 80 columns" (strip: Strip, sea: SeaLevel) {
+  expect draw(strip, 0, sea).all(line => line.char_count() <= 80)
+}
