@@ -1,0 +1,52 @@
+import ./samples { flat_shore, grown }
+
+fn after_a_year(take coast: Shore) -> Shore {
+  _ = settle(edit coast, 1300)
+  coast
+}
+
+fn with_forest(take coast: Shore, strip: Int, from: Int, to: Int) -> Shore {
+  for edit plot in coast.strips[strip].plots[from..to] { plot.stand = grown(:red) }
+  coast
+}
+
+test "roots and fences gather more than bare mud" {
+  var coast = with_forest(flat_shore(0), 0, 5, 6)
+  coast.strips[1].plots[5].fence_years = 1
+  later = after_a_year(coast)
+  bare = later.strips[2].plots[5].ground
+  expect later.strips[0].plots[5].ground > bare + 80
+  expect later.strips[1].plots[5].ground > bare + 80
+}
+
+test "a forest on one strip takes mud from the others" {
+  alone = with_forest(flat_shore(0), 0, 5, 6)
+  rivaled = with_forest(alone, 2, 0, 20)
+  expect after_a_year(rivaled).strips[0].plots[5].ground
+    < after_a_year(alone).strips[0].plots[5].ground
+}
+
+test "a forest starves its own back, until a creek feeds it" {
+  var coast = with_forest(flat_shore(0), 0, 0, 20)
+  plots = after_a_year(coast).strips[0].plots
+  expect plots[0].ground * 4 < plots[19].ground
+
+  for edit plot in coast.strips[0].plots { plot.has_creek = true }
+  fed = after_a_year(coast).strips[0].plots
+  expect fed[0].ground == fed[19].ground and fed[0].ground > plots[0].ground
+}
+
+test "with no river, bare mud washes out to sea" {
+  var coast = flat_shore(0)
+  expect settle(edit coast, 0) == Budget { river: 0, scoured: 600, settled: [120; 3], to_sea: 240 }
+}
+
+test "no shore runs out of mud, or builds above the tide" (before: Shore, river: u16) {
+  var coast = before
+  _ = settle(edit coast, river)
+  for index, strip in coast.strips {
+    for at, plot in strip.plots {
+      expect plot.ground <= max(before.strips[index].plots[at].ground, coast.sea + 1000)
+    }
+  }
+}
