@@ -12,7 +12,7 @@ const fence_grip = 70
 // Where a year's mud came from and where it went.
 pub data Budget { river: Size, scoured: Size, settled: [Size; strip_count], to_sea: Int }
 
-spec fn strip_volume(strip: Strip) -> Int { strip.plots.sum(plot => plot.ground) }
+pub spec fn strip_volume(strip: Strip) -> Int { strip.plots.sum(plot => plot.ground) }
 
 pub spec fn volume(coast: Shore) -> Int {
   strip_volume(coast.strips[0]) + strip_volume(coast.strips[1]) + strip_volume(coast.strips[2])
