@@ -1,11 +1,12 @@
-// The state of one game, and the passing of a year.
+// The state of one game, the player's orders, and the passing of a year.
 import arrays
 import random
 import ./forest
 import ./mud
-import ./shore { SeaLevel, Shore, Strip, strip_count }
+import ./shore { PlotIndex, SeaLevel, Shore, Strip, StripIndex, strip_count }
 import ./storms { Landfall }
 import ./waves { Swell }
+import ./works { Job, Refusal }
 
 pub const last_year = 30
 pub const homes_needed = 30
@@ -24,6 +25,8 @@ pub type Game {
 }
 
 pub type Ending = saved | abandoned
+
+pub data Receipt { cost: Size, wood_cut: Size }
 
 pub data Storm { swell: Swell, landfalls: [Landfall; strip_count] }
 
@@ -57,6 +60,37 @@ pub fn Game.ending(self) -> Ending? {
   } else {
     none
   }
+}
+
+// Does one job on one plot. It's paid for with the year's labor first, and then with wood.
+pub fn Game.order(edit self, job: Job, index: StripIndex, at: PlotIndex) -> Receipt {
+  spec strip = (old @coast).strips[index]
+  spec means = (old @purse).labor + (old @purse).wood
+  claim succeeds
+    == (works.refusal(job, strip, at, old @coast.sea) is none
+      and works.cost(job, strip, at) <= means)
+  claim if fails { identical(self, old self) }
+  claim if succeeds {
+    result.cost == works.cost(job, strip, at)
+      and @purse.labor + @purse.wood == means - result.cost + result.wood_cut
+  }
+
+  claim if @purse.wood < old @purse.wood { @purse.labor == 0 }
+  claim mud.volume(@coast) == mud.volume(old @coast)
+  claim @coast.homes() == (old @coast).homes()
+
+  if works.refusal(job, @coast.strips[index], at, @coast.sea) is some(reason) { fail reason }
+  cost = works.cost(job, @coast.strips[index], at)
+  if cost > @purse.labor + @purse.wood { fail Refusal.cannot_pay }
+
+  wood_cut = works.carry_out(job, edit @coast.strips[index], at)
+  from_labor = min(cost, @purse.labor)
+  @purse = Purse {
+    labor: @purse.labor - from_labor,
+    wood: @purse.wood - (cost - from_labor) + wood_cut,
+  }
+
+  Receipt { cost, wood_cut }
 }
 
 fn strike_all(edit coast: Shore, swell: Swell) -> Storm {

@@ -42,3 +42,28 @@ test "a fence lasts four years, and a creek silts up from its head" {
   expect not strip.plots[9].has_fence()
   expect not strip.plots[15].has_creek and strip.plots[16..].all(plot => plot.has_creek)
 }
+
+test "wood pays for what labor can't, and keeps for next year" {
+  var game = Game.new(1)
+  for at in 8..12 { _ = game.order(:fence, 0, at) }
+  expect game.purse == Purse { labor: 0, wood: 0 }
+  expect game.order(:fence, 1, 8) fails :cannot_pay
+
+  expect game.order(:cut, 0, 0) == Receipt { cost: 0, wood_cut: 9 }
+  expect game.coast.strips[0].plots[0].stand is none
+  expect game.order(:plant(:cedar), 0, 0) == Receipt { cost: 2, wood_cut: 0 }
+  _ = game.advance()
+  expect game.purse == Purse { labor: 12, wood: 7 }
+}
+
+test "orders don't change the weather" (seed: u32, orders: List<(Job, StripIndex, PlotIndex)>) {
+  var idle = Game.new(seed), busy = Game.new(seed)
+  for (job, index, at) in orders {
+    _ = busy.order(job, index, at) catch _ {}
+  }
+
+  while idle.ending() is none and busy.ending() is none {
+    (a, b) = (idle.advance(), busy.advance())
+    expect a.budget.river == b.budget.river and a.storm?.swell == b.storm?.swell
+  }
+}
