@@ -1,0 +1,117 @@
+// Reads what the player types.
+import ./game
+import ./shore { PlotIndex, StripIndex, plot_count, strip_count }
+import ./species { Species }
+import ./works { Job }
+
+pub data Place { strip: StripIndex, at: PlotIndex }
+
+pub type Command = work(Job, List<Place>) | next(Int) | look(List<StripIndex>) | help | quit
+
+pub table Mistake | advice: Str {
+  unknown_command | "That isn't a command. Type help to list them."
+  no_species      | "Name a species and then plots, as in: plant red A7-9. There's apple, red and cedar."
+  bad_plots       | "Name plots by strip (A, B, C) and number (1 to 20), as in: A7, A7-9 or ABC7."
+  bad_strips      | "Name strips by their letters, as in: B or AC."
+  bad_years       | "Give a number of years from 1 to 30, as in: next 3."
+}
+
+// Reads letters such as "ac".
+fn parse_strips(letters: Str) -> List<StripIndex>? {
+  var strips = List<StripIndex>()
+  for letter in letters.bytes {
+    strips.push_unique(try StripIndex.of(Int(letter) - Int('a')))
+  }
+
+  if strips.is_empty() { none } else { strips }
+}
+
+fn parse_plot(digits: Str) -> PlotIndex? { PlotIndex.of((try digits.parse_digits(10)) - 1) }
+
+// Reads a word such as "a7", "a7-9" or "abc9-7".
+fn parse_area(word: Str) -> List<Place>? {
+  split = try word.bytes.find_where(byte => not byte.is_letter())
+  strips = try parse_strips(word[..split])
+  (from, to) = word[split..].cut('-')
+  first = try parse_plot(from)
+  last = try parse_plot(to else from)
+
+  var places = List<Place>()
+  for step in 0..=(last - first).abs() {
+    for strip in strips {
+      places.push(Place { strip, at: first + step * (last - first).sign() })
+    }
+  }
+
+  places
+}
+
+fn parse_places(words: [Str]) -> List<Place> {
+  if words.is_empty() { fail Mistake.bad_plots }
+  var places = List<Place>()
+  for word in words {
+    for place in parse_area(word) else fail Mistake.bad_plots { places.push_unique(place) }
+  }
+
+  places
+}
+
+// No letters means every strip.
+fn parse_strip_choice(words: [Str]) -> List<StripIndex> {
+  parse_strips(if words.is_empty() { "abc" } else { words.join("") }) else fail Mistake.bad_strips
+}
+
+// A species goes by its name or its first letter.
+fn parse_species(word: Str) -> Species? {
+  Species.all.first_where(kind => word == kind.name or word == kind.letter.lower_ascii())
+}
+
+fn parse_years(words: [Str]) -> Int {
+  if words.is_empty() { return 1 }
+  if words is [word] and word.to_int() is some(years) and 1 <= years <= game.last_year {
+    return years
+  }
+
+  fail Mistake.bad_years
+}
+
+// Returns none for a blank line.
+pub fn parse(line: Str) -> Command? {
+  text = line.lower_ascii().replace(",", " ")
+  words = text.words().list()
+  verb = try words.first()
+  rest = words[1..]
+  match verb {
+    "plant" | "p" => {
+      kind = parse_species(rest.first() else "") else fail Mistake.no_species
+      :work(:plant(kind), parse_places(rest[1..]))
+    }
+    "fence" | "f" => :work(:fence, parse_places(rest))
+    "creek" => :work(:creek, parse_places(rest))
+    "cut" => :work(:cut, parse_places(rest))
+    "next" | "n" => :next(parse_years(rest))
+    "look" | "l" => :look(parse_strip_choice(rest))
+    "help" | "?" => :help
+    "quit" => :quit
+    else => fail Mistake.unknown_command
+  }
+}
+
+// Writes plots the way that they're typed, as in "A7-9 A12 B3".
+pub fn name_places(places: [Place]) -> Text {
+  var runs = List<(Place, PlotIndex)>()
+  for place in places.sorted_by(place => (place.strip, place.at)) {
+    if edit runs.last() is some(run) and run.0.strip == place.strip and run.1 + 1 == place.at {
+      run.1 = place.at
+    } else {
+      runs.push((place, place.at))
+    }
+  }
+
+  runs
+    .map(((first, last)) => {
+      "{shore.strip_name(first.strip)}{first.at + 1}"
+        + if last > first.at { "-{last + 1}" } else { "" }
+    })
+    .join(" ")
+}
