@@ -18,7 +18,7 @@ pub table Fate | headline: Str {
   too_wet      | "Seedlings failed, too wet"
   too_dry      | "Seedlings failed, too dry"
   drowning     | "Trees are drowning"
-  drying       | "Trees are drying out on their raised ground"
+  drying       | "Trees are drying out"
   drowned      | "Trees drowned"
   dried_out    | "Trees died, high and dry"
 }

@@ -1,7 +1,6 @@
 import cli
-import random
-import ./profile
-import ./shore { Shore }
+import io
+import ./session { Session }
 
 // Walking the Mangroves Seaward: defend a village from a rising sea by planting mangroves.
 data Options {
@@ -10,12 +9,19 @@ data Options {
 
 Options is cli.Cli { seed as "--seed N" }
 
+fn print_lines(lines: [Text]) {
+  for line in lines { Console.print(line) }
+}
+
 fn main() -> u8 {
   options = cli.read<Options>("mangroves") catch e { return cli.report(e) }
-  var rng = random.new(options.seed else u32(Random.below(100_000)))
-  coast = Shore.new(edit rng)
-  for index, strip in coast.strips {
-    Console.print(profile.draw(strip, index, coast.sea).join("\n"))
+  var sitting = Session.new(options.seed else u32(Random.below(100_000)))
+  print_lines(sitting.opening())
+
+  var input = io.stdin()
+  while not sitting.is_over() {
+    line = input.read_line() catch e { return io.report(2, "mangroves: {e}") }
+    print_lines(sitting.respond((line else break).utf8_lossy()))
   }
 
   0

@@ -19,6 +19,8 @@ fn surge(height: Height, above_high_tide: Int, sea: SeaLevel) -> Swell {
 
 pub fn is_great_year(year: Int) -> Bool { year % great_storm_interval == 0 }
 
+pub fn next_great_year(year: Int) -> Int { year.round_up(great_storm_interval) }
+
 pub fn great_storm(year: Int, sea: SeaLevel) -> Swell {
   surge(1200 + 45 * year, 400 + 15 * year, sea)
 }

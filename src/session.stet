@@ -1,0 +1,110 @@
+// A sitting at the game: takes each line that the player types, and returns the lines to print.
+import ./commands { Command, Place, name_places }
+import ./forest
+import ./game { Game }
+import ./manual
+import ./news
+import ./profile
+import ./shore { StripIndex }
+import ./waves
+import ./works { Job, Refusal }
+
+pub type Session { state: Game, has_quit: Bool = false }
+
+pub fn Session.new(seed: u32) -> Session { Session { state: Game.new(seed) } }
+
+pub fn Session.is_over(self) -> Bool { @has_quit or @state.ending() is not none }
+
+pub fn Session.opening(self) -> List<Text> {
+  [manual.introduction(@state.seed)] + @profiles([0, 1, 2]) + [news.status(@state)]
+}
+
+// Every answer ends with the status line, which is the prompt, until the game is over.
+pub fn Session.respond(edit self, line: Str) -> List<Text> {
+  require not @is_over()
+
+  var lines = List<Text>()
+  {
+    if commands.parse(line) is some(command) { lines = @run(command) }
+  } catch mistake {
+    lines = [mistake.advice]
+  }
+
+  if not @is_over() { lines.push(news.status(@state)) }
+  lines
+}
+
+fn Session.run(edit self, command: Command) -> List<Text> {
+  match command {
+    :work(job, places) => @work(job, places)
+    :next(years) => @pass_years(years)
+    :look(strips) => @profiles(strips)
+    :help => [manual.help()]
+    :quit => {
+      @has_quit = true
+      ["You leave the shore to the tide."]
+    }
+  }
+}
+
+fn Session.profiles(self, strips: [StripIndex]) -> List<Text> {
+  var lines: List<Text> = [""]
+  for index in strips {
+    lines.append(profile.draw(@state.coast.strips[index], index, @state.coast.sea))
+    lines.push("")
+  }
+
+  lines
+}
+
+// Each plot is done or refused by itself, in the order that they were named.
+fn Session.work(edit self, job: Job, places: [Place]) -> List<Text> {
+  var done = List<Place>(), refused = Map<Refusal, List<Place>>(), cost = 0, wood = 0
+  for place in places {
+    receipt = @state.order(job, place.strip, place.at) catch refusal {
+      refused.get_or_insert(refusal, []).push(place)
+      continue
+    }
+
+    done.push(place)
+    cost += receipt.cost
+    wood += receipt.wood_cut
+  }
+
+  var lines = List<Text>()
+  if not done.is_empty() {
+    price = cost.with_noun("day")
+    lines.push(match job {
+      :plant(kind) => "Planted {kind.name} on {name_places(done)}, for {price}."
+      :fence => "Fenced {name_places(done)}, for {price}."
+      :creek => "Opened a creek to {name_places(done)}, for {price}."
+      :cut => "Cut {name_places(done)}, for {wood.with_noun("load")} of wood."
+    })
+  }
+
+  for refusal, plots in refused { lines.push("Not {name_places(plots)}: {refusal.reason}.") }
+  exposed = done.filter(place => @is_exposed(place))
+  if job is :plant(_) and not exposed.is_empty() {
+    lines.push("Waves will wash out {name_places(exposed)}, unless you fence there or farther out.")
+  }
+
+  lines
+}
+
+fn Session.is_exposed(self, place: Place) -> Bool {
+  wave = waves.on_plot(@state.coast.strips[place.strip], place.at, waves.everyday(@state.coast.sea))
+  wave > forest.seedling_wave_limit
+}
+
+fn Session.pass_years(edit self, years: Int) -> List<Text> {
+  var reports = List<Text>()
+  for _ in 0..years {
+    reports.append(news.of_year(@state.advance()))
+    if @is_over() { break }
+  }
+
+  // The news comes after the profiles, where it won't have scrolled out of sight.
+  var lines = @profiles([0, 1, 2]) + reports
+  if @state.ending() is some(ending) { lines.append(["", news.verdict(@state, ending)]) }
+  lines
+}

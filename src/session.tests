@@ -1,0 +1,27 @@
+// Types these lines into a new game, and returns the answer to the last without its status line.
+fn answer(typed: [Str]) -> Text {
+  var sitting = Session.new(1), lines = List<Text>()
+  for line in typed { lines = sitting.respond(line) }
+  lines.filter(line => not line.starts_with("[Year")).join("\n")
+}
+
+expect answer(["fence A9-10"]) == "Fenced A9-10, for 6 days."
+expect answer(["creek B3"]) == "Opened a creek to B3, for 6 days."
+expect answer(["cut A1 A4"]) == "Cut A1, for 9 loads of wood.\nNot A4: nothing grows there."
+expect answer(["fence C8", "plant red C3-5"]) == "Planted red on C3-5, for 6 days."
+expect answer([""]) == ""
+
+test "an order does the plots that it can, and says why not the rest" {
+  expect answer(["plant apple C6-14"]).contains("Not C13-14: too wet for that species.")
+  expect answer(["plant apple A9-16"]) == """
+    Planted apple on A10-15, for 12 days.
+    Not A9: too dry for that species.
+    Not A16: not enough labor or wood.
+    Waves will wash out A10-15, unless you fence there or farther out.
+    """
+}
+
+test "years stop passing when the village is lost" {
+  text = answer(["next 30"])
+  expect text.ends_with("You lose.") and not text.contains("== Year 30")
+}
