@@ -6,7 +6,15 @@ import ./works { Job }
 
 pub data Place { strip: StripIndex, at: PlotIndex }
 
-pub type Command = work(Job, List<Place>) | next(Int) | look(List<StripIndex>) | help | quit
+pub type Command =
+  | work(Job, List<Place>)
+  | next(Int)
+  | look(List<StripIndex>)
+  | survey(List<StripIndex>)
+  | storm
+  | rules
+  | help
+  | quit
 
 pub table Mistake | advice: Str {
   unknown_command | "That isn't a command. Type help to list them."
@@ -91,6 +99,9 @@ pub fn parse(line: Str) -> Command? {
     "cut" => :work(:cut, parse_places(rest))
     "next" | "n" => :next(parse_years(rest))
     "look" | "l" => :look(parse_strip_choice(rest))
+    "survey" | "s" => :survey(parse_strip_choice(rest))
+    "storm" => :storm
+    "rules" => :rules
     "help" | "?" => :help
     "quit" => :quit
     else => fail Mistake.unknown_command

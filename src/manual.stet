@@ -1,5 +1,8 @@
 // What the game tells the player about itself.
 import ./game
+import ./shore
+import ./species { Species }
+import ./storms
 import ./works
 
 pub fn introduction(seed: u32) -> Text {
@@ -11,7 +14,7 @@ pub fn introduction(seed: u32) -> Text {
     tides that they need. Follow them with drier species, and walk the wet ones out.
 
     The village is on the left. To begin, try: plant red C3-5, then fence C8, then
-    next. Type help for the commands.
+    next. Type help for the commands, and rules for how the shore works.
     """
 }
 
@@ -23,10 +26,53 @@ pub fn help() -> Text {
     cut A1          Cut trees. A load of wood pays for a day, once labor runs out.
     next, next 3    Let a year pass, or several.
     look, look B    Draw the shore.
+    survey B        List each plot's height, shelter, trees and wood.
+    storm           See what the next great storm would do to today's shore.
+    rules           Read about the species, the mud and the waves.
     quit            Leave the game.
     Plots go like A7, A7-9, ABC7 or A7 B9. You can type p, f, n, l and a, r, c.
 
     (R) grown red   r young   !R! ailing   # fence   * ponded   -- never dry
     "wet %" is a plot's time underwater, and "suits" is what can be planted there.
+    """
+}
+
+fn species_row(kind: Species) -> Text {
+  columns = [
+    "{kind.driest}-{kind.wettest}%",
+    "{kind.years_to_grow} years",
+    "{kind.drag}%",
+    "{kind.grip}",
+    "{kind.wood}",
+  ]
+
+  (kind.name.pad_end(8) + columns.map(column => column.pad_end(12)).join("")).trim_end()
+}
+
+pub fn rules() -> Text {
+  """
+    species underwater  grown in    slows waves mud grip    wood
+    {Species.all.map(kind => species_row(kind)).join("\n")}
+
+    TREES  Seedlings are judged at the year's end, after the sea and mud have moved.
+    They need their range and calm water, which a fence or a forest farther out
+    gives. A stand out of its range ails for {shore.max_stress} years, weaker and worth less each
+    year, and then dies. Grown, healthy stands sometimes seed the plot next to them.
+
+    MUD  The strips share one supply, and what one plot traps no other can have.
+    Wet plots with roots or a fence trap the most, and starve those behind them.
+    Every 2 cm of mud is one point less underwater. Waves scour bare plots.
+
+    FENCES  One lasts {shore.fence_life} years, and stands where the tide covers up to {works.deepest_fence}% of the
+    time. Use it to raise a flat until apple can grow there. Surges go over it.
+
+    CREEKS  Higher ground to seaward ponds the water behind it. A creek drains those
+    plots and brings them mud, but the trees along it lose a quarter of their drag.
+    It silts up from its inland end.
+
+    STORMS  Waves run straight up a strip, so each ward has only its own forest.
+    A great storm comes every {storms.great_storm_interval} years, each worse than the last, and lesser ones
+    come unannounced. They tear out exposed fences and young trees. Lost homes mean
+    less labor, and unused labor is gone at the year's end.
     """
 }

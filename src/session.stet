@@ -6,6 +6,7 @@ import ./manual
 import ./news
 import ./profile
 import ./shore { StripIndex }
+import ./survey
 import ./waves
 import ./works { Job, Refusal }
 
@@ -39,6 +40,9 @@ fn Session.run(edit self, command: Command) -> List<Text> {
     :work(job, places) => @work(job, places)
     :next(years) => @pass_years(years)
     :look(strips) => @profiles(strips)
+    :survey(strips) => strips.flat_map(index => survey.of_strip(@state, index))
+    :storm => survey.forecast(@state)
+    :rules => [manual.rules()]
     :help => [manual.help()]
     :quit => {
       @has_quit = true

@@ -1,0 +1,74 @@
+// The numbers that a player plans by: each plot's state, and how the next great storm would go.
+import ./forest
+import ./game { Game }
+import ./news
+import ./profile { meters }
+import ./shore { Plot, StripIndex }
+import ./storms
+import ./waves
+import ./works
+
+fn describe(plot: Plot) -> Text {
+  var parts = List<Text>()
+  if plot.stand is some(stand) {
+    name = stand.species.name
+    parts.push(
+      if stand.age == 0 {
+        "{name} seedlings"
+      } else {
+        "{name} {stand.age}y, {works.timber(stand)} wood"
+      }
+    )
+    if stand.stress > 0 { parts.push("ailing {stand.stress}/{shore.max_stress}") }
+  }
+
+  if plot.has_fence() { parts.push("fence {plot.fence_years}y") }
+  if plot.has_creek { parts.push("creek") }
+  parts.join(", ")
+}
+
+// The coming great storm, at today's sea level.
+fn trial_storm(state: Game) -> waves.Swell {
+  storms.great_storm(storms.next_great_year(state.year()), state.coast.sea)
+}
+
+pub fn of_strip(state: Game, index: StripIndex) -> List<Text> {
+  strip = state.coast.strips[index]
+  sea = state.coast.sea
+  var lines: List<Text> = ["plot ground  wet  suits  waves  storm  on it"]
+  for at, plot in strip.plots {
+    daily = waves.on_plot(strip, at, waves.everyday(sea))
+    columns = [
+      "{shore.strip_name(index)}{at + 1}".pad_end(4),
+      meters(plot.ground).pad_start(7),
+      "{strip.flooding(at, sea)}%".pad_start(5),
+      if strip.is_ponded(at, sea) { "* " } else { "  " },
+      profile.suited_letters(strip, at, sea).pad_end(7),
+      (if daily > forest.seedling_wave_limit { "rough" } else { "calm" }).pad_end(7),
+      meters(waves.on_plot(strip, at, trial_storm(state))).pad_end(7),
+      describe(plot),
+    ]
+
+    lines.push(columns.join("").trim_end())
+  }
+
+  lines
+}
+
+pub fn forecast(state: Game) -> List<Text> {
+  swell = trial_storm(state)
+  year = storms.next_great_year(state.year())
+  var lines: List<Text> = [
+    "If year {year}'s great storm, with {meters(swell.height)} m waves, met today's shore:",
+  ]
+  for index, strip in state.coast.strips {
+    wave = waves.across(strip.plots, swell)
+    lost = storms.homes_taken(wave, strip.homes)
+    lines.push(news.ward_line(index, wave, "{lost} of {strip.homes.with_noun("home")} at risk"))
+  }
+
+  lines.push(
+    "Homes stand waves up to {meters(storms.safe_wave)} m. The sea will be higher by then."
+  )
+  lines
+}
