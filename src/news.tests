@@ -9,7 +9,7 @@ test "a year's news has the mud, the storm and the forest" {
     sea_rise: 15,
     budget: mud.Budget { river: 1200, scoured: 100, settled: [300, 200, 100], to_sea: 700 },
     storm: Storm {
-      swell: Swell { height: 1650, water: 1650 },
+      swell: Swell { height: 1650, water: 1650, is_surge: true },
       landfalls: [calm, Landfall { wave: 400, homes_lost: 1, wrecked: [10, 11] }, calm],
     },
     events: [

@@ -14,7 +14,7 @@ const quiet_years = 3
 pub data Landfall { wave: Height, homes_lost: Homes, wrecked: List<PlotIndex> }
 
 fn surge(height: Height, above_high_tide: Int, sea: SeaLevel) -> Swell {
-  Swell { height, water: sea + shore.tide_height + above_high_tide }
+  Swell { height, water: sea + shore.tide_height + above_high_tide, is_surge: true }
 }
 
 pub fn is_great_year(year: Int) -> Bool { year % great_storm_interval == 0 }

@@ -15,7 +15,7 @@ test "a storm wrecks fences and young trees, and floods a bare ward" {
   strip.plots[19].fence_years = 4
   strip.plots[18].stand = Stand { species: :apple, age: 2 }
   strip.plots[17].stand = Stand { species: :apple, age: 3 }
-  landfall = strike(edit strip, Swell { height: 1500, water: 2000 })
+  landfall = strike(edit strip, Swell { height: 1500, water: 2000, is_surge: true })
   expect landfall == Landfall { wave: 1286, homes_lost: 16, wrecked: [18, 19] }
   expect strip.homes == 4 and strip.plots[17].has_roots() and not strip.plots[19].has_fence()
 }
@@ -24,13 +24,13 @@ test "a wide forest shelters the ward, and the seedlings behind it" {
   var strip = flat_strip(0)
   strip.plots[0].stand = Stand { species: :apple }
   for edit plot in strip.plots[1..12] { plot.stand = grown(:red) }
-  landfall = strike(edit strip, Swell { height: 1500, water: 2000 })
+  landfall = strike(edit strip, Swell { height: 1500, water: 2000, is_surge: true })
   expect landfall.homes_lost == 0 and landfall.wrecked.is_empty()
 }
 
 test "the first years are quiet, and every tenth has a great storm" (seed: u32) {
   var rng = random.new(seed)
   expect storm_of(each(1, 2, 3), 0, edit rng) is none
-  expect storm_of(10, 100, edit rng) == Swell { height: 1650, water: 1650 }
-  expect storm_of(30, 500, edit rng) == Swell { height: 2550, water: 2350 }
+  expect storm_of(10, 100, edit rng) == Swell { height: 1650, water: 1650, is_surge: true }
+  expect storm_of(30, 500, edit rng) == Swell { height: 2550, water: 2350, is_surge: true }
 }

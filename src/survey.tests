@@ -6,10 +6,10 @@ test "a survey lists what's on each plot" {
   lines = of_strip(state, 1)
   expect lines.size == 21
   expect lines[5..10].join("\n") == """
-    B5     0.30  48%* a      calm   0.46
-    B6     0.44  28%  rc     calm   0.53   red 12y, 5 wood
-    B7     0.19  40%  ar     calm   0.53   red seedlings
-    B8     0.15  42%  ar     calm   0.56   apple 12y, 3 wood, fence 4y, creek
+    B5     0.30  48%* a      calm   0.77
+    B6     0.44  28%  rc     calm   0.89   red 12y, 5 wood
+    B7     0.19  40%  ar     calm   1.00   red seedlings
+    B8     0.15  42%  ar     calm   1.07   apple 12y, 3 wood, fence 4y, creek
     B9     0.09  45%  a      rough  1.17   creek
     """
 }

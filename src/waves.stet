@@ -4,15 +4,13 @@ import ./shore { Plot, PlotIndex, SeaLevel, Strip }
 pub type Height = Int where 0 <= it <= 5000
 pub type WaterLevel = Int where 0 <= it <= 4000
 
-// In deeper water than this, waves pass over a brush fence almost whole.
-const fence_height = 1500
-
-// The waves on the open sea, and the level of the water that carries them.
-pub data Swell { height: Height, water: WaterLevel }
+// The waves on the open sea, and the level of the water that carries them. A storm's surge
+// lifts them over a brush fence almost whole.
+pub data Swell { height: Height, water: WaterLevel, is_surge: Bool }
 
 // Ordinary weather, halfway up the tide.
 pub fn everyday(sea: SeaLevel) -> Swell {
-  Swell { height: 400, water: sea + shore.tide_height / 2 }
+  Swell { height: 400, water: sea + shore.tide_height / 2, is_surge: false }
 }
 
 spec fn is_open_water(plot: Plot, swell: Swell) -> Bool {
@@ -22,15 +20,15 @@ spec fn is_open_water(plot: Plot, swell: Swell) -> Bool {
 }
 
 // The wave that gets onto a plot: it breaks at four fifths of the depth, and then meets any fence.
-fn entering(plot: Plot, wave: Height, water: WaterLevel) -> Height {
+fn entering(plot: Plot, wave: Height, swell: Swell) -> Height {
   claim result <= wave
-  claim if plot.ground >= water { result == 0 }
-  claim if plot.fence_years == 0 and 4 * (water - plot.ground) >= 5 * wave { result == wave }
+  claim if plot.ground >= swell.water { result == 0 }
+  claim if plot.fence_years == 0 and 4 * (swell.water - plot.ground) >= 5 * wave { result == wave }
 
-  depth = max(water - plot.ground, 0)
+  depth = max(swell.water - plot.ground, 0)
   broken = min(wave, depth * 4 / 5)
   if not plot.has_fence() { return broken }
-  if depth <= fence_height { broken / 2 } else { broken - broken / 20 }
+  if swell.is_surge { broken - broken / 20 } else { broken / 2 }
 }
 
 // The wave that gets through a plot's trees. A creek is a gap that costs a quarter of their drag.
@@ -50,7 +48,7 @@ pub fn across(path: [Plot], swell: Swell) -> Height {
   claim if any plot in path { plot.ground >= swell.water } { result == 0 }
 
   var wave = swell.height
-  for plot in reverse path { wave = leaving(plot, entering(plot, wave, swell.water)) }
+  for plot in reverse path { wave = leaving(plot, entering(plot, wave, swell)) }
   wave
 }
 
@@ -58,7 +56,7 @@ pub fn across(path: [Plot], swell: Swell) -> Height {
 pub fn on_plot(strip: Strip, at: PlotIndex, swell: Swell) -> Height {
   claim result <= swell.height
 
-  entering(strip.plots[at], across(strip.plots[at + 1..], swell), swell.water)
+  entering(strip.plots[at], across(strip.plots[at + 1..], swell), swell)
 }
 
 pub proof fn nothing_behind_a_plot_shelters_it(a: Strip, b: Strip, at: PlotIndex, swell: Swell) {

@@ -2,7 +2,7 @@ import ./samples { flat_strip, grown }
 import ./shore { Stand }
 import ./species { Species }
 
-const gale = Swell { height: 1000, water: 2000 }
+const gale = Swell { height: 1000, water: 2000, is_surge: true }
 
 test "each thing on the path takes its share" {
   expect across([Plot { ground: 0 }], gale) == 1000
@@ -17,6 +17,7 @@ test "a fence halves everyday waves, but a surge goes over it" {
   fence = Plot { ground: 0, fence_years: 1 }
   expect across([fence], everyday(0)) == 200
   expect across([fence], gale) == 950
+  expect across([Plot { ..fence, ground: 700 }], gale) == 950
 }
 
 test "a fence shelters its own plot and those behind it" {
