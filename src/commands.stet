@@ -12,6 +12,8 @@ pub type Command =
   | look(List<StripIndex>)
   | survey(List<StripIndex>)
   | storm
+  | history
+  | undo
   | rules
   | help
   | quit
@@ -101,6 +103,8 @@ pub fn parse(line: Str) -> Command? {
     "look" | "l" => :look(parse_strip_choice(rest))
     "survey" | "s" => :survey(parse_strip_choice(rest))
     "storm" => :storm
+    "history" => :history
+    "undo" => :undo
     "rules" => :rules
     "help" | "?" => :help
     "quit" => :quit

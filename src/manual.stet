@@ -24,10 +24,12 @@ pub fn help() -> Text {
     fence B12       Build a brush fence, which calms waves and traps mud: {works.fence_cost} days.
     creek B3        Open a creek from the sea to a plot: a day for {works.creek_plots_per_day} plots.
     cut A1          Cut trees. A load of wood pays for a day, once labor runs out.
+    undo            Take back this year's orders.
     next, next 3    Let a year pass, or several.
     look, look B    Draw the shore.
     survey B        List each plot's height, shelter, trees and wood.
     storm           See what the next great storm would do to today's shore.
+    history         See how the forests have moved, year by year.
     rules           Read about the species, the mud and the waves.
     quit            Leave the game.
     Plots go like A7, A7-9, ABC7 or A7 B9. You can type p, f, n, l and a, r, c.

@@ -1,4 +1,5 @@
 // A sitting at the game: takes each line that the player types, and returns the lines to print.
+import ./chronicle
 import ./commands { Command, Place, name_places }
 import ./forest
 import ./game { Game }
@@ -10,9 +11,13 @@ import ./survey
 import ./waves
 import ./works { Job, Refusal }
 
-pub type Session { state: Game, has_quit: Bool = false }
+// `year_starts` has the game as it stood when each year began, up to this one.
+pub type Session { state: Game, year_starts: List<Game>, has_quit: Bool = false }
 
-pub fn Session.new(seed: u32) -> Session { Session { state: Game.new(seed) } }
+pub fn Session.new(seed: u32) -> Session {
+  state = Game.new(seed)
+  Session { state, year_starts: [state] }
+}
 
 pub fn Session.is_over(self) -> Bool { @has_quit or @state.ending() is not none }
 
@@ -42,6 +47,11 @@ fn Session.run(edit self, command: Command) -> List<Text> {
     :look(strips) => @profiles(strips)
     :survey(strips) => strips.flat_map(index => survey.of_strip(@state, index))
     :storm => survey.forecast(@state)
+    :history => @history()
+    :undo => {
+      @state = @year_starts[@state.years_passed]
+      ["This year's orders are taken back."]
+    }
     :rules => [manual.rules()]
     :help => [manual.help()]
     :quit => {
@@ -60,6 +70,8 @@ fn Session.profiles(self, strips: [StripIndex]) -> List<Text> {
 
   lines
 }
+
+fn Session.history(self) -> List<Text> { chronicle.draw(@year_starts.map(start => start.coast)) }
 
 // Each plot is done or refused by itself, in the order that they were named.
 fn Session.work(edit self, job: Job, places: [Place]) -> List<Text> {
@@ -104,11 +116,15 @@ fn Session.pass_years(edit self, years: Int) -> List<Text> {
   var reports = List<Text>()
   for _ in 0..years {
     reports.append(news.of_year(@state.advance()))
+    @year_starts.push(@state)
     if @is_over() { break }
   }
 
   // The news comes after the profiles, where it won't have scrolled out of sight.
   var lines = @profiles([0, 1, 2]) + reports
-  if @state.ending() is some(ending) { lines.append(["", news.verdict(@state, ending)]) }
+  if @state.ending() is some(ending) {
+    lines.append([""] + @history() + ["", news.verdict(@state, ending)])
+  }
+
   lines
 }

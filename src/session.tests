@@ -25,3 +25,17 @@ test "years stop passing when the village is lost" {
   text = answer(["next 30"])
   expect text.ends_with("You lose.") and not text.contains("== Year 30")
 }
+
+test "undo takes back this year's orders, and no earlier ones" {
+  var sitting = Session.new(1)
+  for line in ["fence A9", "next"] { _ = sitting.respond(line) }
+  before = sitting.state
+  for line in ["cut A1-3", "creek B1", "undo", "undo"] { _ = sitting.respond(line) }
+  expect sitting.state.coast == before.coast and sitting.state.purse == before.purse
+  expect sitting.state.coast.strips[0].plots[8].has_fence()
+}
+
+test "the history has the start and each year since" {
+  expect answer(["next 2", "cut A1", "history"]).lines()[1..4].map(line => line[..9])
+    == ["   0  CCC", "   1  CCC", "   2  CCC"]
+}
