@@ -8,7 +8,7 @@ SPEC.md is a short brief, so all the numbers are ours. These readings are worth 
   never cross into the next. The strips do share one supply of mud.
 - **"Establish."** A seedling establishes at the end of its first year. A tree that has established
   outlasts its flooding range by a few years.
-- **Winning** isn't defined. The village wins if half of its homes stand after 30 years.
+- **Winning** isn't defined. The village wins if 40 of its 60 homes stand after 30 years.
 
 ## Rules that must always hold
 1. Mud that settles in one place is taken from the supply for every other, unit for unit. None

@@ -9,7 +9,7 @@ import ./waves { Swell }
 import ./works { Job, Refusal }
 
 pub const last_year = 30
-pub const homes_needed = 30
+pub const homes_needed = 40
 const silting_interval = 3
 
 pub type Years = Int where 0 <= it <= last_year

@@ -1,3 +1,4 @@
+import ./players { Style, play }
 import ./samples { flat_strip }
 
 test sea_after {
@@ -21,9 +22,9 @@ test "fewer homes give less labor, and it doesn't pile up" {
   expect game.purse.labor == 10
 }
 
-test "the village needs half of its homes, to the very end" {
+test "the village needs two thirds of its homes, to the very end" {
   var game = Game.new(1)
-  game.coast.strips[0].homes = 0
+  game.coast.strips[0].homes = 10
   game.coast.strips[1].homes = 10
   expect game.ending() is none
   game.years_passed = 30
@@ -65,5 +66,35 @@ test "orders don't change the weather" (seed: u32, orders: List<(Job, StripIndex
   while idle.ending() is none and busy.ending() is none {
     (a, b) = (idle.advance(), busy.advance())
     expect a.budget.river == b.budget.river and a.storm?.swell == b.storm?.swell
+  }
+}
+
+test "careful work saves the village" (seed: u32) { expect play(seed, Style {}).ending() == :saved }
+
+fn homes_over_seeds(style: Style) -> Int {
+  List.filled_by(8, seed => play(u32(seed), style).coast.homes()).sum()
+}
+
+test "every kind of job earns its keep" {
+  best = homes_over_seeds(Style {})
+  expect homes_over_seeds(Style { creeks: false }) < best
+  expect homes_over_seeds(Style { fences: false }) < best
+  expect homes_over_seeds(Style { cutting: :no_trees }) < best
+}
+
+test "fences alone lose, and so does cutting every grown tree" {
+  style = each(Style { plants: false }, Style { cutting: :grown_trees })
+  expect play(u32(each(0..4)), style).ending() == :abandoned
+}
+
+// The index just past a strip's outermost trees.
+fn forest_edge(strip: Strip) -> Int {
+  (strip.plots.find_last_where(plot => plot.has_roots()) else -1) + 1
+}
+
+test "a tended forest walks seaward, though the sea has risen" {
+  seed = u32(each(0..4))
+  for index, strip in play(seed, Style {}).coast.strips {
+    expect forest_edge(strip) >= forest_edge(Game.new(seed).coast.strips[index]) + 4
   }
 }

@@ -69,7 +69,7 @@ pub fn rules() -> Text {
     time. Use it to raise a flat until apple can grow there. Surges go over it.
 
     CREEKS  Higher ground to seaward ponds the water behind it. A creek drains those
-    plots and brings them mud, but the trees along it lose a quarter of their drag.
+    plots and brings them mud, but the trees along it lose a tenth of their drag.
     It silts up from its inland end.
 
     STORMS  Waves run straight up a strip, so each ward has only its own forest.

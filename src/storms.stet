@@ -4,11 +4,11 @@ import ./shore { Homes, PlotIndex, SeaLevel, Strip, plot_count }
 import ./waves { Height, Swell }
 
 pub const great_storm_interval = 10
-pub const safe_wave = 350  // Homes stand waves up to this height.
+pub const safe_wave = 400  // Homes stand waves up to this height.
 const wave_per_home = 60
 const wrecking_wave = 1200  // Higher waves smash fences and tear out young trees.
 const anchored_age = 3
-const quiet_years = 3
+const quiet_years = 5
 
 // What a storm did to one strip.
 pub data Landfall { wave: Height, homes_lost: Homes, wrecked: List<PlotIndex> }

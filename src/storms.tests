@@ -2,10 +2,10 @@ import ./samples { flat_strip, grown }
 import ./shore { Stand }
 
 test homes_taken {
-  350, 20  => 0
-  351, 20  => 1
-  410, 20  => 1
-  411, 20  => 2
+  400, 20  => 0
+  401, 20  => 1
+  460, 20  => 1
+  461, 20  => 2
   3000, 20 => 20
   3000, 4  => 4
 }
@@ -16,8 +16,8 @@ test "a storm wrecks fences and young trees, and floods a bare ward" {
   strip.plots[18].stand = Stand { species: :apple, age: 2 }
   strip.plots[17].stand = Stand { species: :apple, age: 3 }
   landfall = strike(edit strip, Swell { height: 1500, water: 2000, is_surge: true })
-  expect landfall == Landfall { wave: 1286, homes_lost: 16, wrecked: [18, 19] }
-  expect strip.homes == 4 and strip.plots[17].has_roots() and not strip.plots[19].has_fence()
+  expect landfall == Landfall { wave: 1286, homes_lost: 15, wrecked: [18, 19] }
+  expect strip.homes == 5 and strip.plots[17].has_roots() and not strip.plots[19].has_fence()
 }
 
 test "a wide forest shelters the ward, and the seedlings behind it" {
@@ -30,7 +30,7 @@ test "a wide forest shelters the ward, and the seedlings behind it" {
 
 test "the first years are quiet, and every tenth has a great storm" (seed: u32) {
   var rng = random.new(seed)
-  expect storm_of(each(1, 2, 3), 0, edit rng) is none
+  expect storm_of(each(1..=5), 0, edit rng) is none
   expect storm_of(10, 100, edit rng) == Swell { height: 1650, water: 1650, is_surge: true }
   expect storm_of(30, 500, edit rng) == Swell { height: 2550, water: 2350, is_surge: true }
 }

@@ -8,7 +8,7 @@ test "a survey lists what's on each plot" {
   expect lines[5..10].join("\n") == """
     B5     0.30  48%* a      calm   0.77
     B6     0.44  28%  rc     calm   0.89   red 12y, 5 wood
-    B7     0.19  40%  ar     calm   1.00   red seedlings
+    B7     0.19  40%  ar     calm   0.99   red seedlings
     B8     0.15  42%  ar     calm   1.07   apple 12y, 3 wood, fence 4y, creek
     B9     0.09  45%  a      rough  1.17   creek
     """
@@ -17,9 +17,9 @@ test "a survey lists what's on each plot" {
 test "a forecast tries the coming great storm on each ward" {
   expect forecast(Game.new(1)).join("\n") == """
     If year 10's great storm, with 1.65 m waves, met today's shore:
-      Ward A: 0.49 m waves, 3 of 20 homes at risk
+      Ward A: 0.49 m waves, 2 of 20 homes at risk
       Ward B: 0.77 m waves, 7 of 20 homes at risk
-      Ward C: 0.80 m waves, 8 of 20 homes at risk
-    Homes stand waves up to 0.35 m. The sea will be higher by then.
+      Ward C: 0.80 m waves, 7 of 20 homes at risk
+    Homes stand waves up to 0.40 m. The sea will be higher by then.
     """
 }

@@ -31,14 +31,14 @@ fn entering(plot: Plot, wave: Height, swell: Swell) -> Height {
   if swell.is_surge { broken - broken / 20 } else { broken / 2 }
 }
 
-// The wave that gets through a plot's trees. A creek is a gap that costs a quarter of their drag.
+// The wave that gets through a plot's trees. A creek is a gap that costs a tenth of their drag.
 fn leaving(plot: Plot, wave: Height) -> Height {
   claim result <= wave
   claim if not plot.has_roots() { result == wave }
 
   some(stand) = plot.stand else return wave
   lost = wave * stand.species.drag * stand.vigor() / 10_000
-  wave - if plot.has_creek { lost * 3 / 4 } else { lost }
+  wave - if plot.has_creek { lost * 9 / 10 } else { lost }
 }
 
 // What's left of a swell after it crosses these plots, from the last to the first.

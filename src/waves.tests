@@ -10,7 +10,7 @@ test "each thing on the path takes its share" {
   expect across([Plot { ground: 0, stand: Stand { species: :red } }], gale) == 1000
   expect across([Plot { ground: 0, stand: grown(:red) }], gale) == 860
   expect across([Plot { ground: 0, stand: grown(:red) }; 2], gale) == 740
-  expect across([Plot { ground: 0, stand: grown(:red), has_creek: true }], gale) == 895
+  expect across([Plot { ground: 0, stand: grown(:red), has_creek: true }], gale) == 874
 }
 
 test "a fence halves everyday waves, but a surge goes over it" {

@@ -1,0 +1,84 @@
+// Simple ways to play a whole game, to test that the choices in it matter.
+import ./forest
+import ./game { Game }
+import ./shore { PlotIndex, StripIndex, plot_count, strip_count }
+import ./species { Species }
+import ./waves
+import ./works { Job }
+
+pub type Cutting = no_trees | ailing_trees | grown_trees
+
+pub data Style {
+  plants: Bool = true,
+  fences: Bool = true,
+  creeks: Bool = true,
+  cutting: Cutting = :ailing_trees,
+}
+
+fn attempt(edit state: Game, job: Job, index: StripIndex, at: PlotIndex) {
+  _ = state.order(job, index, at) catch _ {}  // These players just ask, and go without if refused.
+}
+
+fn is_calm(state: Game, index: StripIndex, at: PlotIndex) -> Bool {
+  waves.on_plot(state.coast.strips[index], at, waves.everyday(state.coast.sea))
+    <= forest.seedling_wave_limit
+}
+
+fn cut(edit state: Game, style: Style, index: StripIndex, at: PlotIndex) {
+  some(stand) = state.coast.strips[index].plots[at].stand else return
+  is_wanted = match style.cutting {
+    :no_trees => false
+    // Not just before a great storm.
+    :ailing_trees => stand.stress > 0 and 0 < state.year() % 10 < 8
+    :grown_trees => stand.is_grown()
+  }
+
+  if is_wanted { attempt(edit state, :cut, index, at) }
+}
+
+fn drain(edit state: Game, index: StripIndex, at: PlotIndex) {
+  strip = state.coast.strips[index]
+  sea = state.coast.sea
+  if strip.flooding(at, sea) > shore.tidal_flooding(strip.plots[at].ground, sea) + 15 {
+    attempt(edit state, :creek, index, at)
+  }
+}
+
+fn plant(edit state: Game, style: Style, index: StripIndex, at: PlotIndex) {
+  if state.coast.strips[index].plots[at].stand is not none { return }
+  flooding = state.coast.strips[index].flooding(at, state.coast.sea)
+  kind = [Species.red, :cedar, :apple].first_where(
+    kind => kind.driest + 3 <= flooding < kind.wettest
+  ) else return
+  if style.fences and not is_calm(state, index, at) { attempt(edit state, :fence, index, at) }
+  if is_calm(state, index, at) { attempt(edit state, :plant(kind), index, at) }
+}
+
+fn raise_flat(edit state: Game, index: StripIndex, at: PlotIndex) {
+  strip = state.coast.strips[index]
+  is_bare = strip.plots[at].stand is none and not strip.plots[at].has_fence()
+  if is_bare and strip.flooding(at, state.coast.sea) > 57 { attempt(edit state, :fence, index, at) }
+}
+
+// From the village outward.
+fn each_plot(visit: fn(StripIndex, PlotIndex)) {
+  for at in 0..plot_count {
+    for index in 0..strip_count { visit(index, at) }
+  }
+}
+
+pub fn play(seed: u32, style: Style) -> Game {
+  var state = Game.new(seed)
+  while state.ending() is none {
+    each_plot((index, at) => cut(edit state, style, index, at))
+    if style.creeks { each_plot((index, at) => drain(edit state, index, at)) }
+    if style.plants {
+      each_plot((index, at) => plant(edit state, style, index, at))
+    }
+
+    if style.fences { each_plot((index, at) => raise_flat(edit state, index, at)) }
+    _ = state.advance()
+  }
+
+  state
+}
