@@ -20,7 +20,7 @@ pub type Command =
 
 pub table Mistake | advice: Str {
   unknown_command | "That isn't a command. Type help to list them."
-  no_species      | "Name a species and then plots, as in: plant red A7-9. There's apple, red and cedar."
+  no_species      | "Name apple, red or cedar, and then plots, as in: plant red A7-9."
   bad_plots       | "Name plots by strip (A, B, C) and number (1 to 20), as in: A7, A7-9 or ABC7."
   bad_strips      | "Name strips by their letters, as in: B or AC."
   bad_years       | "Give a number of years from 1 to 30, as in: next 3."

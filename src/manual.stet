@@ -5,11 +5,11 @@ import ./species { Species }
 import ./storms
 import ./works
 
-pub fn introduction(seed: u32) -> Text {
-  """
-    WALKING THE MANGROVES SEAWARD (seed {seed})
+pub fn title(seed: u32) -> Text { "WALKING THE MANGROVES SEAWARD (seed {seed})" }
 
-    The sea is rising against your village. Keep {game.homes_needed} of its homes standing for {game.last_year} years.
+pub fn introduction() -> Text {
+  """
+    The sea is rising. Keep {game.homes_needed} of your village's homes standing for {game.last_year} years.
     Mangroves break storm waves and trap mud, but the mud lifts them out of the
     tides that they need. Follow them with drier species, and walk the wet ones out.
 

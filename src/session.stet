@@ -22,7 +22,7 @@ pub fn Session.new(seed: u32) -> Session {
 pub fn Session.is_over(self) -> Bool { @has_quit or @state.ending() is not none }
 
 pub fn Session.opening(self) -> List<Text> {
-  [manual.introduction(@state.seed)] + @profiles([0, 1, 2]) + [news.status(@state)]
+  [manual.title(@state.seed)] + @profiles([0, 1, 2]) + [manual.introduction(), news.status(@state)]
 }
 
 // Every answer ends with the status line, which is the prompt, until the game is over.

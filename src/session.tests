@@ -39,3 +39,17 @@ test "the history has the start and each year since" {
   expect answer(["next 2", "cut A1", "history"]).lines()[1..4].map(line => line[..9])
     == ["   0  CCC", "   1  CCC", "   2  CCC"]
 }
+
+test "the opening's advice works on any shore" (seed: u32) {
+  var sitting = Session.new(seed)
+  expect sitting.respond("plant red C3-5")[0] == "Planted red on C3-5, for 6 days."
+  expect sitting.respond("fence C8")[0] == "Fenced C8, for 3 days."
+  expect sitting.respond("next").has("Seedlings took root: C3-5")
+}
+
+test "the game's own pages fit in 80 columns" {
+  text = Session.new(1).opening().join("\n")
+    + "\n"
+    + answer([each("help", "rules", "survey", "storm", "history", "next", "x", "plant", "cut")])
+  expect text.lines().all(line => line.char_count() <= 80)
+}
