@@ -98,3 +98,47 @@ test "a tended forest walks seaward, though the sea has risen" {
     expect forest_edge(strip) >= forest_edge(Game.new(seed).coast.strips[index]) + 4
   }
 }
+
+// This follows the rules through whole games, with the ranges written out as README.md gives them.
+test "whatever is ordered, mud adds up and seedlings keep to their ranges" (
+  seed: u32,
+  years: List<List<(Job, StripIndex, PlotIndex)>>,
+) {
+  var game = Game.new(seed), mud_ashore = total_ground(game.coast)
+  while game.ending() is none {
+    for (job, index, at) in years.get(game.years_passed) else [] {
+      _ = game.order(job, index, at) catch _ {}
+    }
+
+    before = game.coast
+    report = game.advance()
+    mud_ashore += report.budget.river - report.budget.to_sea
+    expect total_ground(game.coast) == mud_ashore
+
+    for index, strip in game.coast.strips {
+      // Seedlings are judged before the creek silts up.
+      var judged = copy strip
+      for at, edit plot in judged.plots {
+        plot.has_creek = before.strips[index].plots[at].has_creek
+      }
+
+      for at, plot in strip.plots {
+        some(stand) = plot.stand else continue
+
+        // An ailing stand doesn't age, so one that established earlier may still be 1.
+        is_survivor = stand.age > 1 or stand.stress > 0
+        if before.strips[index].plots[at].has_roots() and is_survivor { continue }
+        flooding = judged.flooding(at, game.coast.sea)
+        expect match stand.species {
+          :apple => 40 <= flooding <= 60
+          :red => 24 <= flooding <= 44
+          :cedar => 6 <= flooding <= 28
+        }
+      }
+    }
+  }
+}
+
+fn total_ground(coast: Shore) -> Int {
+  coast.strips.sum(strip => strip.plots.sum(plot => plot.ground))
+}

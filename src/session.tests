@@ -53,3 +53,13 @@ test "the game's own pages fit in 80 columns" {
     + answer([each("help", "rules", "survey", "storm", "history", "next", "x", "plant", "cut")])
   expect text.lines().all(line => line.char_count() <= 80)
 }
+
+test "any commands can be played to the end" (seed: u32, played: List<Command>) {
+  var sitting = Session.new(seed)
+  for command in played + [:next(30)] {
+    if sitting.is_over() { break }
+    _ = sitting.run(command)
+  }
+
+  expect sitting.is_over()
+}
