@@ -19,3 +19,25 @@ SPEC.md is a short brief, so all the numbers are ours. These readings are worth 
 5. I lose homes only to a storm wave that reaches them.
 6. Doing nothing loses the village, and careful work saves it.
 7. The same seed and the same orders give the same game.
+
+## Other rules
+The game's `help` and `rules` pages give the costs and the species' numbers.
+- A year goes in this order: the sea rises, mud settles, any storm strikes, trees grow, fences rot
+  and creeks silt up.
+- The sea rises 10 mm in the first year and 25 mm in the last. The river brings 1,100 to 1,500 units
+  of mud a year, and a unit is a millimeter on one plot.
+- Mud never builds above high tide, and scour stops 2 m below the first year's mean sea.
+- Higher ground to seaward adds a point of flooding for each centimeter, unless a creek drains the plot.
+- A year's labor is 6 days, and one more for every 10 homes. Cutting takes none. Homes aren't rebuilt.
+- An order for several plots does each by itself, in the order named, and says which were refused.
+- Planting outside a species' range is refused. Planting in rough water is allowed, with a warning.
+- Seedlings need everyday waves of 0.25 m or less. A fence halves those, but takes only 5% off a storm's.
+- A fence can be renewed at full price, and can share a plot with trees.
+- An ailing stand doesn't grow, and recovers by one year for each year back in its range.
+- A creek loses its innermost plot in every third year of the game.
+- The first five years have no storms. After that, three years in ten have a lesser one.
+- A ward loses a home for each 6 cm, or part of it, that a storm wave is over 0.40 m. Waves over
+  1.20 m tear out fences and trees under three years old.
+- No order changes the weather or the river, and `undo` can't go back past the start of the year.
+- `next 3` prints each year's news but only the last year's profiles. It stops if the game ends.
+- The program exits with 0 whether you win, lose, quit or end the input.
