@@ -1,5 +1,4 @@
 // The state of one game, the player's orders, and the passing of a year.
-import arrays
 import random
 import ./forest
 import ./mud
@@ -107,7 +106,7 @@ fn strike_all(edit coast: Shore, swell: Swell) -> Storm {
     }
   }
 
-  var landfalls = arrays.map(coast.strips, _ => Landfall { wave: 0, homes_lost: 0, wrecked: [] })
+  var landfalls = [Landfall { wave: 0, homes_lost: 0, wrecked: [] }; strip_count]
   for index in 0..strip_count {
     landfalls[index] = storms.strike(edit coast.strips[index], swell)
   }
@@ -150,7 +149,7 @@ pub fn Game.advance(edit self) -> YearReport {
   var storm: Storm? = none
   if storms.storm_of(year, sea, edit rng) is some(swell) { storm = strike_all(edit @coast, swell) }
 
-  var events = arrays.map(@coast.strips, _ => List<forest.Event>())
+  var events = [List<forest.Event>(); strip_count]
   for index in 0..strip_count {
     events[index] = forest.grow(edit @coast.strips[index], sea, edit rng)
     wear(edit @coast.strips[index], year)

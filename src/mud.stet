@@ -1,6 +1,5 @@
 // The year's mud, in units of one millimeter on one plot. All three strips draw on one supply, and
 // each plot gets a share in proportion to its pull.
-import arrays
 import ./shore { Plot, SeaLevel, Shore, Strip, plot_count, strip_count }
 import ./waves
 
@@ -105,8 +104,9 @@ pub fn settle(edit coast: Shore, river: Size) -> Budget {
   for edit strip in coast.strips { scoured += scour(edit strip, sea) }
 
   supply = river + scoured
-  pull = arrays.map(coast.strips, strip => pulls(strip, sea))
-  all_pull = ebb_pull + pull.sum(strip_pull => strip_pull.sum())
+  pull = coast.strips.map(strip => pulls(strip, sea))
+  shore_pull: Size = pull.sum(strip_pull => strip_pull.sum())
+  all_pull = ebb_pull + shore_pull
 
   var settled: [Size; strip_count] = [0; strip_count]
   for index in 0..strip_count {
@@ -116,6 +116,6 @@ pub fn settle(edit coast: Shore, river: Size) -> Budget {
     settled[index] = deposit(edit coast.strips[index], pull[index], supply, all_pull, sea)
   }
 
-  proof shares_fit(settled.sum(), supply, pull.sum(strip_pull => strip_pull.sum()), all_pull)
+  proof shares_fit(settled.sum(), supply, shore_pull, all_pull)
   Budget { river, scoured, settled, to_sea: supply - settled.sum() }
 }
