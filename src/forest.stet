@@ -28,8 +28,13 @@ pub data Event { at: PlotIndex, fate: Fate }
 // What becomes of one plot's stand, and the news of it if there's any.
 data Outcome { stand: Stand?, fate: Fate? }
 
-pub spec fn is_in_range(kind: Species, flooding: Percent) -> Bool {
-  kind.driest <= flooding and flooding <= kind.wettest
+// The ranges as README.md gives them, and not as the table of species does.
+pub spec fn is_in_range(kind: Species, flooding: Int) -> Bool {
+  match kind {
+    :apple => 40 <= flooding <= 60
+    :red => 24 <= flooding <= 44
+    :cedar => 6 <= flooding <= 28
+  }
 }
 
 // Seedlings of this species establish here, fail, or are washed out.
@@ -93,7 +98,7 @@ pub spec fn establishes_in_range(
   some(stand) = after.plots[at].stand else return true
   is_survivor =
     before.plots[at].stand is some(earlier) and earlier.age > 0 and earlier.species == stand.species
-  is_survivor or is_in_range(stand.species, before.flooding(at, sea))
+  is_survivor or is_in_range(stand.species, shore.time_underwater(before, at, sea))
 }
 
 pub fn grow(edit strip: Strip, sea: SeaLevel, edit rng: random.Rng) -> List<Event> {

@@ -34,6 +34,16 @@ test "seedlings on an open flat need a fence" {
   expect fates_over(1, edit fenced) == [:established] and fenced.plots[3].has_roots()
 }
 
+test "a seedling behind a bank is judged by the pond, and not by the tide alone" {
+  var ponded = flat_strip(300)
+  ponded.plots[3].stand = Stand { species: :red }
+  ponded.plots[9].ground = 400
+  var drained = copy ponded
+  for edit plot in drained.plots[3..] { plot.has_creek = true }
+  expect fates_over(1, edit ponded) == [:too_wet]
+  expect fates_over(1, edit drained) == [:established]
+}
+
 test "a stand out of its range ails for three years, and dies in the fourth" {
   var high = flat_strip(500), low = flat_strip(-500)
   high.plots[3].stand = grown(:apple)

@@ -1,3 +1,4 @@
+import ./model
 import ./players { Style, play }
 import ./samples { flat_strip }
 
@@ -99,7 +100,7 @@ test "a tended forest walks seaward, though the sea has risen" {
   }
 }
 
-// This follows the rules through whole games, with the ranges written out as README.md gives them.
+// This follows the rules through whole games, by the model's ranges and its figure for flooding.
 test "whatever is ordered, mud adds up and seedlings keep to their ranges" (
   seed: u32,
   years: List<List<(Job, StripIndex, PlotIndex)>>,
@@ -128,12 +129,7 @@ test "whatever is ordered, mud adds up and seedlings keep to their ranges" (
         // An ailing stand doesn't age, so one that established earlier may still be 1.
         is_survivor = stand.age > 1 or stand.stress > 0
         if before.strips[index].plots[at].has_roots() and is_survivor { continue }
-        flooding = judged.flooding(at, game.coast.sea)
-        expect match stand.species {
-          :apple => 40 <= flooding <= 60
-          :red => 24 <= flooding <= 44
-          :cedar => 6 <= flooding <= 28
-        }
+        expect model.suits(stand.species, model.flooding(judged, at, game.coast.sea))
       }
     }
   }

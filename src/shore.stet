@@ -59,9 +59,27 @@ pub fn tidal_flooding(ground: Ground, sea: SeaLevel) -> Percent {
   ((sea + tide_height - ground) * 100 / (2 * tide_height)).clamp(0, 100)
 }
 
+spec fn highest_ground(plots: [Plot]) -> Int {
+  claim every plot in plots { plot.ground <= result }
+  claim plots.size == 0 or any plot in plots { plot.ground == result }
+
+  last = plots.last() else return bedrock
+  max(highest_ground(plots[..plots.size - 1]), last.ground)
+}
+
+// The rule for flooding as the player is given it, so that no claim has to trust the game's figure:
+// a point for each 2 cm below high tide, and one for each centimeter below the ground to seaward.
+pub spec fn time_underwater(strip: Strip, at: PlotIndex, sea: SeaLevel) -> Int {
+  plot = strip.plots[at]
+  from_tide = max(sea + 1000 - plot.ground, 0) / 20
+  from_pond = (highest_ground(strip.plots[at..]) - plot.ground) / 10
+  min(if plot.has_creek or from_tide == 0 { from_tide } else { from_tide + from_pond }, 100)
+}
+
 // The share of time that a plot is underwater. Higher ground to seaward holds back the ebb, by one
 // point for each centimeter, unless a creek drains the plot.
 pub fn Strip.flooding(self, at: PlotIndex, sea: SeaLevel) -> Percent {
+  claim result == time_underwater(self, at, sea)
   claim result >= tidal_flooding(@plots[at].ground, sea)
   claim if @plots[at].has_creek { result == tidal_flooding(@plots[at].ground, sea) }
 
@@ -74,6 +92,7 @@ pub fn Strip.flooding(self, at: PlotIndex, sea: SeaLevel) -> Percent {
 // The highest ground that water must cross to drain from a plot.
 fn Strip.sill(self, at: PlotIndex) -> Ground {
   claim result >= @plots[at].ground
+  claim result == highest_ground(@plots[at..])
 
   var highest = @plots[at].ground
   for plot in @plots[at..] { highest = max(highest, plot.ground) }

@@ -20,6 +20,21 @@ test "a bank ponds the plots behind it, until a creek drains them" {
   expect strip.flooding(3, 0) == 60
 }
 
+test "the highest bank to seaward sets the pond, however far out it is" {
+  var strip = flat_strip(200)
+  strip.plots[0].ground = 900
+  strip.plots[3].ground = 250
+  strip.plots[19].ground = 329
+  expect strip.flooding(2, 0) == 52 and strip.flooding(3, 0) == 44
+}
+
+test "ground that the tide doesn't cover isn't ponded" {
+  var strip = flat_strip(1200)
+  strip.plots[0].ground = 981
+  strip.plots[1].ground = 980
+  expect strip.flooding(0, 0) == 0 and strip.flooding(1, 0) == 23
+}
+
 test "vigor rises with age and falls with stress" {
   expect Stand { species: :apple }.vigor() == 0
   expect Stand { species: :apple, age: 2 }.vigor() == 50

@@ -24,7 +24,8 @@ pub table Refusal | reason: Str {
 pub fn refusal(job: Job, strip: Strip, at: PlotIndex, sea: SeaLevel) -> Refusal? {
   claim if job is :plant(kind) {
     (result is none)
-      == (strip.plots[at].stand is none and forest.is_in_range(kind, strip.flooding(at, sea)))
+      == (strip.plots[at].stand is none
+        and forest.is_in_range(kind, shore.time_underwater(strip, at, sea)))
   }
 
   plot = strip.plots[at]
