@@ -1,7 +1,8 @@
 // The shore's rules, worked out the slow way. Tests judge the game by these, so they must never
 // call the game's own functions or read its constants.
-import ./shore { Strip }
+import ./shore { Stand, Strip }
 import ./species { Species }
+import ./waves { Swell }
 
 pub fn flooding(strip: Strip, at: Int, sea: Int) -> Int {
   ground = strip.plots[at].ground
@@ -20,4 +21,40 @@ pub fn suits(kind: Species, percent: Int) -> Bool {
     :red => 24 <= percent <= 44
     :cedar => 6 <= percent <= 28
   }
+}
+
+// The percent that a grown, healthy stand takes off a wave, and the years that it takes to grow.
+table drag_and_years(kind: Species) -> (Int, Int) {
+  :apple => (8, 4)
+  :red   => (14, 6)
+  :cedar => (11, 8)
+}
+
+pub fn vigor(stand: Stand) -> Int {
+  (_, years) = drag_and_years(stand.species)
+  min(100 * Int(stand.age) / years, 100) * (4 - stand.stress) / 4
+}
+
+// The wave on a plot. At -1, it's the wave at the ward.
+pub fn wave(strip: Strip, at: Int, swell: Swell) -> Int {
+  var height: Int = swell.height
+  for index in reverse max(at, 0)..20 {
+    plot = strip.plots[index]
+    height = min(height, max(swell.water - plot.ground, 0) * 4 / 5)
+    if plot.fence_years > 0 {
+      height = if swell.is_surge { height - height / 20 } else { height / 2 }
+    }
+
+    if index > at and plot.stand is some(stand) {
+      (drag, _) = drag_and_years(stand.species)
+      lost = height * drag * vigor(stand) / 10_000
+      height -= if plot.has_creek { lost * 9 / 10 } else { lost }
+    }
+  }
+
+  height
+}
+
+pub fn everyday_wave(strip: Strip, at: Int, sea: Int) -> Int {
+  wave(strip, at, Swell { height: 400, water: sea + 500, is_surge: false })
 }

@@ -13,10 +13,13 @@ pub fn everyday(sea: SeaLevel) -> Swell {
   Swell { height: 400, water: sea + shore.tide_height / 2, is_surge: false }
 }
 
+// A wave this high meets no fence on the plot, and the water is too deep to break it.
+spec fn lets_in(plot: Plot, wave: Int, swell: Swell) -> Bool {
+  plot.fence_years == 0 and 4 * (swell.water - plot.ground) >= 5 * wave
+}
+
 spec fn is_open_water(plot: Plot, swell: Swell) -> Bool {
-  not plot.has_roots()
-    and plot.fence_years == 0
-    and 4 * (swell.water - plot.ground) >= 5 * swell.height
+  not plot.has_roots() and lets_in(plot, swell.height, swell)
 }
 
 // The wave that gets onto a plot: it breaks at four fifths of the depth, and then meets any fence.
@@ -41,20 +44,45 @@ fn leaving(plot: Plot, wave: Height) -> Height {
   wave - if plot.has_creek { lost * 9 / 10 } else { lost }
 }
 
+// `across` as a recursion, for proofs about one plot of a path.
+spec fn plot_by_plot(path: [Plot], swell: Swell) -> Height {
+  plot = path.first() else return swell.height
+  leaving(plot, entering(plot, plot_by_plot(path[1..], swell), swell))
+}
+
 // What's left of a swell after it crosses these plots, from the last to the first.
 pub fn across(path: [Plot], swell: Swell) -> Height {
+  claim result == plot_by_plot(path, swell)
   claim result <= swell.height
   claim if every plot in path { is_open_water(plot, swell) } { result == swell.height }
   claim if any plot in path { plot.ground >= swell.water } { result == 0 }
+  claim if not swell.is_surge and any plot in path { plot.fence_years > 0 } {
+    2 * result <= swell.height
+  }
 
   var wave = swell.height
-  for plot in reverse path { wave = leaving(plot, entering(plot, wave, swell)) }
+  for at, plot in reverse path {
+    invariant wave == plot_by_plot(path[at..], swell)
+
+    wave = leaving(plot, entering(plot, wave, swell))
+  }
+
   wave
 }
 
 // The wave that the mud and the trees of one plot have to stand.
 pub fn on_plot(strip: Strip, at: PlotIndex, swell: Swell) -> Height {
+  spec arriving = across(strip.plots[at + 1..], swell)
   claim result <= swell.height
+  claim across(strip.plots[at..], swell) <= result <= arriving
+
+  // Only the plot's own fence and depth lower what arrives. Its trees don't shelter themselves.
+  claim if lets_in(strip.plots[at], arriving, swell) { result == arriving }
+
+  // A fence on the plot, or anywhere farther out, at least halves everyday waves.
+  claim if not swell.is_surge and any plot in strip.plots[at..] { plot.fence_years > 0 } {
+    2 * result <= swell.height
+  }
 
   entering(strip.plots[at], across(strip.plots[at + 1..], swell), swell)
 }
@@ -63,4 +91,29 @@ pub proof fn nothing_behind_a_plot_shelters_it(a: Strip, b: Strip, at: PlotIndex
   require a.plots[at..] == b.plots[at..]
 
   claim on_plot(a, at, swell) == on_plot(b, at, swell)
+}
+
+// This holds at each plot of any path, whatever the wave has crossed already.
+pub proof fn a_wave_drops_only_at_an_obstacle(path: [Plot], at: Size, swell: Swell) {
+  require at < path.size
+
+  spec arriving = across(path[at + 1..], swell)
+  claim across(path[at..], swell) <= arriving
+  claim if not path[at].has_roots() and lets_in(path[at], arriving, swell) {
+    across(path[at..], swell) == arriving
+  }
+}
+
+// So distance alone protects nobody.
+pub proof fn open_water_changes_nothing(path: [Plot], at: Size, swell: Swell) {
+  require at < path.size, is_open_water(path[at], swell)
+
+  claim across(path.without(at), swell) == across(path, swell)
+
+  if at > 0 {
+    open_water_changes_nothing(path[1..], at - 1, swell)
+    prove path.without(at)[1..] == path[1..].without(at - 1)
+  } else {
+    prove path.without(at) == path[1..]
+  }
 }

@@ -1,3 +1,4 @@
+import ./model
 import ./samples { flat_strip, grown }
 import ./shore { Stand }
 import ./species { Species }
@@ -40,4 +41,26 @@ test "more trees or a fence never make a wave worse" (
   guarded.plots[at].stand = grown(kind)
   expect across(guarded.plots, swell) <= across(bare.plots, swell)
   expect across(strip.plots, swell) <= across(bare.plots, swell)
+}
+
+test "waves agree with the model on every plot" (strip: Strip, swell: Swell, sea: SeaLevel) {
+  expect across(strip.plots, swell) == model.wave(strip, -1, swell)
+  for at in 0..shore.plot_count {
+    expect on_plot(strip, at, swell) == model.wave(strip, at, swell)
+    expect on_plot(strip, at, everyday(sea)) == model.everyday_wave(strip, at, sea)
+  }
+}
+
+// Generated ground is often high enough to stop a wave outright, so this one is level.
+test "each stand takes the model's share of a wave" {
+  var strip = flat_strip(0)
+  strip.plots[7].has_creek = each(false, true)
+  for species in Species.all {
+    for age in 0..10 {
+      for stress in 0..=3 {
+        strip.plots[7].stand = Stand { species, age: u16(age), stress }
+        expect across(strip.plots, gale) == model.wave(strip, -1, gale)
+      }
+    }
+  }
 }
