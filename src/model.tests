@@ -58,3 +58,16 @@ pub fn wave(strip: Strip, at: Int, swell: Swell) -> Int {
 pub fn everyday_wave(strip: Strip, at: Int, sea: Int) -> Int {
   wave(strip, at, Swell { height: 400, water: sea + 500, is_surge: false })
 }
+
+pub fn volume(strip: Strip) -> Int { strip.plots.sum(plot => plot.ground) }
+
+// The mud that a year's waves lift from a strip.
+pub fn scoured(strip: Strip, sea: Int) -> Int {
+  var lifted = 0
+  for at, plot in strip.plots {
+    if plot.fence_years > 0 or (plot.stand?.age else 0) > 0 { continue }
+    lifted += min(everyday_wave(strip, at, sea) / 40, plot.ground + 2000)
+  }
+
+  lifted
+}

@@ -1,6 +1,6 @@
 // The year's mud, in units of one millimeter on one plot. All three strips draw on one supply, and
 // each plot gets a share in proportion to its pull.
-import ./shore { Plot, SeaLevel, Shore, Strip, plot_count, strip_count }
+import ./shore { Plot, PlotIndex, SeaLevel, Shore, Strip, plot_count, strip_count }
 import ./waves
 
 // The ebb competes with the plots, and carries its share out to sea.
@@ -17,8 +17,30 @@ pub spec fn volume(coast: Shore) -> Int {
   strip_volume(coast.strips[0]) + strip_volume(coast.strips[1]) + strip_volume(coast.strips[2])
 }
 
+// A bare plot loses a millimeter for each 4 cm of the everyday wave that comes up its own path.
+pub spec fn scoured_plot(strip: Strip, at: PlotIndex, sea: SeaLevel) -> Plot {
+  plot = strip.plots[at]
+  if plot.has_roots() or plot.fence_years > 0 { return plot }
+  wave = waves.on_plot(strip, at, waves.everyday(sea))
+  Plot { ..plot, ground: max(plot.ground - wave / 40, -2000) }
+}
+
+pub spec fn scoured_strip(strip: Strip, sea: SeaLevel) -> Strip {
+  claim result.homes == strip.homes
+  claim every at in 0..plot_count { result.plots[at] == scoured_plot(strip, at, sea) }
+
+  var after = strip
+  for at in 0..plot_count { after.plots[at] = scoured_plot(strip, at, sea) }
+  after
+}
+
+pub spec fn lost_to_waves(strip: Strip, sea: SeaLevel) -> Int {
+  strip_volume(strip) - strip_volume(scoured_strip(strip, sea))
+}
+
 // Everyday waves lift mud from plots that have neither roots nor a fence. Returns how much.
 fn scour(edit strip: Strip, sea: SeaLevel) -> Size {
+  claim strip == scoured_strip(old strip, sea)
   claim strip_volume(strip) == strip_volume(old strip) - result
 
   before = copy strip
@@ -92,6 +114,15 @@ pub fn settle(edit coast: Shore, river: Size) -> Budget {
   claim result.river == river
   claim result.river + result.scoured == result.settled.sum() + result.to_sea
   claim volume(coast) == volume(old coast) + result.settled.sum() - result.scoured
+
+  // Each strip is credited with just what settled on its own ground.
+  claim every index in 0..strip_count {
+    result.settled[index]
+      == strip_volume(coast.strips[index])
+        - strip_volume(scoured_strip((old coast).strips[index], old coast.sea))
+  }
+
+  claim result.scoured == (old coast).strips.sum(strip => lost_to_waves(strip, old coast.sea))
 
   // No more settles than there was to share.
   claim result.to_sea >= 0

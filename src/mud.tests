@@ -50,3 +50,14 @@ test "no shore runs out of mud, or builds above the tide" (before: Shore, river:
     }
   }
 }
+
+test "a fence calms the scour behind it, and nowhere else" {
+  var coast = flat_shore(0)
+  coast.strips[1].plots[8].fence_years = 1
+  later = after_a_year(coast)
+  expect later.strips[0] == later.strips[2]
+  expect later.strips[1].plots[9..] == later.strips[0].plots[9..]
+
+  // Eight plots lose 5 mm and not 10, and the fenced one loses none.
+  expect settle(edit coast, 0).scoured == 600 - 8 * 5 - 10
+}

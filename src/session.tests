@@ -1,3 +1,5 @@
+import ./model
+
 // Types these lines into a new game, and returns the answer to the last without its status line.
 fn answer(typed: [Str]) -> Text {
   var sitting = Session.new(1), lines = List<Text>()
@@ -62,4 +64,25 @@ test "any commands can be played to the end" (seed: u32, played: List<Command>) 
   }
 
   expect sitting.is_over()
+}
+
+test "the mud line gives each strip what settled on its own ground" (seed: u32) {
+  var sitting = Session.new(seed)
+  _ = sitting.respond("fence B9 C8 C11")
+  for _ in 0..5 {
+    before = sitting.state.coast
+    line = sitting.respond("next").first_where(line => line.starts_with("Mud:")) else ""
+    after = sitting.state.coast
+    lifted = before.strips.map(strip => model.scoured(strip, after.sea))
+    settled = List.filled_by(
+      3,
+      index => model.volume(after.strips[index])
+        - model.volume(before.strips[index])
+        + lifted[index],
+    )
+    river = line.words().get(1)?.to_int() else panic("no mud line")
+    to_sea = river + lifted.sum() - settled.sum()
+    shares = "{settled[0]} on A + {settled[1]} on B + {settled[2]} on C + {to_sea} to sea"
+    expect line == "Mud: {river} river + {lifted.sum()} scoured = {shares}"
+  }
 }
