@@ -1,6 +1,6 @@
 // The year's mud, in units of one millimeter on one plot. All three strips draw on one supply, and
 // each plot gets a share in proportion to its pull.
-import ./shore { Plot, PlotIndex, SeaLevel, Shore, Strip, plot_count, strip_count }
+import ./shore { Plot, PlotIndex, SeaLevel, Shore, Strip, StripIndex, plot_count, strip_count }
 import ./waves
 
 // The ebb competes with the plots, and carries its share out to sea.
@@ -35,7 +35,15 @@ pub spec fn scoured_strip(strip: Strip, sea: SeaLevel) -> Strip {
 }
 
 pub spec fn lost_to_waves(strip: Strip, sea: SeaLevel) -> Int {
+  claim result >= 0
+
   strip_volume(strip) - strip_volume(scoured_strip(strip, sea))
+}
+
+pub spec fn scoured_from(coast: Shore) -> Int {
+  lost_to_waves(coast.strips[0], coast.sea)
+    + lost_to_waves(coast.strips[1], coast.sea)
+    + lost_to_waves(coast.strips[2], coast.sea)
 }
 
 // Everyday waves lift mud from plots that have neither roots nor a fence. Returns how much.
@@ -75,6 +83,42 @@ fn pulls(strip: Strip, sea: SeaLevel) -> [Size; plot_count] {
   pull
 }
 
+// What the river brings and the waves lift is one supply.
+spec fn supply_of(coast: Shore, river: Int) -> Int { river + scoured_from(coast) }
+
+spec fn pull_of(coast: Shore, index: StripIndex) -> Int {
+  pulls(scoured_strip(coast.strips[index], coast.sea), coast.sea).sum()
+}
+
+// All three strips and the ebb compete for it.
+spec fn all_pull_of(coast: Shore) -> Int {
+  claim result >= ebb_pull
+
+  ebb_pull + pull_of(coast, 0) + pull_of(coast, 1) + pull_of(coast, 2)
+}
+
+spec fn built_up(ground: Int, share: Int, sea: SeaLevel) -> Int {
+  min(ground + share, max(ground, sea + 1000))
+}
+
+// A plot's height after a year of tides.
+pub spec fn new_ground(coast: Shore, river: Size, index: StripIndex, at: PlotIndex) -> Int {
+  strip = scoured_strip(coast.strips[index], coast.sea)
+  share = supply_of(coast, river) * pulls(strip, coast.sea)[at] / all_pull_of(coast)
+  built_up(strip.plots[at].ground, share, coast.sea)
+}
+
+pub spec fn is_tides_work(plot: Plot, ground: Int, sea: SeaLevel) -> Bool {
+  is_held = plot.has_roots() or plot.fence_years > 0
+  ground <= max(plot.ground, sea + 1000) and (not is_held or ground >= plot.ground)
+}
+
+pub spec fn differ_only_in_ground(a: Strip, b: Strip) -> Bool {
+  a.homes == b.homes and every at in 0..plot_count {
+    Plot { ..a.plots[at], ground: b.plots[at].ground } == b.plots[at]
+  }
+}
+
 // Gives each plot its share of the supply, and returns how much that was in all. The tide can't
 // lift mud above its own height.
 fn deposit(
@@ -87,6 +131,11 @@ fn deposit(
   require all_pull > 0
   claim strip_volume(strip) == strip_volume(old strip) + result
   claim result * all_pull <= supply * pull.sum()
+  claim differ_only_in_ground(old strip, strip)
+  claim every at in 0..plot_count {
+    strip.plots[at].ground
+      == built_up((old strip).plots[at].ground, supply * pull[at] / all_pull, sea)
+  }
 
   var settled = 0
   for at in 0..plot_count {
@@ -109,6 +158,12 @@ proof fn shares_fit(shared: Int, supply: Int, part: Int, whole: Int) {
   claim shared <= supply
 }
 
+proof fn sum_of_three<T: Exact>(items: [T], amount: fn(T) -> Int) {
+  require items.size == 3
+
+  claim items.sum(amount) == amount(items[0]) + amount(items[1]) + amount(items[2])
+}
+
 // Runs a year of tides, with this much mud from the river.
 pub fn settle(edit coast: Shore, river: Size) -> Budget {
   claim result.river == river
@@ -122,7 +177,31 @@ pub fn settle(edit coast: Shore, river: Size) -> Budget {
         - strip_volume(scoured_strip((old coast).strips[index], old coast.sea))
   }
 
-  claim result.scoured == (old coast).strips.sum(strip => lost_to_waves(strip, old coast.sea))
+  claim result.scoured == scoured_from(old coast)
+
+  // Each plot gets its share of the one supply, and nothing but the ground changes.
+  claim every index in 0..strip_count {
+    every at in 0..plot_count {
+      coast.strips[index].plots[at].ground == new_ground(old coast, river, index, at)
+    }
+  }
+
+  claim every index in 0..strip_count {
+    differ_only_in_ground((old coast).strips[index], coast.strips[index])
+  }
+
+  claim coast.sea == old coast.sea
+
+  // Mud never builds above high tide, and ground under roots or a fence is never worn down.
+  claim every index in 0..strip_count {
+    every at in 0..plot_count {
+      is_tides_work(
+        (old coast).strips[index].plots[at],
+        coast.strips[index].plots[at].ground,
+        coast.sea,
+      )
+    }
+  }
 
   // No more settles than there was to share.
   claim result.to_sea >= 0
@@ -133,20 +212,94 @@ pub fn settle(edit coast: Shore, river: Size) -> Budget {
   sea = coast.sea
   var scoured = 0
   for edit strip in coast.strips { scoured += scour(edit strip, sea) }
+  prove scoured == scoured_from(old coast)
 
   supply = river + scoured
-  pull = coast.strips.map(strip => pulls(strip, sea))
+  var pull: [[Size; plot_count]; strip_count] = [[0; plot_count]; strip_count]
+  for index in 0..strip_count { pull[index] = pulls(coast.strips[index], sea) }
   shore_pull: Size = pull.sum(strip_pull => strip_pull.sum())
   all_pull = ebb_pull + shore_pull
+  spec washed = coast
+  prove every index in 0..strip_count {
+    washed.strips[index] == scoured_strip((old coast).strips[index], sea)
+  }
+
+  prove every index in 0..strip_count { pull[index] == pulls(washed.strips[index], sea) }
+  prove every index in 0..strip_count { pull[index].sum() == pull_of(old coast, index) }
+  prove pull.size == strip_count
+  proof sum_of_three(pull, strip_pull => strip_pull.sum())
+  prove supply == supply_of(old coast, river)
+  prove all_pull == all_pull_of(old coast)
 
   var settled: [Size; strip_count] = [0; strip_count]
   for index in 0..strip_count {
     invariant settled[..index].sum() * all_pull
       <= supply * pull[..index].sum(strip_pull => strip_pull.sum())
+    invariant every later in index..strip_count { coast.strips[later] == washed.strips[later] }
+    invariant every done in 0..index {
+      every at in 0..plot_count {
+        coast.strips[done].plots[at].ground == new_ground(old coast, river, done, at)
+      }
+    }
 
     settled[index] = deposit(edit coast.strips[index], pull[index], supply, all_pull, sea)
   }
 
+  prove settled[..strip_count].sum() == settled.sum()
+  prove pull[..strip_count].sum(strip_pull => strip_pull.sum()) == shore_pull
   proof shares_fit(settled.sum(), supply, shore_pull, all_pull)
   Budget { river, scoured, settled, to_sea: supply - settled.sum() }
+}
+
+// `settle` as a value, for the rules that compare two shores.
+data Tides { coast: Shore, budget: Budget }
+
+fn tides(take coast: Shore, river: Size) -> Tides {
+  budget = settle(edit coast, river)
+  Tides { coast, budget }
+}
+
+spec fn gain(before: Shore, year: Tides, index: StripIndex) -> Int {
+  strip_volume(year.coast.strips[index]) - strip_volume(before.strips[index])
+}
+
+// What the two other strips gain, and what goes out to sea.
+spec fn gain_elsewhere(before: Shore, year: Tides, index: StripIndex) -> Int {
+  gain(before, year, (index + 1) % strip_count)
+    + gain(before, year, (index + 2) % strip_count)
+    + year.budget.to_sea
+}
+
+// When a strip traps more, for whatever reason, the others and the sea get less by just that much.
+pub proof fn trapped_mud_is_lost_elsewhere(a: Shore, b: Shore, river: Size, index: StripIndex) {
+  claim if tides(a, river) returns a_year and tides(b, river) returns b_year {
+    gain(b, b_year, index) - gain(a, a_year, index)
+      == gain_elsewhere(a, a_year, index) - gain_elsewhere(b, b_year, index)
+  }
+}
+
+proof fn shares_shrink(pull: Int, supply: Int, whole: Int, less_supply: Int, more_whole: Int) {
+  require pull >= 0, 0 <= less_supply <= supply, 0 < whole <= more_whole
+
+  claim less_supply * pull / more_whole <= supply * pull / whole
+}
+
+// If one strip pulls harder, and gives up no more to the waves, no plot on another gains by it.
+pub proof fn a_rival_never_adds_mud(
+  a: Shore,
+  b: Shore,
+  river: Size,
+  rival: StripIndex,
+  index: StripIndex,
+  at: PlotIndex,
+) {
+  require a.sea == b.sea, index != rival
+  require every other in 0..strip_count { other == rival or a.strips[other] == b.strips[other] }
+  require pull_of(b, rival) >= pull_of(a, rival)
+  require lost_to_waves(b.strips[rival], b.sea) <= lost_to_waves(a.strips[rival], a.sea)
+
+  claim new_ground(b, river, index, at) <= new_ground(a, river, index, at)
+
+  pull = pulls(scoured_strip(a.strips[index], a.sea), a.sea)[at]
+  shares_shrink(pull, supply_of(a, river), all_pull_of(a), supply_of(b, river), all_pull_of(b))
 }

@@ -1,4 +1,7 @@
+import random
+import ./model
 import ./samples { flat_shore, grown }
+import ./shore { Stand }
 
 fn after_a_year(take coast: Shore) -> Shore {
   _ = settle(edit coast, 1300)
@@ -60,4 +63,48 @@ test "a fence calms the scour behind it, and nowhere else" {
 
   // Eight plots lose 5 mm and not 10, and the fenced one loses none.
   expect settle(edit coast, 0).scoured == 600 - 8 * 5 - 10
+}
+
+test "a plot's pull comes from its flooding, its grip and the mud that's left in the water" {
+  var strip = flat_shore(0).strips[0]
+  strip.plots[19].stand = grown(:red)
+  strip.plots[18].fence_years = 1
+  strip.plots[17].stand = grown(:apple)
+  strip.plots[16].stand = grown(:cedar)
+  strip.plots[15] = Plot { ground: 0, stand: Stand { species: :red, age: 3 }, fence_years: 2 }
+  strip.plots[14].has_creek = true
+  strip.plots[13].ground = -400
+  strip.plots[12].ground = 400
+  strip.plots[11].ground = 300
+  strip.plots[10].ground = 1000
+  expect pulls(strip, 0)[10..] == [
+    0,
+    45 * 10 * 57 / 100,
+    30 * 10 * 57 / 100,
+    50 * 10 * 57 / 100,
+    50 * 10,
+    50 * (10 + 35 + 70) * 69 / 100,
+    50 * (10 + 40) * 73 / 100,
+    50 * (10 + 50) * 79 / 100,
+    50 * (10 + 70) * 89 / 100,
+    50 * (10 + 70),
+  ]
+}
+
+test "what a new forest traps, each other strip and the sea go without" (seed: u32) {
+  var rng = random.new(seed)
+  bare = Shore.new(edit rng)
+  rival = each(0..strip_count)
+  before = tides(bare, 1300)
+  after = tides(with_forest(bare, rival, 8, 14), 1300)
+  gains = List.filled_by(
+    strip_count,
+    index => model.volume(after.coast.strips[index]) - model.volume(before.coast.strips[index]),
+  )
+  for index, change in gains {
+    expect if index == rival { change > 0 } else { change < 0 }
+  }
+
+  expect after.budget.to_sea < before.budget.to_sea
+  expect gains.sum() == before.budget.to_sea - after.budget.to_sea
 }
