@@ -1,7 +1,7 @@
 // A year's growth: seedlings establish or fail, and stands thrive, ail, die or seed their
 // neighbors.
 import random
-import ./shore { PlotIndex, SeaLevel, Stand, Strip, plot_count }
+import ./shore { Plot, PlotIndex, SeaLevel, Stand, Strip, plot_count }
 import ./species { Percent, Species }
 import ./waves { Height }
 
@@ -88,7 +88,8 @@ fn drifting_seed(strip: Strip, at: PlotIndex, edit rng: random.Rng) -> Species? 
   if stand.vigor() == 100 { stand.species } else { none }
 }
 
-// Whatever has roots after the year either had them before, or is within its species' range.
+// Whatever stands after the year is within its species' range, or else had roots before and has
+// ailed for one more year.
 pub spec fn establishes_in_range(
   before: Strip,
   after: Strip,
@@ -96,14 +97,60 @@ pub spec fn establishes_in_range(
   sea: SeaLevel,
 ) -> Bool {
   some(stand) = after.plots[at].stand else return true
-  is_survivor =
-    before.plots[at].stand is some(earlier) and earlier.age > 0 and earlier.species == stand.species
+  is_survivor = before.plots[at].stand is some(earlier)
+    and earlier.age > 0
+    and earlier.species == stand.species
+    and stand.age == earlier.age
+    and stand.stress == earlier.stress + 1
   is_survivor or is_in_range(stand.species, shore.time_underwater(before, at, sea))
+}
+
+// The plot is in the species' range, and the everyday wave that comes up its own path is calm.
+pub spec fn can_establish(kind: Species, strip: Strip, at: PlotIndex, sea: SeaLevel) -> Bool {
+  is_in_range(kind, shore.time_underwater(strip, at, sea))
+    and waves.on_plot(strip, at, waves.everyday(sea)) <= 250
+}
+
+spec fn drops_seed(strip: Strip, at: Int, kind: Species) -> Bool {
+  strip.plots.get(at)?.stand is some(stand)
+    and stand.species == kind
+    and stand.is_grown()
+    and stand.stress == 0
+}
+
+// All that a year's growth may leave on a plot. Only whether a seed arrives is left to chance.
+pub spec fn may_grow_into(strip: Strip, at: PlotIndex, sea: SeaLevel, after: Stand?) -> Bool {
+  some(stand) = strip.plots[at].stand else {
+    some(sown) = after else return true
+    return sown.age == 1
+      and sown.stress == 0
+      and can_establish(sown.species, strip, at, sea)
+      and (drops_seed(strip, at - 1, sown.species) or drops_seed(strip, at + 1, sown.species))
+  }
+
+  if stand.age == 0 {
+    if not can_establish(stand.species, strip, at, sea) { return after is none }
+    return after == Stand { ..stand, age: 1 }
+  }
+
+  is_at_home = is_in_range(stand.species, shore.time_underwater(strip, at, sea))
+  some(older) = after else return not is_at_home and stand.stress == 3
+  older.species == stand.species
+    and if is_at_home {
+      older.age == stand.age + 1 and older.stress == max(stand.stress - 1, 0)
+    } else {
+      older.age == stand.age and older.stress == stand.stress + 1
+    }
 }
 
 pub fn grow(edit strip: Strip, sea: SeaLevel, edit rng: random.Rng) -> List<Event> {
   claim every at in 0..plot_count { establishes_in_range(old strip, strip, at, sea) }
   claim every at in 0..plot_count { strip.plots[at].ground == (old strip).plots[at].ground }
+  claim every at in 0..plot_count { may_grow_into(old strip, at, sea, strip.plots[at].stand) }
+  claim every at in 0..plot_count {
+    strip.plots[at] == Plot { ..(old strip).plots[at], stand: strip.plots[at].stand }
+  }
+
   claim strip.homes == (old strip).homes
 
   before = copy strip

@@ -68,3 +68,27 @@ test "a grown stand seeds only the neighbor that suits it" {
   expect fates_over(40, edit strip) == [:self_sown]
   expect strip.plots[2].has_roots()
 }
+
+test "a fence shelters seedlings from farther out, and not from behind" {
+  var strip = flat_strip(0)
+  for at in [3, 9, 10] { strip.plots[at].stand = Stand { species: :apple } }
+  strip.plots[9].fence_years = 1
+  var rng = random.new(1)
+  expect grow(edit strip, 0, edit rng) == [
+    Event { at: 3, fate: :established },
+    Event { at: 9, fate: :established },
+    Event { at: 10, fate: :washed_out },
+  ]
+}
+
+test "a grown stand seeds each side in about one year of five" {
+  var parent = flat_strip(0), rng = random.new(1), sown = List<PlotIndex>()
+  parent.plots[5].stand = grown(:apple)
+  parent.plots[9].fence_years = 1
+  for _ in 0..1000 {
+    var strip = copy parent
+    sown.append(grow(edit strip, 0, edit rng).map(event => event.at))
+  }
+
+  for side in [4, 6] { expect 170 <= sown.count(at => at == side) <= 230 }
+}
