@@ -1,6 +1,6 @@
 // When storms come, and what their waves do to a strip and its ward.
 import random
-import ./shore { Homes, PlotIndex, SeaLevel, Strip, plot_count }
+import ./shore { Homes, Plot, PlotIndex, SeaLevel, Strip, plot_count }
 import ./waves { Height, Swell }
 
 pub const great_storm_interval = 10
@@ -27,19 +27,46 @@ pub fn great_storm(year: Int, sea: SeaLevel) -> Swell {
 
 // Great storms keep to a calendar that the player knows. Lesser ones come without warning.
 pub fn storm_of(year: Int, sea: SeaLevel, edit rng: random.Rng) -> Swell? {
+  claim if 1 <= year <= 5 { result is none }
+  claim if year % 10 == 0 { result == great_storm(year, sea) }
+  claim if result is some(swell) { swell.is_surge and swell.water > sea + 1000 }
+
   if is_great_year(year) { return great_storm(year, sea) }
   if year <= quiet_years or rng.below(10) >= 3 { return none }
   surge(rng.between(800, 1200) + 20 * year, rng.between(200, 500), sea)
 }
 
+// A home goes for each 6 cm, or part of it, that the wave is over 0.40 m.
+pub spec fn is_toll(lost: Int, wave: Int, homes: Int) -> Bool {
+  0 <= lost <= homes
+    and (lost == 0 or wave > 400 + 60 * (lost - 1))
+    and (lost == homes or wave <= 400 + 60 * lost)
+}
+
 pub fn homes_taken(wave: Height, homes: Homes) -> Homes {
+  claim is_toll(result, wave, homes)
   claim result <= homes
   claim (result > 0) == (wave > safe_wave and homes > 0)
 
   min(max(wave - safe_wave, 0).ceil_div(wave_per_home), homes)
 }
 
+// A plot loses its fence and any trees under three years old if the wave up its path is over 1.20
+// m.
+pub spec fn battered_plot(strip: Strip, at: PlotIndex, swell: Swell) -> Plot {
+  plot = strip.plots[at]
+  if waves.on_plot(strip, at, swell) <= 1200 { return plot }
+  is_anchored = plot.stand is some(stand) and stand.age >= 3
+  Plot { ..plot, fence_years: 0, stand: if is_anchored { plot.stand } else { none } }
+}
+
 pub fn strike(edit strip: Strip, swell: Swell) -> Landfall {
+  claim every at in 0..plot_count { strip.plots[at] == battered_plot(old strip, at, swell) }
+  claim every at in 0..plot_count {
+    result.wrecked.has(at) == (strip.plots[at] != (old strip).plots[at])
+  }
+
+  claim is_toll(result.homes_lost, result.wave, (old strip).homes)
   claim result.wave == waves.across((old strip).plots, swell)
   claim strip.homes == (old strip).homes - result.homes_lost
   claim if result.wave <= safe_wave { strip.homes == (old strip).homes }

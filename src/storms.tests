@@ -34,3 +34,23 @@ test "the first years are quiet, and every tenth has a great storm" (seed: u32) 
   expect storm_of(10, 100, edit rng) == Swell { height: 1650, water: 1650, is_surge: true }
   expect storm_of(30, 500, edit rng) == Swell { height: 2550, water: 2350, is_surge: true }
 }
+
+test "three years in ten have a lesser storm, which is smaller than the next great one" {
+  var rng = random.new(1), count = 0
+  year = each(6, 19, 29)
+  great = great_storm(next_great_year(year), 0)
+  for _ in 0..1000 {
+    swell = storm_of(year, 0, edit rng) else continue
+    expect swell.height < great.height and swell.water < great.water
+    count += 1
+  }
+
+  expect 260 <= count <= 340
+}
+
+test next_great_year {
+  1  => 10
+  10 => 10
+  11 => 20
+  30 => 30
+}
