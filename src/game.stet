@@ -2,7 +2,7 @@
 import random
 import ./forest
 import ./mud
-import ./shore { PlotIndex, SeaLevel, Shore, Strip, StripIndex, strip_count }
+import ./shore { Plot, PlotIndex, SeaLevel, Shore, Strip, StripIndex, plot_count, strip_count }
 import ./storms { Landfall }
 import ./waves { Swell }
 import ./works { Job, Refusal }
@@ -92,7 +92,48 @@ pub fn Game.order(edit self, job: Job, index: StripIndex, at: PlotIndex) -> Rece
   Receipt { cost, wood_cut }
 }
 
+// A strip as the year's storm finds it: what stood there when the year began, on the new ground.
+pub spec fn after_mud(start: Strip, end: Strip) -> Strip {
+  claim result.homes == start.homes
+  claim every at in 0..plot_count {
+    result.plots[at] == Plot { ..start.plots[at], ground: end.plots[at].ground }
+  }
+
+  var strip = start
+  for at in 0..plot_count { strip.plots[at].ground = end.plots[at].ground }
+  strip
+}
+
+// A ward meets what's left of the storm after its own strip, and loses homes to nothing else.
+pub spec fn ward_pays_for_its_wave(
+  strip: Strip,
+  homes_left: Int,
+  index: StripIndex,
+  storm: Storm?,
+) -> Bool {
+  some(struck) = storm else return homes_left == strip.homes
+  landfall = struck.landfalls[index]
+  landfall.wave == waves.across(strip.plots, struck.swell)
+    and storms.is_toll(landfall.homes_lost, landfall.wave, strip.homes)
+    and homes_left == strip.homes - landfall.homes_lost
+}
+
+// A strip as its seedlings are judged: without whatever the storm tore out.
+pub spec fn after_storm(strip: Strip, storm: Storm?) -> Strip {
+  some(struck) = storm else return strip
+  storms.battered(strip, struck.swell)
+}
+
 fn strike_all(edit coast: Shore, swell: Swell) -> Storm {
+  claim coast.sea == old coast.sea and result.swell == swell
+  claim every index in 0..strip_count {
+    coast.strips[index] == storms.battered((old coast).strips[index], swell)
+  }
+
+  claim every index in 0..strip_count {
+    ward_pays_for_its_wave((old coast).strips[index], coast.strips[index].homes, index, result)
+  }
+
   claim mud.volume(coast) == mud.volume(old coast)
 
   // Each ward meets what's left of the waves after its own strip, whatever grows on the others.
@@ -118,6 +159,10 @@ fn strike_all(edit coast: Shore, swell: Swell) -> Storm {
 fn wear(edit strip: Strip, year: Years) {
   claim mud.strip_volume(strip) == mud.strip_volume(old strip)
   claim strip.homes == (old strip).homes
+  claim every at in 0..plot_count {
+    strip.plots[at].ground == (old strip).plots[at].ground
+      and strip.plots[at].stand == (old strip).plots[at].stand
+  }
 
   for edit plot in strip.plots { plot.fence_years = max(plot.fence_years - 1, 0) }
   if year % silting_interval == 0 and strip.plots.find_where(plot => plot.has_creek) is some(head) {
@@ -125,16 +170,63 @@ fn wear(edit strip: Strip, year: Years) {
   }
 }
 
+// No more settles than there was. Each plot gets its share, and each strip is credited with its
+// own.
+pub spec fn mud_is_shared(start: Shore, end: Shore, budget: mud.Budget) -> Bool {
+  flooded = Shore { ..start, sea: end.sea }
+  budget.scoured == mud.scoured_from(flooded)
+    and budget.to_sea >= 0
+    and budget.settled.sum() + budget.to_sea == budget.river + budget.scoured
+    and every index in 0..strip_count {
+      washed = mud.scoured_strip(start.strips[index], end.sea)
+      budget.settled[index] == mud.strip_volume(end.strips[index]) - mud.strip_volume(washed)
+        and every at in 0..plot_count {
+          end.strips[index].plots[at].ground == mud.new_ground(flooded, budget.river, index, at)
+        }
+    }
+}
+
+// Seedlings are judged on the year's new ground and sea, before any creek silts up.
+pub spec fn seedlings_keep_to_range(start: Strip, end: Strip, sea: SeaLevel) -> Bool {
+  every at in 0..plot_count {
+    forest.establishes_in_range(after_mud(start, end), end, at, sea)
+  }
+}
+
+// Their waves come up the strip as the storm left it, before any fence rots.
+pub spec fn forest_has_grown(start: Strip, end: Strip, sea: SeaLevel, storm: Storm?) -> Bool {
+  judged = after_storm(after_mud(start, end), storm)
+  every at in 0..plot_count { forest.may_grow_into(judged, at, sea, end.plots[at].stand) }
+}
+
 pub fn Game.advance(edit self) -> YearReport {
   require @ending() is none
+  spec start = old @coast
 
   // Over the whole year, the ground gains what the river brought, less what the ebb took away.
   claim mud.volume(@coast) == mud.volume(old @coast) + result.budget.river - result.budget.to_sea
+  claim mud_is_shared(start, @coast, result.budget)
   claim every index in 0..strip_count {
     if @coast.strips[index].homes != (old @coast).strips[index].homes {
       result.storm is some(storm) and storm.landfalls[index].wave > storms.safe_wave
     }
   }
+
+  claim every index, end in @coast.strips {
+    ward_pays_for_its_wave(after_mud(start.strips[index], end), end.homes, index, result.storm)
+  }
+
+  claim every index, end in @coast.strips {
+    seedlings_keep_to_range(start.strips[index], end, @coast.sea)
+  }
+
+  claim every index, end in @coast.strips {
+    forest_has_grown(start.strips[index], end, @coast.sea, result.storm)
+  }
+
+  claim @years_passed == old @years_passed + 1 and result.year == @years_passed
+  claim @seed == old @seed and @coast.sea == sea_after(@years_passed)
+  claim @purse.wood == old @purse.wood and @purse.labor == 6 + @coast.homes() / 10
 
   @years_passed += 1
   year = @years_passed
@@ -145,14 +237,39 @@ pub fn Game.advance(edit self) -> YearReport {
   // Each year has its own generator, so that no order can change the weather.
   var rng = random.stream(@seed, year)
   budget = mud.settle(edit @coast, rng.between(1100, 1500))
+  spec silted = @coast
 
   var storm: Storm? = none
   if storms.storm_of(year, sea, edit rng) is some(swell) { storm = strike_all(edit @coast, swell) }
+  spec struck = @coast
+  prove every index in 0..strip_count {
+    struck.strips[index] == after_storm(silted.strips[index], storm)
+  }
 
   var events = [List<forest.Event>(); strip_count]
   for index in 0..strip_count {
+    invariant every later in index..strip_count { @coast.strips[later] == struck.strips[later] }
+    invariant every done in 0..index {
+      every at in 0..plot_count {
+        forest.may_grow_into(struck.strips[done], at, sea, @coast.strips[done].plots[at].stand)
+      }
+    }
+
     events[index] = forest.grow(edit @coast.strips[index], sea, edit rng)
     wear(edit @coast.strips[index], year)
+  }
+
+  prove every index in 0..strip_count {
+    after_mud((old @coast).strips[index], @coast.strips[index]) == silted.strips[index]
+  }
+
+  prove every index in 0..strip_count {
+    every at in 0..plot_count {
+      shore.time_underwater(silted.strips[index], at, sea)
+        == shore.time_underwater(struck.strips[index], at, sea)
+    }
+  } by {
+    shore.only_ground_and_creeks_set_flooding(silted.strips[index], struck.strips[index], sea)
   }
 
   @purse.labor = yearly_labor(@coast)

@@ -76,6 +76,15 @@ pub spec fn time_underwater(strip: Strip, at: PlotIndex, sea: SeaLevel) -> Int {
   min(if plot.has_creek or from_tide == 0 { from_tide } else { from_tide + from_pond }, 100)
 }
 
+// Trees and fences don't change how long a plot is underwater.
+pub proof fn only_ground_and_creeks_set_flooding(a: Strip, b: Strip, sea: SeaLevel) {
+  require every at in 0..plot_count {
+    a.plots[at].ground == b.plots[at].ground and a.plots[at].has_creek == b.plots[at].has_creek
+  }
+
+  claim every at in 0..plot_count { time_underwater(a, at, sea) == time_underwater(b, at, sea) }
+}
+
 // The share of time that a plot is underwater. Higher ground to seaward holds back the ebb, by one
 // point for each centimeter, unless a creek drains the plot.
 pub fn Strip.flooding(self, at: PlotIndex, sea: SeaLevel) -> Percent {

@@ -60,8 +60,18 @@ pub spec fn battered_plot(strip: Strip, at: PlotIndex, swell: Swell) -> Plot {
   Plot { ..plot, fence_years: 0, stand: if is_anchored { plot.stand } else { none } }
 }
 
+pub spec fn battered(strip: Strip, swell: Swell) -> Strip {
+  claim result.homes == strip.homes - homes_taken(waves.across(strip.plots, swell), strip.homes)
+  claim every at in 0..plot_count { result.plots[at] == battered_plot(strip, at, swell) }
+
+  var after = strip
+  for at in 0..plot_count { after.plots[at] = battered_plot(strip, at, swell) }
+  after.homes -= homes_taken(waves.across(strip.plots, swell), strip.homes)
+  after
+}
+
 pub fn strike(edit strip: Strip, swell: Swell) -> Landfall {
-  claim every at in 0..plot_count { strip.plots[at] == battered_plot(old strip, at, swell) }
+  claim strip == battered(old strip, swell)
   claim every at in 0..plot_count {
     result.wrecked.has(at) == (strip.plots[at] != (old strip).plots[at])
   }
