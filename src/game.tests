@@ -1,5 +1,5 @@
 import ./model
-import ./players { Style, play }
+import ./players { Style, give_orders, play }
 import ./samples { flat_strip }
 
 test sea_after {
@@ -137,4 +137,109 @@ test "whatever is ordered, mud adds up and seedlings keep to their ranges" (
 
 fn total_ground(coast: Shore) -> Int {
   coast.strips.sum(strip => strip.plots.sum(plot => plot.ground))
+}
+
+// The strip on which the year's trees were judged, from how it began and ended.
+fn as_judged(start: Strip, end: Strip, swell: Swell?) -> Strip {
+  var silted = copy start
+  for at, edit plot in silted.plots { plot.ground = end.plots[at].ground }
+  storm = swell else return silted
+
+  var judged = copy silted
+  for at, edit plot in judged.plots {
+    if model.wave(silted, at, storm) <= 1200 { continue }
+    plot.fence_years = 0
+    if (plot.stand?.age else 0) < 3 { plot.stand = none }
+  }
+
+  judged
+}
+
+fn expected_fate(judged: Strip, end: Strip, at: Int, sea: Int) -> forest.Fate? {
+  some(stand) = judged.plots[at].stand else {
+    return if end.plots[at].stand is none { none } else { :self_sown }
+  }
+
+  flooding = model.flooding(judged, at, sea)
+  if model.suits(stand.species, flooding) {
+    if stand.age > 0 { return none }
+    return if model.everyday_wave(judged, at, sea) > 250 { :washed_out } else { :established }
+  }
+
+  is_wet = List.filled_by(flooding, drier => drier).any(drier => model.suits(stand.species, drier))
+  if stand.age == 0 {
+    return if is_wet { :too_wet } else { :too_dry }
+  }
+
+  if end.plots[at].stand is none {
+    return if is_wet { :drowned } else { :dried_out }
+  }
+
+  if is_wet { :drowning } else { :drying }
+}
+
+// Generated orders are mostly refused, so a careful player keeps the shore busy.
+test "each year's report tells what happened on each plot" (
+  seed: u32,
+  stray: List<(Job, StripIndex, PlotIndex)>,
+) {
+  var game = Game.new(seed)
+  while game.ending() is none {
+    if stray.get(game.years_passed) is some((job, index, at)) {
+      _ = game.order(job, index, at) catch _ {}
+    }
+
+    give_orders(edit game, Style {})
+    start = game.coast
+    report = game.advance()
+    expect report.sea_rise == game.coast.sea - start.sea
+    expect 1100 <= report.budget.river <= 1500
+
+    for index, end in game.coast.strips {
+      judged = as_judged(start.strips[index], end, report.storm?.swell)
+      var events = List<forest.Event>()
+      for at in 0..20 {
+        if expected_fate(judged, end, at, game.coast.sea) is some(fate) {
+          events.push(forest.Event { at, fate })
+        }
+
+        expect end.plots[at].fence_years == max(judged.plots[at].fence_years - 1, 0)
+      }
+
+      expect report.events[index] == events
+      creek = judged.plots.count(plot => plot.has_creek)
+      silted = if report.year % 3 == 0 { 1 } else { 0 }
+      expect end.plots.map(plot => plot.has_creek)
+        == List.filled_by(20, at => at >= 20 - creek + silted)
+
+      some(storm) = report.storm else continue
+      torn = List
+        .filled_by(20, at => at)
+        .filter(
+          at => judged.plots[at]
+            != Plot { ..start.strips[index].plots[at], ground: end.plots[at].ground }
+        )
+      expect storm.landfalls[index].wrecked.map(at => Int(at)) == torn
+    }
+  }
+}
+
+test "the river and the storms differ from year to year, and from seed to seed" {
+  var weather = Set<List<Int>>(), storm_years = Set<List<Int>>()
+  for seed in 0..4 {
+    var game = Game.new(u32(seed)), rivers = List<Int>(), stormy = List<Int>()
+    while game.ending() is none {
+      give_orders(edit game, Style {})
+      report = game.advance()
+      rivers.push(report.budget.river)
+      if report.storm is not none { stormy.push(report.year) }
+    }
+
+    expect Set.of(rivers).size > 20
+    expect stormy[0] > 5 and [10, 20, 30].all(year => stormy.has(year))
+    weather.add(rivers)
+    storm_years.add(stormy)
+  }
+
+  expect weather.size == 4 and storm_years.size == 4
 }

@@ -67,16 +67,20 @@ fn each_plot(visit: fn(StripIndex, PlotIndex)) {
   }
 }
 
+pub fn give_orders(edit state: Game, style: Style) {
+  each_plot((index, at) => cut(edit state, style, index, at))
+  if style.creeks { each_plot((index, at) => drain(edit state, index, at)) }
+  if style.plants {
+    each_plot((index, at) => plant(edit state, style, index, at))
+  }
+
+  if style.fences { each_plot((index, at) => raise_flat(edit state, index, at)) }
+}
+
 pub fn play(seed: u32, style: Style) -> Game {
   var state = Game.new(seed)
   while state.ending() is none {
-    each_plot((index, at) => cut(edit state, style, index, at))
-    if style.creeks { each_plot((index, at) => drain(edit state, index, at)) }
-    if style.plants {
-      each_plot((index, at) => plant(edit state, style, index, at))
-    }
-
-    if style.fences { each_plot((index, at) => raise_flat(edit state, index, at)) }
+    give_orders(edit state, style)
     _ = state.advance()
   }
 
