@@ -75,8 +75,27 @@ pub fn Game.order(edit self, job: Job, index: StripIndex, at: PlotIndex) -> Rece
   }
 
   claim if @purse.wood < old @purse.wood { @purse.labor == 0 }
+  claim if succeeds and job is not :cut { result.wood_cut == 0 }
   claim mud.volume(@coast) == mud.volume(old @coast)
   claim @coast.homes() == (old @coast).homes()
+
+  // What's paid for is done, where it was ordered, and nothing else changes.
+  claim if succeeds {
+    every near, plot in strip.plots {
+      @coast.strips[index].plots[near] == works.worked(plot, near, job, at)
+    }
+  }
+
+  claim every other in 0..strip_count {
+    other == index or @coast.strips[other] == (old @coast).strips[other]
+  }
+
+  claim @seed == old @seed and @years_passed == old @years_passed and @coast.sea == old @coast.sea
+
+  // No order gives a plot roots.
+  claim every near, plot in @coast.strips[index].plots {
+    if plot.has_roots() { plot.stand == strip.plots[near].stand }
+  }
 
   if works.refusal(job, @coast.strips[index], at, @coast.sea) is some(reason) { fail reason }
   cost = works.cost(job, @coast.strips[index], at)

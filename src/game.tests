@@ -243,3 +243,21 @@ test "the river and the storms differ from year to year, and from seed to seed" 
 
   expect weather.size == 4 and storm_years.size == 4
 }
+
+test "a job is charged its price, and a cut pays its timber" {
+  var game = Game.new(1)
+  expect game.order(:plant(:red), 2, 3) == Receipt { cost: 2, wood_cut: 0 }
+  expect game.order(:fence, 2, 3) == Receipt { cost: 3, wood_cut: 0 }
+  expect game.order(:cut, 1, 7) == Receipt { cost: 0, wood_cut: 3 }
+  expect game.order(:creek, 1, 4) == Receipt { cost: 6, wood_cut: 0 }
+
+  // The last day of labor and two loads of wood pay for a fence, and then one load is too little.
+  expect game.order(:fence, 0, 9) == Receipt { cost: 3, wood_cut: 0 }
+  expect game.purse == Purse { labor: 0, wood: 1 }
+  expect game.order(:plant(:red), 2, 4) fails :cannot_pay
+
+  // Seedlings yield nothing, and an old fence costs as much as a new one.
+  expect game.order(:cut, 2, 3) == Receipt { cost: 0, wood_cut: 0 }
+  _ = game.advance()
+  expect game.order(:fence, 0, 9) == Receipt { cost: 3, wood_cut: 0 }
+}

@@ -1,6 +1,6 @@
 // The jobs that the village can do on a plot: what each costs, when it's refused and what it does.
 import ./forest
-import ./shore { PlotIndex, SeaLevel, Stand, Strip, plot_count }
+import ./shore { Plot, PlotIndex, SeaLevel, Stand, Strip, plot_count }
 import ./species { Species }
 
 pub const planting_cost = 2
@@ -54,9 +54,28 @@ pub fn cost(job: Job, strip: Strip, at: PlotIndex) -> Size {
 // The loads of wood that a stand yields, beyond what pays for cutting it.
 pub fn timber(stand: Stand) -> Size { stand.species.wood * stand.vigor() / 100 }
 
+// What a job at `at` makes of the plot at `index`. Only a creek reaches past its own plot.
+pub spec fn worked(plot: Plot, index: Int, job: Job, at: PlotIndex) -> Plot {
+  match job {
+    :plant(species) if index == at => Plot { ..plot, stand: Stand { species, age: 0, stress: 0 } }
+    :fence if index == at => Plot { ..plot, fence_years: 4 }
+    :creek if index >= at => Plot { ..plot, has_creek: true }
+    :cut if index == at => Plot { ..plot, stand: none }
+    else => plot
+  }
+}
+
 // Does a job that wasn't refused, and returns the wood that it yields.
 pub fn carry_out(job: Job, edit strip: Strip, at: PlotIndex) -> Size {
   claim if job is not :cut { result == 0 }
+  claim if job is :cut {
+    (old strip).plots[at].stand is some(stand) and result == timber(stand)
+  }
+
+  claim every index in 0..plot_count {
+    strip.plots[index] == worked((old strip).plots[index], index, job, at)
+  }
+
   claim strip.homes == (old strip).homes
   claim every index in 0..plot_count {
     strip.plots[index].ground == (old strip).plots[index].ground
