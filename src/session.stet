@@ -7,6 +7,7 @@ import ./manual
 import ./news
 import ./profile
 import ./shore { StripIndex }
+import ./species { Species }
 import ./survey
 import ./waves
 import ./works { Job, Refusal }
@@ -108,6 +109,17 @@ fn Session.work(edit self, job: Job, places: [Place]) -> List<Text> {
 }
 
 fn Session.is_exposed(self, place: Place) -> Bool {
+  // Seedlings in range are warned of just when they couldn't take root on today's shore.
+  spec strip = @state.coast.strips[place.strip]
+  claim every kind: Species {
+    if forest.is_in_range(kind, shore.time_underwater(strip, place.at, @state.coast.sea)) {
+      result == not forest.can_establish(kind, strip, place.at, @state.coast.sea)
+    }
+  }
+
+  // The warning's advice works: a fence there or farther out always lifts it.
+  claim if any plot in strip.plots[place.at..] { plot.fence_years > 0 } { not result }
+
   wave = waves.on_plot(@state.coast.strips[place.strip], place.at, waves.everyday(@state.coast.sea))
   wave > forest.seedling_wave_limit
 }

@@ -1,4 +1,5 @@
 import ./model
+import ./players { Style, give_orders }
 
 // Types these lines into a new game, and returns the answer to the last without its status line.
 fn answer(typed: [Str]) -> Text {
@@ -84,5 +85,42 @@ test "the mud line gives each strip what settled on its own ground" (seed: u32) 
     to_sea = river + lifted.sum() - settled.sum()
     shares = "{settled[0]} on A + {settled[1]} on B + {settled[2]} on C + {to_sea} to sea"
     expect line == "Mud: {river} river + {lifted.sum()} scoured = {shares}"
+  }
+}
+
+test "the warning follows the strip that was planted, and comes true" {
+  fenced = each("A", "B", "C")
+  var sitting = Session.new(1)
+  _ = sitting.respond("fence {fenced}14")
+  plots: [Str] = ["A12", "B12", "C11"]
+  rough = plots.filter(plot => not plot.starts_with(fenced)).join(" ")
+  expect sitting.respond("plant apple {plots.join(" ")}")[1]
+    == "Waves will wash out {rough}, unless you fence there or farther out."
+  expect sitting.respond("next").has("Seedlings washed out by everyday waves: {rough}")
+}
+
+test "only planting is warned of" {
+  expect answer([each("creek A12", "cut B8")]).lines().size == 1
+}
+
+test "in any year, planting is warned of just where the model finds rough water" {
+  var state = Game.new(u32(each(0..3)))
+  while state.ending() is none {
+    for index, strip in state.coast.strips {
+      for at in 0..20 {
+        flooding = model.flooding(strip, at, state.coast.sea)
+        kind = Species.all.first_where(kind => model.suits(kind, flooding)) else continue
+        if strip.plots[at].stand is not none { continue }
+
+        var sitting = Session { state, year_starts: [state] }
+        lines = sitting.work(:plant(kind), [Place { strip: index, at }])
+        expect lines[0].starts_with("Planted")
+        is_warned = lines.any(line => line.starts_with("Waves will wash out"))
+        expect is_warned == (model.everyday_wave(strip, at, state.coast.sea) > 250)
+      }
+    }
+
+    give_orders(edit state, Style {})
+    _ = state.advance()
   }
 }
