@@ -28,3 +28,11 @@ test "a profile shows the ground, the trees, the works and the flooding" {
 test "any strip fits in 80 columns" (strip: Strip, sea: SeaLevel) {
   expect draw(strip, 0, sea).all(line => line.char_count() <= 80)
 }
+
+test meters {
+  0    => "0.00"
+  404  => "0.40"
+  406  => "0.41"
+  -250 => "-0.25"
+  2550 => "2.55"
+}

@@ -29,6 +29,11 @@ fn describe(plot: Plot) -> Text {
 
 // The coming great storm, at today's sea level.
 fn trial_storm(state: Game) -> waves.Swell {
+  spec year = state.years_passed + 1
+  claim if year <= 10 { result == storms.great_storm(10, state.coast.sea) }
+  claim if 10 < year <= 20 { result == storms.great_storm(20, state.coast.sea) }
+  claim if 20 < year <= 30 { result == storms.great_storm(30, state.coast.sea) }
+
   storms.great_storm(storms.next_great_year(state.year()), state.coast.sea)
 }
 

@@ -1,3 +1,7 @@
+import ./model
+import ./players { Style, give_orders }
+import ./species { Species }
+
 test "a survey lists what's on each plot" {
   var state = Game.new(1)
   _ = state.order(:fence, 1, 7)
@@ -22,4 +26,79 @@ test "a forecast tries the coming great storm on each ward" {
       Ward C: 0.80 m waves, 7 of 20 homes at risk
     Homes stand waves up to 0.40 m. The sea will be higher by then.
     """
+}
+
+// Looks at a well-played game in each of its years, after the orders are given.
+fn each_year(seed: u32, check: fn(Game)) {
+  var state = Game.new(seed)
+  while state.ending() is none {
+    give_orders(edit state, Style {})
+    check(state)
+    _ = state.advance()
+  }
+}
+
+// The year of the coming great storm, its waves, and its surge above mean sea.
+table coming_storm(years_passed: Int) -> (Int, Int, Int) {
+  0..=9   => (10, 1650, 1550)
+  10..=19 => (20, 2100, 1700)
+  else    => (30, 2550, 1850)
+}
+
+fn coming_swell(state: Game) -> waves.Swell {
+  (_, height, surge) = coming_storm(state.years_passed)
+  waves.Swell { height, water: state.coast.sea + surge, is_surge: true }
+}
+
+test "each year's forecast is of the coming great storm, on that year's sea" {
+  each_year(u32(each(0..3)), state => {
+    (year, height, _) = coming_storm(state.years_passed)
+    lines = forecast(state)
+    expect lines[0]
+      == "If year {year}'s great storm, with {meters(height)} m waves, met today's shore:"
+    for index, name in ["A", "B", "C"] {
+      strip = state.coast.strips[index]
+      wave = model.wave(strip, -1, coming_swell(state))
+      lost = ((wave - 400 + 59) / 60).clamp(0, strip.homes)
+      expect lines[index + 1]
+        == "  Ward {name}: {meters(wave)} m waves, {lost} of {strip.homes} homes at risk"
+    }
+  })
+}
+
+// A survey's row as far as its last column, with single spaces.
+fn model_row(state: Game, index: StripIndex, at: Int) -> Text {
+  strip = state.coast.strips[index]
+  sea = state.coast.sea
+  var drained = copy strip
+  drained.plots[at].has_creek = true
+  flooding = model.flooding(strip, at, sea)
+  columns: [Text] = [
+    "{["A", "B", "C"][index]}{at + 1}",
+    meters(strip.plots[at].ground),
+    if flooding > model.flooding(drained, at, sea) { "{flooding}%*" } else { "{flooding}%" },
+    Species.all
+      .filter(kind => model.suits(kind, flooding))
+      .map(kind => "{kind.name[..1]}")
+      .join(""),
+    if model.everyday_wave(strip, at, sea) > 250 { "rough" } else { "calm" },
+    meters(model.wave(strip, at, coming_swell(state))),
+  ]
+
+  columns.filter(column => not column.is_empty()).join(" ")
+}
+
+test "each year's survey has the model's numbers for every plot" {
+  each_year(u32(each(0..3)), state => {
+    for index in 0..3 {
+      for at, row in of_strip(state, index)[1..] {
+        expect row.first_bytes(39).words().list().join(" ") == model_row(state, index, at)
+      }
+    }
+  })
+}
+
+test describe {
+  Plot { ground: 0 } => ""
+  Plot { ground: 0, stand: shore.Stand { species: :cedar, age: 9, stress: 2 }, fence_years: 1 } => "cedar 9y, 4 wood, ailing 2/3, fence 1y"
 }
