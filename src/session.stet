@@ -14,6 +14,8 @@ import ./works { Job, Refusal }
 
 // `year_starts` has the game as it stood when each year began, up to this one.
 pub type Session { state: Game, year_starts: List<Game>, has_quit: Bool = false }
+  claim @year_starts.size == @state.years_passed + 1
+  claim every year, start in @year_starts { start.years_passed == year }
 
 pub fn Session.new(seed: u32) -> Session {
   state = Game.new(seed)
@@ -42,6 +44,14 @@ pub fn Session.respond(edit self, line: Str) -> List<Text> {
 }
 
 fn Session.run(edit self, command: Command) -> List<Text> {
+  // Undo goes back to the start of the year, which only `next` moves.
+  claim if command is :undo { @state == (old @year_starts)[old @state.years_passed] }
+  claim if command is not :next(_) { @year_starts == old @year_starts }
+  claim if command is :next(years) and years > 0 { @year_starts[@state.years_passed] == @state }
+
+  // Looking changes nothing.
+  claim if command is not :work(_, _) | :next(_) | :undo { @state == old @state }
+
   match command {
     :work(job, places) => @work(job, places)
     :next(years) => @pass_years(years)

@@ -104,15 +104,16 @@ test "only planting is warned of" {
 }
 
 test "in any year, planting is warned of just where the model finds rough water" {
-  var state = Game.new(u32(each(0..3)))
-  while state.ending() is none {
+  var played = Session.new(u32(each(0..3)))
+  while not played.is_over() {
+    state = played.state
     for index, strip in state.coast.strips {
       for at in 0..20 {
         flooding = model.flooding(strip, at, state.coast.sea)
         kind = Species.all.first_where(kind => model.suits(kind, flooding)) else continue
         if strip.plots[at].stand is not none { continue }
 
-        var sitting = Session { state, year_starts: [state] }
+        var sitting = copy played
         lines = sitting.work(:plant(kind), [Place { strip: index, at }])
         expect lines[0].starts_with("Planted")
         is_warned = lines.any(line => line.starts_with("Waves will wash out"))
@@ -120,7 +121,74 @@ test "in any year, planting is warned of just where the model finds rough water"
       }
     }
 
-    give_orders(edit state, Style {})
-    _ = state.advance()
+    give_orders(edit played.state, Style {})
+    _ = played.respond("next")
   }
+}
+
+type Order = (Job, Place)
+
+fn give(edit sitting: Session, orders: [Order]) {
+  for (job, place) in orders { _ = sitting.run(:work(job, [place])) }
+}
+
+test "orders that are undone leave no trace, in any year" (seed: u32, regretted: List<Order>) {
+  var steady = Session.new(seed), fickle = Session.new(seed)
+  while not steady.is_over() {
+    for line in ["cut ABC1-20", "creek B1", "fence ABC6"] { _ = fickle.respond(line) }
+    give(edit fickle, regretted)
+    _ = fickle.respond("undo")
+    expect fickle == steady
+
+    give_orders(edit steady.state, Style {})
+    give_orders(edit fickle.state, Style {})
+    expect fickle.respond("next") == steady.respond("next")
+  }
+}
+
+test "undo after several years at once goes back only to the last" {
+  var sitting = Session.new(1)
+  for line in ["fence A9", "next 3"] { _ = sitting.respond(line) }
+  before = copy sitting
+  for line in ["cut A1-3", "undo"] { _ = sitting.respond(line) }
+  expect sitting == before and sitting.state.year() == 4
+}
+
+test "looking, mistakes and refused orders change nothing" {
+  var sitting = Session.new(1)
+  for line in ["next 2", "fence A9"] { _ = sitting.respond(line) }
+  before = copy sitting
+  _ = sitting.respond(
+    each(
+      "look",
+      "survey",
+      "storm",
+      "history",
+      "rules",
+      "help",
+      "",
+      "dance",
+      "next 0",
+      "fence A10 D1",
+      "fence A9 C20",
+      "plant cedar C15",
+      "cut C20",
+      "creek A1 x",
+    )
+  )
+  expect sitting == before
+}
+
+test "an order for several plots is each plot's order in turn" (
+  seed: u32,
+  job: Job,
+  places: List<Place>,
+) {
+  var together = Session.new(seed), in_turn = Game.new(seed)
+  _ = together.run(:work(job, places))
+  for place in places {
+    _ = in_turn.order(job, place.strip, place.at) catch _ {}
+  }
+
+  expect together.state == in_turn
 }
