@@ -294,3 +294,25 @@ pub fn Game.advance(edit self) -> YearReport {
   @purse.labor = yearly_labor(@coast)
   YearReport { year, sea_rise, budget, storm, events }
 }
+
+// `advance` as a value, for claims about several years. It's none once the game has ended.
+pub fn a_year_on(state: Game) -> Game? {
+  if state.ending() is not none { return none }
+  var later = state
+  _ = later.advance()
+  later
+}
+
+// The game after this many years with no orders, or as it ends if that comes first.
+pub spec fn years_on(state: Game, years: Int) -> Game {
+  if years <= 0 { return state }
+  earlier = years_on(state, years - 1)
+  a_year_on(earlier) else earlier
+}
+
+// So `next 3` is three of `next`, or `next 2` and then `next`.
+pub proof fn years_add_up(state: Game, first: Int, then: Int) {
+  require first >= 0, then >= 0
+
+  claim years_on(years_on(state, first), then) == years_on(state, first + then)
+}

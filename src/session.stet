@@ -44,10 +44,23 @@ pub fn Session.respond(edit self, line: Str) -> List<Text> {
 }
 
 fn Session.run(edit self, command: Command) -> List<Text> {
+  require not @is_over()
+
   // Undo goes back to the start of the year, which only `next` moves.
   claim if command is :undo { @state == (old @year_starts)[old @state.years_passed] }
   claim if command is not :next(_) { @year_starts == old @year_starts }
   claim if command is :next(years) and years > 0 { @year_starts[@state.years_passed] == @state }
+
+  // `next` runs the years one by one, and keeps the start of each.
+  claim if command is :next(years) { @state == game.years_on(old @state, years) }
+  claim every year, start in @year_starts {
+    start
+      == if year <= old @state.years_passed {
+        (old @year_starts)[year]
+      } else {
+        game.years_on(old @state, year - old @state.years_passed)
+      }
+  }
 
   // Looking changes nothing.
   claim if command is not :work(_, _) | :next(_) | :undo { @state == old @state }

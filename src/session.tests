@@ -192,3 +192,30 @@ test "an order for several plots is each plot's order in turn" (
 
   expect together.state == in_turn
 }
+
+fn news_in(lines: [Text]) -> List<Text> {
+  start = lines.find_where(line => line.starts_with("== Year")) else panic("no news")
+  lines[start..].filter(line => not line.starts_with("[Year"))
+}
+
+test "several years at once are so many single years, in the game and in the news" (
+  seed: u32,
+  orders: List<Order>,
+) {
+  var at_once = Session.new(seed)
+  give(edit at_once, orders)
+  var one_by_one = copy at_once
+  years = each(3, 7, 30)
+  while not at_once.is_over() {
+    lines = at_once.respond("next {years}")
+    var stories = List<Text>()
+    for _ in 0..years {
+      if one_by_one.is_over() { break }
+      stories.append(news_in(one_by_one.respond("next")))
+    }
+
+    expect at_once == one_by_one
+    expect news_in(lines) == stories
+    expect lines.starts_with(one_by_one.profiles([0, 1, 2]))
+  }
+}
