@@ -26,3 +26,26 @@ test "nothing is read after quit" with scenarios {
     expect run.exit_code == 0 and run.stdout.ends_with("You leave the shore to the tide.\n")
   })
 }
+
+test "a game with no seed is a new one, and the seed in its title replays it" with scenarios {
+  with_game(() => {
+    orders = "plant red C3-5\nnext 8\n"
+    first = run_command("", input: orders)
+    (_, some(rest)) = first.stdout.lines()[0].cut_text("(seed ") else panic("no seed in the title")
+    expect run_command("--seed {rest.trim_suffix(")")}", input: orders) == first
+    expect run_command("", input: orders).stdout != first.stdout
+  })
+}
+
+test "every line is answered and printed, until the game is lost" with scenarios {
+  with_game(() => {
+    var sitting = Session.new(7)
+    typed: [Str] = ["help", "", "fence C8", "dance", "undo", "next 30"]
+    var lines = sitting.opening()
+    for line in typed { lines.append(sitting.respond(line)) }
+
+    run = run_command("--seed 7", input: typed.join("\r\n") + "\nnext\n")
+    expect run.exit_code == 0 and run.stderr == ""
+    expect run.stdout == lines.join("\n") + "\n" and run.stdout.ends_with("You lose.\n")
+  })
+}

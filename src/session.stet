@@ -17,19 +17,21 @@ pub type Session { state: Game, year_starts: List<Game>, has_quit: Bool = false 
   claim @year_starts.size == @state.years_passed + 1
   claim every year, start in @year_starts { start.years_passed == year }
 
-pub fn Session.new(seed: u32) -> Session {
+// A session has no way to the clock or to fresh random numbers, so a seed and the same orders
+// always give the same game.
+pub fn Session.new(seed: u32) -> Session uses nothing {
   state = Game.new(seed)
   Session { state, year_starts: [state] }
 }
 
 pub fn Session.is_over(self) -> Bool { @has_quit or @state.ending() is not none }
 
-pub fn Session.opening(self) -> List<Text> {
+pub fn Session.opening(self) -> List<Text> uses nothing {
   [manual.title(@state.seed)] + @profiles([0, 1, 2]) + [manual.introduction(), news.status(@state)]
 }
 
 // Every answer ends with the status line, which is the prompt, until the game is over.
-pub fn Session.respond(edit self, line: Str) -> List<Text> {
+pub fn Session.respond(edit self, line: Str) -> List<Text> uses nothing {
   require not @is_over()
 
   var lines = List<Text>()
