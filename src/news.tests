@@ -1,4 +1,5 @@
 import ./forest { Event }
+import ./players { Style, give_orders, play }
 import ./storms { Landfall }
 import ./waves { Swell }
 
@@ -34,3 +35,46 @@ test "a year's news has the mud, the storm and the forest" {
 
 expect status(Game.new(1))
   == "[Year 1 of 30 | labor 12 | wood 0 | homes 60 | great storm in 9 years]"
+
+test "the status line follows the purse and counts down to each great storm" {
+  var state = Game.new(1), dues = List<Text>()
+  while state.ending() is none {
+    give_orders(edit state, Style {})
+    (start, some(due)) = status(state).cut_text(" | great storm ") else panic("no storm")
+    means = "labor {state.purse.labor} | wood {state.purse.wood} | homes {state.coast.homes()}"
+    expect start == "[Year {dues.size + 1} of 30 | {means}"
+    dues.push(due)
+    _ = state.advance()
+  }
+
+  decade = List.filled_by(8, passed => "in {9 - passed} years]") + ["next year]", "THIS YEAR]"]
+  expect dues == decade + decade + decade
+}
+
+fn last_words(seed: u32, style: Style) -> Text {
+  state = play(seed, style)
+  verdict(state, state.ending() else panic("the game isn't over"))
+}
+
+test "each ending has its own verdict" {
+  expect last_words(0, Style {}) == "The sea rose 0.53 m, and 56 of 60 homes still stand. You win."
+  expect last_words(3, Style {})
+    == "The sea rose 0.53 m, and not one home was lost. You win, and perfectly."
+  expect last_words(1, Style { plants: false })
+    == "Only 35 of 60 homes stand. In year 10 the village moves inland. You lose."
+}
+
+test "a storm in any other year is a lesser one" {
+  calm = Landfall { wave: 200, homes_lost: 0, wrecked: [] }
+  storm = Storm {
+    swell: Swell { height: 1100, water: 1400, is_surge: true },
+    landfalls: [Landfall { wave: 510, homes_lost: 2, wrecked: [] }, calm, calm],
+  }
+
+  expect storm_lines(storm, each(9, 11, 15)) == [
+    "A STORM comes in with 1.10 m waves.",
+    "  Ward A: 0.51 m waves, 2 homes LOST",
+    "  Ward B: 0.20 m waves, no homes lost",
+    "  Ward C: 0.20 m waves, no homes lost",
+  ]
+}
