@@ -15,3 +15,10 @@ test "each year gets a line" {
     "   1  Cr~~~~~~~~~~~~~~~~~~  ~~!~~~~~~~~~~~~~~~~~  ~~~~~~~~~~~~~~~~~~~#     51",
   ]
 }
+
+test "a pond that's too wet for trees is drawn as water" {
+  var coast = flat_shore(0)
+  coast.strips[0].plots[2].ground = 110
+  coast.strips[1].plots[2].ground = 100
+  expect draw([coast])[1].starts_with("   0  ~~..................  ....................")
+}

@@ -12,6 +12,16 @@ expect parse("n 30") == :next(30)
 expect parse("look") == :look([0, 1, 2])
 expect parse("look c a") == :look([2, 0])
 
+test "each command is known by its word, and by any short form" {
+  expect parse(each("fence", "f") + " a1") == :work(:fence, [place(0, 1)])
+  expect parse("plant " + each("apple", "a") + " a1") == :work(:plant(:apple), [place(0, 1)])
+  expect parse("creek a1") == :work(:creek, [place(0, 1)])
+  expect parse(each("survey", "s") + " b") == :survey([1])
+  expect parse("l b") == :look([1]) and parse("next 1") == :next(1)
+  expect parse("storm") == :storm and parse("history") == :history and parse("undo") == :undo
+  expect parse("rules") == :rules and parse(each("help", "?")) == :help and parse("quit") == :quit
+}
+
 test "each mistake gets its own advice" {
   expect parse("dance") fails :unknown_command
   expect parse(each("plant", "plant oak a1", "plant a1")) fails :no_species

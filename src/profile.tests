@@ -36,3 +36,20 @@ test meters {
   -250 => "-0.25"
   2550 => "2.55"
 }
+
+test "a higher sea moves the water, the tide marks, the flooding and what suits" {
+  var strip = flat_strip(-600)
+  for at, ground in [1000, 700, 400, 0] { strip.plots[at].ground = ground }
+  expect draw(strip, 2, 450).join("\n") == """
+    Strip C  ⌂⌂⌂⌂⌂⌂⌂⌂⌂⌂⌂⌂⌂⌂⌂⌂⌂⌂⌂⌂  20 homes
+     1.2m | .  .  .  .  .  .  .  .  .  .  .  .  .  .  .  .  .  .  .  .  high tide
+     0.8m |▅▅▅
+     0.4m |███▇▇▇▁▁▁~~~~~~~~~~~~~~~~~~~~~~~~~~~~~~~~~~~~~~~~~~~~~~~~~~~ mean sea
+     0.0m |█████████▁▁▁~~~~~~~~~~~~~~~~~~~~~~~~~~~~~~~~~~~~~~~~~~~~~~~~
+    -0.4m |████████████~~~~~~~~~~~~~~~~~~~~~~~~~~~~~~~~~~~~~~~~~~~~~~~~
+    -0.8m |████████████▅▅▅▅▅▅▅▅▅▅▅▅▅▅▅▅▅▅▅▅▅▅▅▅▅▅▅▅▅▅▅▅▅▅▅▅▅▅▅▅▅▅▅▅▅▅▅▅
+      plot  1  2  3  4  5  6  7  8  9 10 11 12 13 14 15 16 17 18 19 20
+     wet % 22 37 52 72 -- -- -- -- -- -- -- -- -- -- -- -- -- -- -- --
+     suits  c  r  a
+    """
+}

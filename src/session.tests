@@ -219,3 +219,38 @@ test "several years at once are so many single years, in the game and in the new
     expect lines.starts_with(one_by_one.profiles([0, 1, 2]))
   }
 }
+
+test "each view shows the strips asked for, as they stand after this year's orders" {
+  var sitting = Session.new(1)
+  for _ in 0..12 {
+    give_orders(edit sitting.state, Style {})
+    _ = sitting.respond("next")
+  }
+
+  for line in ["cut ABC1-6", "fence ABC13"] { _ = sitting.respond(line) }
+  state = sitting.state
+  prompt: List<Text> = [news.status(state)]
+  for index, name in ["A", "B", "C"] {
+    drawn = profile.draw(state.coast.strips[index], index, state.coast.sea)
+    expect sitting.respond("look {name}") == [""] + drawn + [""] + prompt
+    expect sitting.respond("survey {name}") == survey.of_strip(state, index) + prompt
+  }
+
+  expect sitting.respond("storm") == survey.forecast(state) + prompt
+  expect sitting.respond("rules") == [manual.rules()] + prompt
+  expect sitting.respond("help") == [manual.help()] + prompt
+}
+
+test "a game ends with the shore as each year left it, and then the verdict" {
+  var sitting = Session.new(1), state = Game.new(1)
+  var shores: List<shore.Shore> = [state.coast]
+  while state.ending() is none {
+    _ = state.advance()
+    shores.push(state.coast)
+  }
+
+  last_words = chronicle.draw(shores) + ["", news.verdict(state, :abandoned)]
+  expect sitting.respond("next 30").last_items(last_words.size) == last_words
+}
+
+expect answer(["cut A1 A5 B8"]) == "Cut A1 A5 B8, for 17 loads of wood."

@@ -31,3 +31,10 @@ test timber {
   Stand { species: :red, age: 3 }      => 2
   Stand { species: :red }              => 0
 }
+
+test "a fence's depth goes by the day's tide, and not by a pond" {
+  var strip = flat_strip(-100)
+  strip.plots[9].ground = 400
+  expect refusal(:fence, strip, 3, 419) is none
+  expect refusal(:fence, strip, 3, 420) == :too_deep
+}
