@@ -243,6 +243,12 @@ pub fn Game.advance(edit self) -> YearReport {
     forest_has_grown(start.strips[index], end, @coast.sea, result.storm)
   }
 
+  // The great storm comes when the forecast said, on the year's new sea.
+  claim if @years_passed % 10 == 0 {
+    result.storm?.swell == storms.great_storm(@years_passed, @coast.sea)
+  }
+
+  claim if @years_passed <= 5 { result.storm is none }
   claim @years_passed == old @years_passed + 1 and result.year == @years_passed
   claim @seed == old @seed and @coast.sea == sea_after(@years_passed)
   claim @purse.wood == old @purse.wood and @purse.labor == 6 + @coast.homes() / 10
