@@ -261,3 +261,32 @@ test "a job is charged its price, and a cut pays its timber" {
   _ = game.advance()
   expect game.order(:fence, 0, 9) == Receipt { cost: 3, wood_cut: 0 }
 }
+
+// A seed is a player's only saved game, so these recorded numbers mustn't change by accident.
+test "seed 1 keeps its shore and its weather" {
+  var game = Game.new(1), river = 0, swells = List<(Int, Int, Int)>()
+  expect game.coast.sea == 0
+  expect game.coast.strips.map(strip => model.volume(strip)) == [2216, 152, -2188]
+  while game.ending() is none {
+    give_orders(edit game, Style {})
+    report = game.advance()
+    river += report.budget.river
+    if report.storm is some(storm) {
+      swells.push((report.year, storm.swell.height, storm.swell.water))
+    }
+  }
+
+  expect river == 38_485
+  expect swells == [
+    (9, 1267, 1507),
+    (10, 1650, 1675),
+    (12, 1287, 1510),
+    (13, 1259, 1554),
+    (15, 1431, 1541),
+    (16, 1321, 1636),
+    (20, 2100, 2000),
+    (25, 1453, 1632),
+    (27, 1423, 1770),
+    (30, 2550, 2375),
+  ]
+}

@@ -254,3 +254,8 @@ test "a game ends with the shore as each year left it, and then the verdict" {
 }
 
 expect answer(["cut A1 A5 B8"]) == "Cut A1 A5 B8, for 17 loads of wood."
+
+test "the opening draws all three strips" {
+  titles = Session.new(1).opening().filter(line => line.starts_with("Strip"))
+  expect titles.map(title => title.first_bytes(7)) == ["Strip A", "Strip B", "Strip C"]
+}

@@ -99,6 +99,7 @@ test "each year's survey has the model's numbers for every plot" {
 }
 
 test describe {
+  Plot { ground: 0, stand: shore.Stand { species: :apple, age: 4, stress: 1 } } => "apple 4y, 2 wood, ailing 1/3"
   Plot { ground: 0 } => ""
   Plot { ground: 0, stand: shore.Stand { species: :cedar, age: 9, stress: 2 }, fence_years: 1 } => "cedar 9y, 4 wood, ailing 2/3, fence 1y"
 }
