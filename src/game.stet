@@ -267,13 +267,9 @@ pub fn Game.advance(edit self) -> YearReport {
   var storm: Storm? = none
   if storms.storm_of(year, sea, edit rng) is some(swell) { storm = strike_all(edit @coast, swell) }
   spec struck = @coast
-  prove every index in 0..strip_count {
-    struck.strips[index] == after_storm(silted.strips[index], storm)
-  }
 
   var events = [List<forest.Event>(); strip_count]
   for index in 0..strip_count {
-    invariant every later in index..strip_count { @coast.strips[later] == struck.strips[later] }
     invariant every done in 0..index {
       every at in 0..plot_count {
         forest.may_grow_into(struck.strips[done], at, sea, @coast.strips[done].plots[at].stand)

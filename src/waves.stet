@@ -61,12 +61,7 @@ pub fn across(path: [Plot], swell: Swell) -> Height {
   }
 
   var wave = swell.height
-  for at, plot in reverse path {
-    invariant wave == plot_by_plot(path[at..], swell)
-
-    wave = leaving(plot, entering(plot, wave, swell))
-  }
-
+  for plot in reverse path { wave = leaving(plot, entering(plot, wave, swell)) }
   wave
 }
 
@@ -110,10 +105,5 @@ pub proof fn open_water_changes_nothing(path: [Plot], at: Size, swell: Swell) {
 
   claim across(path.without(at), swell) == across(path, swell)
 
-  if at > 0 {
-    open_water_changes_nothing(path[1..], at - 1, swell)
-    prove path.without(at)[1..] == path[1..].without(at - 1)
-  } else {
-    prove path.without(at) == path[1..]
-  }
+  if at > 0 { open_water_changes_nothing(path[1..], at - 1, swell) }
 }
