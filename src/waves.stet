@@ -38,6 +38,9 @@ fn entering(plot: Plot, wave: Height, swell: Swell) -> Height {
 fn leaving(plot: Plot, wave: Height) -> Height {
   claim result <= wave
   claim if not plot.has_roots() { result == wave }
+  claim if plot.stand is some(stand) and stand.is_grown() and stand.stress == 0 and wave >= 100 {
+    result < wave
+  }
 
   some(stand) = plot.stand else return wave
   lost = wave * stand.species.drag * stand.vigor() / 10_000
