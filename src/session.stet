@@ -20,6 +20,8 @@ pub type Session { state: Game, year_starts: List<Game>, has_quit: Bool = false 
 // A session has no way to the clock or to fresh random numbers, so a seed and the same orders
 // always give the same game.
 pub fn Session.new(seed: u32) -> Session uses nothing {
+  claim result.state == Game.new(seed) and result.year_starts == [result.state]
+
   state = Game.new(seed)
   Session { state, year_starts: [state] }
 }
