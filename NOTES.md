@@ -8,6 +8,10 @@ SPEC.md is a short brief, so all the numbers are ours. These readings are worth 
   never cross into the next. The strips do share one supply of mud.
 - **"Establish."** A seedling establishes at the end of its first year. A tree that has established
   outlasts its flooding range by a few years.
+- **The warning of rough water** goes by today's shore, but seedlings are judged after the sea and
+  the mud have moved. So where waves are close to the limit it can be wrong either way, which was
+  about one planting in 200 in trial games. On seed 9, `plant apple A9` gets no warning and washes
+  out. Should it look a year ahead, which would give away some of the weather?
 - **Winning** isn't defined. The village wins if 40 of its 60 homes stand after 30 years.
 
 ## Rules that must always hold
@@ -27,7 +31,10 @@ The game's `help` and `rules` pages give the costs and the species' numbers.
 - The sea rises 10 mm in the first year and 25 mm in the last. The river brings 1,100 to 1,500 units
   of mud a year, and a unit is a millimeter on one plot.
 - Mud never builds above high tide, and scour stops 2 m below the first year's mean sea.
-- Higher ground to seaward adds a point of flooding for each centimeter, unless a creek drains the plot.
+- Everyday waves lift a millimeter for each 4 cm of their height from a plot with no roots or fence.
+- A plot gets a point of flooding for each 2 cm that it's below high tide. Higher ground to seaward
+  adds a point for each centimeter, unless a creek drains the plot or the tide gives it none.
+- A fence's depth goes by the tide alone, and not by any pond.
 - A year's labor is 6 days, and one more for every 10 homes. Cutting takes none. Homes aren't rebuilt.
 - An order for several plots does each by itself, in the order named, and says which were refused.
 - Planting outside a species' range is refused. Planting in rough water is allowed, with a warning.

@@ -47,21 +47,44 @@ Nothing is saved, but the same seed and orders replay a game. This one is won:
     tmp/main --seed 1 < test/winning-orders.txt
 
 ## What's proved
-- **Mud.** Each year the ground gains exactly what the river brought, less what went out to sea, and
-  no more settles than there was to share. Orders, storms and growth neither make nor destroy any.
-  How it's divided among the plots is only tested.
-- **Seedlings.** In a strip's yearly growth, seedlings take root, planted or self-sown, only within
-  their species' flooding range. No order gives a plot roots. Working out a plot's flooding is
-  mostly only tested.
-- **Waves.** A wave never grows, crosses deep open water unchanged, and isn't affected by anything
-  behind the plot that it has reached. The storm wave at a ward comes from that ward's own strip
-  alone. How much each tree and fence takes off is only tested.
-- **Homes** are lost only in a storm whose wave is over 0.40 m at their ward.
+These hold of the whole year that `next` runs, and of each order, on any shore.
+
+- **Mud.** The ground gains exactly what the river brought, less what went out to sea, and no more
+  settles than there was to share. Each strip is credited with just what settled on it. Orders,
+  storms and growth move none. Mud never builds above high tide.
+- **One supply.** Each plot gets a share in proportion to its pull, up to high tide. When one strip
+  traps more, the other two and the sea together get less by just that much. If one strip pulls
+  harder and loses no more to scour, no plot on another gains by it. How hard a plot pulls is only
+  tested.
+- **Seedlings,** planted or self-sown, take root only within the ranges in the table above. A plot's
+  flooding, ponds included, is proved to follow the rule in NOTES.md. A planted seedling that
+  survives any storm takes root exactly when it's in range and its water is calm. No order gives a
+  plot roots. Trees out of range ail and then die, and those back in range recover.
+- **Waves.** On any path, a wave never grows, and drops only at roots, a fence or water shallow
+  enough to break it. Nothing behind a plot shelters it. The waves that scour a plot, judge its
+  seedlings or tear out its young trees come up that plot's own path, and a ward's wave up its own
+  strip. Behind a fence, everyday waves are at most half as high as at sea, and grown, healthy trees
+  lower any wave of 0.10 m or more. Just how much each takes off is only tested, as are the height
+  of the sea and of its waves.
+- **Homes** are lost only in a storm, one for each 6 cm or part of it that the wave at their ward is
+  over 0.40 m. The first five years have no storm, and every tenth has a great one.
 - **Paying.** A job on a plot is done exactly when the plot suits it and you can pay. It takes just
-  its price, from labor before wood, and a refused one changes nothing. The prices are only tested.
+  its price, from labor before wood, and changes only what was ordered. A refused one changes
+  nothing. The prices, the yield of a cut, and which plots suit a fence, a creek or a cut are only
+  tested.
+- **Undo** returns to the start of the year, and looking changes nothing. `next 3` leaves the game
+  and its history as three of `next` do.
+
+The proofs start from a command that's been read, and stop at the numbers, before they're printed.
+They cover calls that return: arithmetic and indexes that aren't proved safe are checked as the game
+runs. The compiler also checks that a game in progress can't read the clock or fresh random numbers.
 
 ## What's only tested
-Reading commands, all that's printed, undo, how trees age and die, and that a seed repeats a game.
-Simple automatic players test the balance: doing nothing loses, as do fences alone and cutting every
-grown tree, while careful work wins. Arithmetic and indexes that aren't proved safe are checked as
-the game runs.
+- **All that's printed.** The mud line, each plot's fate, the survey, the storm forecast and the
+  warning of rough water are compared over many years with a slow model of the rules, in
+  src/model.tests. The profiles, the history and the other pages have examples.
+- Reading commands, and orders for several plots.
+- How fences rot and creeks silt up, how often trees seed and lesser storms come, that no order
+  changes the weather, and that a seed repeats a game.
+- **The balance,** by simple automatic players: doing nothing loses, as do fences alone and cutting
+  every grown tree, while careful work wins.
