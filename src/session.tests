@@ -99,6 +99,20 @@ test "the warning follows the strip that was planted, and comes true" {
   expect sitting.respond("next").has("Seedlings washed out by everyday waves: {rough}")
 }
 
+test "seedlings that the rising sea leaves in rough water are warned of" {
+  var sitting = Session.new(9)
+  warning = sitting.respond("plant apple A9")[1]
+  expect sitting.respond("next").has("Seedlings washed out by everyday waves: A9")
+  expect warning.contains("wash out A9")
+}
+
+test "seedlings that the year's mud shelters aren't said to be doomed" {
+  var sitting = Session.new(297)
+  warning = sitting.respond("plant red B7")[1]
+  expect sitting.respond("next").has("Seedlings took root: B7")
+  expect not warning.contains("will wash out")
+}
+
 test "only planting is warned of" {
   expect answer([each("creek A12", "cut B8")]).lines().size == 1
 }
