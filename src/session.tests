@@ -140,6 +140,39 @@ test "in any year, planting is warned of just where the model finds rough water"
   }
 }
 
+// Tries each planting that's allowed in each year of a well-played game, on a copy of that year.
+fn each_planting(seed: u32, check: fn(Session, Place, [Text])) {
+  var played = Session.new(seed)
+  while not played.is_over() {
+    for index, strip in played.state.coast.strips {
+      for at in 0..20 {
+        flooding = model.flooding(strip, at, played.state.coast.sea)
+        kind = Species.all.first_where(kind => model.suits(kind, flooding)) else continue
+        if strip.plots[at].stand is not none { continue }
+
+        var sitting = copy played
+        place = Place { strip: index, at }
+        lines = sitting.work(:plant(kind), [place])
+        expect lines[0].starts_with("Planted")
+        check(sitting, place, lines[1..])
+      }
+    }
+
+    give_orders(edit played.state, Style {})
+    _ = played.respond("next")
+  }
+}
+
+test "what's said of a planting's waves comes true, unless a storm makes them worse" (seed: u32) {
+  each_planting(seed, (sitting, place, warnings) => {
+    var later = copy sitting.state
+    report = later.advance()
+    fate = report.events[place.strip].first_where(event => event.at == place.at)?.fate
+    if warnings.is_empty() and report.storm is none { expect fate != :washed_out }
+    if warnings.any(line => line.contains("will wash out")) { expect fate != :established }
+  })
+}
+
 type Order = (Job, Place)
 
 fn give(edit sitting: Session, orders: [Order]) {
