@@ -8,10 +8,6 @@ SPEC.md is a short brief, so all the numbers are ours. These readings are worth 
   never cross into the next. The strips do share one supply of mud.
 - **"Establish."** A seedling establishes at the end of its first year. A tree that has established
   outlasts its flooding range by a few years.
-- **The warning of rough water** goes by today's shore, but seedlings are judged after the sea and
-  the mud have moved. So where waves are close to the limit it can be wrong either way, which was
-  about one planting in 200 in trial games. On seed 9, `plant apple A9` gets no warning and washes
-  out. Should it look a year ahead, which would give away some of the weather?
 - **Winning** isn't defined. The village wins if 40 of its 60 homes stand after 30 years.
 
 ## Rules that must always hold
@@ -38,6 +34,9 @@ The game's `help` and `rules` pages give the costs and the species' numbers.
 - A year's labor is 6 days, and one more for every 10 homes. Cutting takes none. Homes aren't rebuilt.
 - An order for several plots does each by itself, in the order named, and says which were refused.
 - Planting outside a species' range is refused. Planting in rough water is allowed, with a warning.
+- The warning looks to the year's end, by the orders given so far. Waves "will" wash seedlings out
+  if no river could shelter them, and "may" if it depends on the river. It never uses the year's
+  real weather, and leaves out storms. The survey's "calm" and "rough" are today's.
 - Seedlings need everyday waves of 0.25 m or less. A fence halves those, but takes only 5% off a storm's.
 - A fence can be renewed at full price, and can share a plot with trees.
 - An ailing stand doesn't grow, and recovers by one year for each year back in its range.

@@ -9,6 +9,8 @@ import ./works { Job, Refusal }
 
 pub const last_year = 30
 pub const homes_needed = 40
+pub const leanest_river = 1100
+pub const richest_river = 1500
 const silting_interval = 3
 
 pub type Years = Int where 0 <= it <= last_year
@@ -261,7 +263,7 @@ pub fn Game.advance(edit self) -> YearReport {
 
   // Each year has its own generator, so that no order can change the weather.
   var rng = random.stream(@seed, year)
-  budget = mud.settle(edit @coast, rng.between(1100, 1500))
+  budget = mud.settle(edit @coast, rng.between(leanest_river, richest_river))
   spec silted = @coast
 
   var storm: Storm? = none

@@ -1,15 +1,13 @@
 // A sitting at the game: takes each line that the player types, and returns the lines to print.
 import ./chronicle
 import ./commands { Command, Place, name_places }
-import ./forest
 import ./game { Game }
 import ./manual
 import ./news
+import ./outlook { Water }
 import ./profile
 import ./shore { StripIndex }
-import ./species { Species }
 import ./survey
-import ./waves
 import ./works { Job, Refusal }
 
 // `year_starts` has the game as it stood when each year began, up to this one.
@@ -127,28 +125,19 @@ fn Session.work(edit self, job: Job, places: [Place]) -> List<Text> {
   }
 
   for refusal, plots in refused { lines.push("Not {name_places(plots)}: {refusal.reason}.") }
-  exposed = done.filter(place => @is_exposed(place))
-  if job is :plant(_) and not exposed.is_empty() {
-    lines.push("Waves will wash out {name_places(exposed)}, unless you fence there or farther out.")
-  }
-
+  if job is :plant(_) { lines.append(@wave_warnings(done)) }
   lines
 }
 
-fn Session.is_exposed(self, place: Place) -> Bool {
-  // Seedlings in range are warned of just when they couldn't take root on today's shore.
-  spec strip = @state.coast.strips[place.strip]
-  claim every kind: Species {
-    if forest.is_in_range(kind, shore.time_underwater(strip, place.at, @state.coast.sea)) {
-      result == not forest.can_establish(kind, strip, place.at, @state.coast.sea)
-    }
+fn Session.wave_warnings(self, planted: [Place]) -> List<Text> {
+  var lines = List<Text>()
+  for (water, verb) in [(Water.rough, "will"), (Water.doubtful, "may")] {
+    plots = planted.filter(place => outlook.water(@state, place.strip, place.at) == water)
+    if plots.is_empty() { continue }
+    lines.push("Waves {verb} wash out {name_places(plots)}, unless you fence there or farther out.")
   }
 
-  // The warning's advice works: a fence there or farther out always lifts it.
-  claim if any plot in strip.plots[place.at..] { plot.fence_years > 0 } { not result }
-
-  wave = waves.on_plot(@state.coast.strips[place.strip], place.at, waves.everyday(@state.coast.sea))
-  wave > forest.seedling_wave_limit
+  lines
 }
 
 fn Session.pass_years(edit self, years: Int) -> List<Text> {

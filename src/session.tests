@@ -1,5 +1,7 @@
 import ./model
+import ./mud
 import ./players { Style, give_orders }
+import ./species { Species }
 
 // Types these lines into a new game, and returns the answer to the last without its status line.
 fn answer(typed: [Str]) -> Text {
@@ -117,29 +119,6 @@ test "only planting is warned of" {
   expect answer([each("creek A12", "cut B8")]).lines().size == 1
 }
 
-test "in any year, planting is warned of just where the model finds rough water" {
-  var played = Session.new(u32(each(0..3)))
-  while not played.is_over() {
-    state = played.state
-    for index, strip in state.coast.strips {
-      for at in 0..20 {
-        flooding = model.flooding(strip, at, state.coast.sea)
-        kind = Species.all.first_where(kind => model.suits(kind, flooding)) else continue
-        if strip.plots[at].stand is not none { continue }
-
-        var sitting = copy played
-        lines = sitting.work(:plant(kind), [Place { strip: index, at }])
-        expect lines[0].starts_with("Planted")
-        is_warned = lines.any(line => line.starts_with("Waves will wash out"))
-        expect is_warned == (model.everyday_wave(strip, at, state.coast.sea) > 250)
-      }
-    }
-
-    give_orders(edit played.state, Style {})
-    _ = played.respond("next")
-  }
-}
-
 // Tries each planting that's allowed in each year of a well-played game, on a copy of that year.
 fn each_planting(seed: u32, check: fn(Session, Place, [Text])) {
   var played = Session.new(seed)
@@ -161,6 +140,23 @@ fn each_planting(seed: u32, check: fn(Session, Place, [Text])) {
     give_orders(edit played.state, Style {})
     _ = played.respond("next")
   }
+}
+
+fn is_rough_after_tides(state: Game, river: Size, place: Place) -> Bool {
+  var coast = copy state.coast
+  coast.sea = game.sea_after(state.years_passed + 1)
+  _ = mud.settle(edit coast, river)
+  model.everyday_wave(coast.strips[place.strip], place.at, coast.sea) > 250
+}
+
+test "in any year, planting is warned of just where the model finds that water can be rough" {
+  each_planting(u32(each(0..3)), (sitting, place, warnings) => {
+    rivers = [1100, 1200, 1300, 1400, 1500]
+    rough = rivers.count(river => is_rough_after_tides(sitting.state, river, place))
+    verb = if rough == rivers.size { "will" } else { "may" }
+    warning = "Waves {verb} wash out {name_places([place])}, unless you fence there or farther out."
+    expect warnings.join("\n") == if rough == 0 { "" } else { warning }
+  })
 }
 
 test "what's said of a planting's waves comes true, unless a storm makes them worse" (seed: u32) {
