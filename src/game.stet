@@ -227,6 +227,7 @@ pub fn Game.advance(edit self) -> YearReport {
   // Over the whole year, the ground gains what the river brought, less what the ebb took away.
   claim mud.volume(@coast) == mud.volume(old @coast) + result.budget.river - result.budget.to_sea
   claim mud_is_shared(start, @coast, result.budget)
+  claim 1100 <= result.budget.river <= 1500
   claim every index in 0..strip_count {
     if @coast.strips[index].homes != (old @coast).strips[index].homes {
       result.storm is some(storm) and storm.landfalls[index].wave > storms.safe_wave

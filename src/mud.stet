@@ -108,6 +108,19 @@ pub spec fn new_ground(coast: Shore, river: Size, index: StripIndex, at: PlotInd
   built_up(strip.plots[at].ground, share, coast.sea)
 }
 
+// The strip that a year of tides leaves.
+pub spec fn silted_strip(coast: Shore, river: Size, index: StripIndex) -> Strip {
+  claim result.homes == coast.strips[index].homes
+  claim every at in 0..plot_count {
+    result.plots[at]
+      == Plot { ..coast.strips[index].plots[at], ground: new_ground(coast, river, index, at) }
+  }
+
+  var strip = coast.strips[index]
+  for at in 0..plot_count { strip.plots[at].ground = new_ground(coast, river, index, at) }
+  strip
+}
+
 pub spec fn is_tides_work(plot: Plot, ground: Int, sea: SeaLevel) -> Bool {
   is_held = plot.has_roots() or plot.fence_years > 0
   ground <= max(plot.ground, sea + 1000) and (not is_held or ground >= plot.ground)
@@ -302,4 +315,25 @@ pub proof fn a_rival_never_adds_mud(
 
   pull = pulls(scoured_strip(a.strips[index], a.sea), a.sea)[at]
   shares_shrink(pull, supply_of(a, river), all_pull_of(a), supply_of(b, river), all_pull_of(b))
+}
+
+proof fn shares_grow(pull: Int, supply: Int, more_supply: Int, whole: Int) {
+  require pull >= 0, 0 <= supply <= more_supply, whole > 0
+
+  claim supply * pull / whole <= more_supply * pull / whole
+}
+
+pub proof fn a_richer_river_lowers_no_plot(
+  coast: Shore,
+  lean: Size,
+  rich: Size,
+  index: StripIndex,
+  at: PlotIndex,
+) {
+  require lean <= rich
+
+  claim new_ground(coast, lean, index, at) <= new_ground(coast, rich, index, at)
+
+  pull = pulls(scoured_strip(coast.strips[index], coast.sea), coast.sea)[at]
+  shares_grow(pull, supply_of(coast, lean), supply_of(coast, rich), all_pull_of(coast))
 }

@@ -110,3 +110,37 @@ pub proof fn open_water_changes_nothing(path: [Plot], at: Size, swell: Swell) {
 
   if at > 0 { open_water_changes_nothing(path[1..], at - 1, swell) }
 }
+
+// The same plot, with its ground as high or higher.
+pub spec fn is_raised(low: Plot, high: Plot) -> Bool {
+  low.ground <= high.ground and high == Plot { ..low, ground: high.ground }
+}
+
+proof fn trees_keep_waves_in_order(plot: Plot, lesser: Height, greater: Height) {
+  require lesser <= greater
+
+  claim leaving(plot, lesser) <= leaving(plot, greater)
+}
+
+proof fn raised_path_is_calmer(low: [Plot], high: [Plot], swell: Swell) {
+  require low.size == high.size, every at in 0..low.size { is_raised(low[at], high[at]) }
+
+  claim plot_by_plot(high, swell) <= plot_by_plot(low, swell)
+
+  if low.size > 0 {
+    raised_path_is_calmer(low[1..], high[1..], swell)
+    trees_keep_waves_in_order(
+      low[0],
+      entering(high[0], plot_by_plot(high[1..], swell), swell),
+      entering(low[0], plot_by_plot(low[1..], swell), swell),
+    )
+  }
+}
+
+pub proof fn mud_never_worsens_a_wave(low: Strip, high: Strip, at: PlotIndex, swell: Swell) {
+  require every near in 0..shore.plot_count { is_raised(low.plots[near], high.plots[near]) }
+
+  claim on_plot(high, at, swell) <= on_plot(low, at, swell)
+
+  raised_path_is_calmer(low.plots[at + 1..], high.plots[at + 1..], swell)
+}
