@@ -78,3 +78,7 @@ test "a storm in any other year is a lesser one" {
     "  Ward C: 0.20 m waves, no homes lost",
   ]
 }
+
+test "a wave that takes a home isn't shown as one that homes stand" {
+  expect ward_line(0, 401, "1 home LOST") == "  Ward A: 0.41 m waves, 1 home LOST"
+}
