@@ -59,6 +59,14 @@ pub fn everyday_wave(strip: Strip, at: Int, sea: Int) -> Int {
   wave(strip, at, Swell { height: 400, water: sea + 500, is_surge: false })
 }
 
+// The homes that a wave takes from a ward.
+pub fn toll(height: Int, homes: Int) -> Int { ((height - 400 + 59) / 60).clamp(0, homes) }
+
+// The millimeters that a player reads from a height such as "0.41".
+pub fn read_height(shown: Str) -> Int {
+  10 * (shown.replace(".", "").to_int() else panic("not a height"))
+}
+
 pub fn volume(strip: Strip) -> Int { strip.plots.sum(plot => plot.ground) }
 
 // The mud that a year's waves lift from a strip.

@@ -1,4 +1,5 @@
 import ./forest { Event }
+import ./model
 import ./players { Style, give_orders, play }
 import ./storms { Landfall }
 import ./waves { Swell }
@@ -81,4 +82,12 @@ test "a storm in any other year is a lesser one" {
 
 test "a wave that takes a home isn't shown as one that homes stand" {
   expect ward_line(0, 401, "1 home LOST") == "  Ward A: 0.41 m waves, 1 home LOST"
+}
+
+test "any wave, as it's shown, accounts for the homes that it takes" {
+  for wave in 0..=5000 {
+    shown = model.read_height(ward_line(0, wave, "").words().list()[2])
+    expect (shown - wave).abs() < 10
+    expect model.toll(shown, 20) == storms.homes_taken(wave, 20)
+  }
 }

@@ -59,7 +59,7 @@ test "each year's forecast is of the coming great storm, on that year's sea" {
     for index, name in ["A", "B", "C"] {
       strip = state.coast.strips[index]
       wave = model.wave(strip, -1, coming_swell(state))
-      lost = ((wave - 400 + 59) / 60).clamp(0, strip.homes)
+      lost = model.toll(wave, strip.homes)
       expect lines[index + 1]
         == "  Ward {name}: {meters(wave)} m waves, {lost} of {strip.homes} homes at risk"
     }
@@ -93,6 +93,17 @@ test "each year's survey has the model's numbers for every plot" {
     for index in 0..3 {
       for at, row in of_strip(state, index)[1..] {
         expect row.first_bytes(39).words().list().join(" ") == model_row(state, index, at)
+      }
+    }
+  })
+}
+
+test "the survey shows a storm wave over 1.20 m just where one would tear things out" (seed: u32) {
+  each_year(seed, state => {
+    for index, strip in state.coast.strips {
+      for at, row in of_strip(state, index)[1..] {
+        shown = model.read_height(row[32..36])
+        expect (shown > 1200) == (model.wave(strip, at, coming_swell(state)) > 1200)
       }
     }
   })
