@@ -43,7 +43,8 @@ The game's `help` and `rules` pages give the costs and the species' numbers.
 - A creek loses its innermost plot in every third year of the game.
 - The first five years have no storms. After that, three years in ten have a lesser one.
 - A ward loses a home for each 6 cm, or part of it, that a storm wave is over 0.40 m. Waves over
-  1.20 m tear out fences and trees under three years old.
+  1.20 m tear out fences and trees under three years old. Waves are shown rounded up to the
+  centimeter, so both rules hold of the heights as they're printed.
 - No order changes the weather or the river, and `undo` can't go back past the start of the year.
 - `next 3` prints each year's news but only the last year's profiles. It stops if the game ends.
 - The program exits with 0 whether you win, lose, quit or end the input.

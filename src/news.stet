@@ -3,9 +3,10 @@ import ./commands { Place, name_places }
 import ./forest { Fate }
 import ./game { Ending, Game, Storm, YearReport }
 import ./mud
-import ./profile { meters }
+import ./profile { meters, wave_meters }
 import ./shore { strip_name }
 import ./storms
+import ./waves { Height }
 
 fn mud_line(budget: mud.Budget) -> Text {
   shares =
@@ -13,13 +14,13 @@ fn mud_line(budget: mud.Budget) -> Text {
   "Mud: {budget.river} river + {budget.scoured} scoured = {shares.join(" + ")} + {budget.to_sea} to sea"
 }
 
-pub fn ward_line(index: shore.StripIndex, wave: Int, harm: Str) -> Text {
-  "  Ward {strip_name(index)}: {meters(wave)} m waves, {harm}"
+pub fn ward_line(index: shore.StripIndex, wave: Height, harm: Str) -> Text {
+  "  Ward {strip_name(index)}: {wave_meters(wave)} m waves, {harm}"
 }
 
 fn storm_lines(storm: Storm, year: Int) -> List<Text> {
   title = if storms.is_great_year(year) { "THE GREAT STORM" } else { "A STORM" }
-  var lines: List<Text> = ["{title} comes in with {meters(storm.swell.height)} m waves."]
+  var lines: List<Text> = ["{title} comes in with {wave_meters(storm.swell.height)} m waves."]
   var wrecked = List<Place>()
   for strip, landfall in storm.landfalls {
     harm = if landfall.homes_lost == 0 {

@@ -1,6 +1,7 @@
 // Draws a strip from the side, with the village on the left and the sea on the right.
 import ./shore { Plot, PlotIndex, SeaLevel, Stand, Strip, StripIndex }
 import ./species { Species }
+import ./waves { Height }
 
 // Each row is a band of heights, and row 0 starts at the first year's mean sea.
 const row_height = 400
@@ -8,6 +9,9 @@ const ground_eighths: [Str; 8] = ["▁", "▂", "▃", "▄", "▅", "▆", "▇
 const label_width = 7
 
 pub fn meters(millimeters: Int) -> Text { (F64(millimeters) / 1000.0).to_fixed(2) }
+
+// A wave does its harm by any part of a centimeter, so its height is rounded up.
+pub fn wave_meters(height: Height) -> Text { meters(height.round_up(10)) }
 
 fn row_of(height: Int) -> Int { height.floor_div(row_height) }
 

@@ -2,7 +2,7 @@
 import ./forest
 import ./game { Game }
 import ./news
-import ./profile { meters }
+import ./profile { meters, wave_meters }
 import ./shore { Plot, StripIndex }
 import ./storms
 import ./waves
@@ -50,7 +50,7 @@ pub fn of_strip(state: Game, index: StripIndex) -> List<Text> {
       if strip.is_ponded(at, sea) { "* " } else { "  " },
       profile.suited_letters(strip, at, sea).pad_end(7),
       (if daily > forest.seedling_wave_limit { "rough" } else { "calm" }).pad_end(7),
-      meters(waves.on_plot(strip, at, trial_storm(state))).pad_end(7),
+      wave_meters(waves.on_plot(strip, at, trial_storm(state))).pad_end(7),
       describe(plot),
     ]
 
@@ -64,7 +64,7 @@ pub fn forecast(state: Game) -> List<Text> {
   swell = trial_storm(state)
   year = storms.next_great_year(state.year())
   var lines: List<Text> = [
-    "If year {year}'s great storm, with {meters(swell.height)} m waves, met today's shore:",
+    "If year {year}'s great storm, with {wave_meters(swell.height)} m waves, met today's shore:",
   ]
   for index, strip in state.coast.strips {
     wave = waves.across(strip.plots, swell)

@@ -11,8 +11,8 @@ test "a survey lists what's on each plot" {
   expect lines.size == 21
   expect lines[5..10].join("\n") == """
     B5     0.30  48%* a      calm   0.77
-    B6     0.44  28%  rc     calm   0.89   red 12y, 5 wood
-    B7     0.19  40%  ar     calm   0.99   red seedlings
+    B6     0.44  28%  rc     calm   0.90   red 12y, 5 wood
+    B7     0.19  40%  ar     calm   1.00   red seedlings
     B8     0.15  42%  ar     calm   1.07   apple 12y, 3 wood, fence 4y, creek
     B9     0.09  45%  a      rough  1.17   creek
     """
@@ -21,9 +21,9 @@ test "a survey lists what's on each plot" {
 test "a forecast tries the coming great storm on each ward" {
   expect forecast(Game.new(1)).join("\n") == """
     If year 10's great storm, with 1.65 m waves, met today's shore:
-      Ward A: 0.49 m waves, 2 of 20 homes at risk
+      Ward A: 0.50 m waves, 2 of 20 homes at risk
       Ward B: 0.77 m waves, 7 of 20 homes at risk
-      Ward C: 0.80 m waves, 7 of 20 homes at risk
+      Ward C: 0.81 m waves, 7 of 20 homes at risk
     Homes stand waves up to 0.40 m. The sea will be higher by then.
     """
 }
@@ -61,7 +61,7 @@ test "each year's forecast is of the coming great storm, on that year's sea" {
       wave = model.wave(strip, -1, coming_swell(state))
       lost = model.toll(wave, strip.homes)
       expect lines[index + 1]
-        == "  Ward {name}: {meters(wave)} m waves, {lost} of {strip.homes} homes at risk"
+        == "  Ward {name}: {meters(wave.round_up(10))} m waves, {lost} of {strip.homes} homes at risk"
     }
   })
 }
@@ -82,7 +82,7 @@ fn model_row(state: Game, index: StripIndex, at: Int) -> Text {
       .map(kind => "{kind.name[..1]}")
       .join(""),
     if model.everyday_wave(strip, at, sea) > 250 { "rough" } else { "calm" },
-    meters(model.wave(strip, at, coming_swell(state))),
+    meters(model.wave(strip, at, coming_swell(state)).round_up(10)),
   ]
 
   columns.filter(column => not column.is_empty()).join(" ")
