@@ -33,6 +33,7 @@ test meters {
   0    => "0.00"
   404  => "0.40"
   406  => "0.41"
+  -4   => "0.00"
   -250 => "-0.25"
   2550 => "2.55"
 }
