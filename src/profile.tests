@@ -1,3 +1,4 @@
+import ./model
 import ./samples { flat_strip, grown }
 
 test "a profile shows the ground, the trees, the works and the flooding" {
@@ -36,6 +37,14 @@ test meters {
   -4   => "0.00"
   -250 => "-0.25"
   2550 => "2.55"
+}
+
+test "any height is shown to the nearest centimeter, with a sign only if that's below zero" {
+  for height in shore.bedrock..=5000 {
+    shown = model.read_height(meters(height))
+    expect (shown - height).abs() <= 5
+    expect meters(height).starts_with("-") == (shown < 0)
+  }
 }
 
 test "a higher sea moves the water, the tide marks, the flooding and what suits" {
