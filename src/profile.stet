@@ -8,7 +8,10 @@ const row_height = 400
 const ground_eighths: [Str; 8] = ["▁", "▂", "▃", "▄", "▅", "▆", "▇", "█"]
 const label_width = 7
 
-pub fn meters(millimeters: Int) -> Text { (F64(millimeters) / 1000.0).to_fixed(2) }
+pub fn meters(millimeters: Int) -> Text {
+  centimeters = (millimeters + 5).floor_div(10)
+  (F64(centimeters) / 100.0).to_fixed(2)
+}
 
 // A wave does its harm by any part of a centimeter, so its height is rounded up.
 pub fn wave_meters(height: Height) -> Text { meters(height.round_up(10)) }
