@@ -59,6 +59,12 @@ test "the game's own pages fit in 80 columns" {
   expect text.lines().all(line => line.char_count() <= 80)
 }
 
+test "the survey fits in 80 columns when a plot has ailing trees, a fence and a creek" {
+  text = answer(["next", "fence B8", "creek B8", "survey B"])
+  expect text.contains("ailing 1/3, fence 4y")
+  expect text.lines().all(line => line.char_count() <= 80)
+}
+
 test "any commands can be played to the end" (seed: u32, played: List<Command>) {
   var sitting = Session.new(seed)
   for command in played + [:next(30)] {
