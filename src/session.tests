@@ -65,6 +65,21 @@ test "the survey fits in 80 columns when a plot has ailing trees, a fence and a 
   expect text.lines().all(line => line.char_count() <= 80)
 }
 
+test "in any year, the survey and the other views fit in 80 columns" (seed: u32) {
+  var sitting = Session.new(seed)
+  while not sitting.is_over() {
+    // Ailing trees, fences and creeks make for the longest rows.
+    give_orders(edit sitting.state, Style { cutting: :no_trees })
+    var cluttered = copy sitting
+    for line in ["cut A1-20", "creek BC1", "fence BC1-20"] { _ = cluttered.respond(line) }
+    for view in ["survey", "look", "storm", "history"] {
+      expect cluttered.respond(view).all(line => line.char_count() <= 80)
+    }
+
+    _ = sitting.respond("next")
+  }
+}
+
 test "any commands can be played to the end" (seed: u32, played: List<Command>) {
   var sitting = Session.new(seed)
   for command in played + [:next(30)] {
