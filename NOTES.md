@@ -47,4 +47,5 @@ The game's `help` and `rules` pages give the costs and the species' numbers.
   centimeter, so both rules hold of the heights as they're printed.
 - No order changes the weather or the river, and `undo` can't go back past the start of the year.
 - `next 3` prints each year's news but only the last year's profiles. It stops if the game ends.
+- Tables and drawings fit in 80 columns. A sentence that names many plots may be longer.
 - The program exits with 0 whether you win, lose, quit or end the input.

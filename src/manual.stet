@@ -34,7 +34,7 @@ pub fn help() -> Text {
     quit            Leave the game.
     Plots go like A7, A7-9, ABC7 or A7 B9. You can type p, f, n, l and a, r, c.
 
-    (R) grown red   r young   !R! ailing   # fence   * ponded   -- never dry
+    (R) grown red  r young  !R! ailing  # fence  = creek  * ponded  -- never dry
     "wet %" is a plot's time underwater, and "suits" is what can be planted there.
     """
 }

@@ -23,7 +23,6 @@ fn describe(plot: Plot) -> Text {
   }
 
   if plot.has_fence() { parts.push("fence {plot.fence_years}y") }
-  if plot.has_creek { parts.push("creek") }
   parts.join(", ")
 }
 
@@ -47,7 +46,7 @@ pub fn of_strip(state: Game, index: StripIndex) -> List<Text> {
       "{shore.strip_name(index)}{at + 1}".pad_end(4),
       meters(plot.ground).pad_start(7),
       "{strip.flooding(at, sea)}%".pad_start(5),
-      if strip.is_ponded(at, sea) { "* " } else { "  " },
+      if plot.has_creek { "= " } else if strip.is_ponded(at, sea) { "* " } else { "  " },
       profile.suited_letters(strip, at, sea).pad_end(7),
       (if daily > forest.seedling_wave_limit { "rough" } else { "calm" }).pad_end(7),
       wave_meters(waves.on_plot(strip, at, trial_storm(state))).pad_end(7),

@@ -13,8 +13,8 @@ test "a survey lists what's on each plot" {
     B5     0.30  48%* a      calm   0.77
     B6     0.44  28%  rc     calm   0.90   red 12y, 5 wood
     B7     0.19  40%  ar     calm   1.00   red seedlings
-    B8     0.15  42%  ar     calm   1.07   apple 12y, 3 wood, fence 4y, creek
-    B9     0.09  45%  a      rough  1.17   creek
+    B8     0.15  42%= ar     calm   1.07   apple 12y, 3 wood, fence 4y
+    B9     0.09  45%= a      rough  1.17
     """
 }
 
@@ -73,10 +73,12 @@ fn model_row(state: Game, index: StripIndex, at: Int) -> Text {
   var drained = copy strip
   drained.plots[at].has_creek = true
   flooding = model.flooding(strip, at, sea)
+  pond = if flooding > model.flooding(drained, at, sea) { "*" } else { "" }
+  creek = if strip.plots[at].has_creek { "=" } else { "" }
   columns: [Text] = [
     "{["A", "B", "C"][index]}{at + 1}",
     meters(strip.plots[at].ground),
-    if flooding > model.flooding(drained, at, sea) { "{flooding}%*" } else { "{flooding}%" },
+    "{flooding}%{pond}{creek}",
     Species.all
       .filter(kind => model.suits(kind, flooding))
       .map(kind => "{kind.name[..1]}")
