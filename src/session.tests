@@ -26,6 +26,10 @@ test "an order does the plots that it can, and says why not the rest" {
     """
 }
 
+test "a creek that's named from the sea inward costs a day for three plots" {
+  expect answer(["creek B20-9"]).lines()[0] == "Opened a creek to B9, for 4 days."
+}
+
 test "years stop passing when the village is lost" {
   text = answer(["next 30"])
   expect text.ends_with("You lose.") and not text.contains("== Year 30")
