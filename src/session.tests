@@ -30,6 +30,27 @@ test "a creek that's named from the sea inward costs a day for three plots" {
   expect answer(["creek B20-9"]).lines()[0] == "Opened a creek to B9, for 4 days."
 }
 
+test "however its plots are named, a creek costs a day for three of those dug" (
+  first: Place,
+  others: List<Place>,
+) {
+  var sitting = Session.new(1)
+  _ = sitting.respond("cut ABC1-20")  // This wood pays for any creek.
+  before = sitting.state.purse
+  named = [first] + others
+  _ = sitting.respond("creek " + named.map(place => name_places([place])).join(" "))
+
+  var price = 0
+  for index, strip in sitting.state.coast.strips {
+    head = named.filter(place => place.strip == index).min_by(place => place.at)?.at else 20
+    expect strip.plots.map(plot => plot.has_creek) == List.filled_by(20, at => at >= head)
+    price += (20 - head).ceil_div(3)
+  }
+
+  after = sitting.state.purse
+  expect after.labor + after.wood == before.labor + before.wood - price
+}
+
 test "years stop passing when the village is lost" {
   text = answer(["next 30"])
   expect text.ends_with("You lose.") and not text.contains("== Year 30")
