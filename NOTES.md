@@ -33,6 +33,7 @@ The game's `help` and `rules` pages give the costs and the species' numbers.
 - A fence's depth goes by the tide alone, and not by any pond.
 - A year's labor is 6 days, and one more for every 10 homes. Cutting takes none. Homes aren't rebuilt.
 - An order for several plots does each by itself, in the order named, and says which were refused.
+  But a creek's plots on a strip go from the innermost out, so that it's dug and paid for in one go.
 - Planting outside a species' range is refused. Planting in rough water is allowed, with a warning.
 - The warning looks to the year's end, by the orders given so far. Waves "will" wash seedlings out
   if no river could shelter them, and "may" if it depends on the river. It never uses the year's

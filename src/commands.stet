@@ -66,6 +66,17 @@ fn parse_places(words: [Str]) -> List<Place> {
   places
 }
 
+// A creek costs least when it's dug in one go, so each strip's plots trade turns, to put the
+// innermost first. The strips keep their turns.
+fn innermost_first(places: [Place]) -> List<Place> {
+  var waiting = places.sorted_by(place => place.at)
+  places.map(named => {
+    next =
+      waiting.find_where(place => place.strip == named.strip) else panic("each plot has a turn")
+    waiting.remove(next)
+  })
+}
+
 // No letters means every strip.
 fn parse_strip_choice(words: [Str]) -> List<StripIndex> {
   parse_strips(if words.is_empty() { "abc" } else { words.join("") }) else fail Mistake.bad_strips
@@ -97,7 +108,7 @@ pub fn parse(line: Str) -> Command? {
       :work(:plant(kind), parse_places(rest[1..]))
     }
     "fence" | "f" => :work(:fence, parse_places(rest))
-    "creek" => :work(:creek, parse_places(rest))
+    "creek" => :work(:creek, innermost_first(parse_places(rest)))
     "cut" => :work(:cut, parse_places(rest))
     "next" | "n" => :next(parse_years(rest))
     "look" | "l" => :look(parse_strip_choice(rest))

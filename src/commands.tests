@@ -7,6 +7,9 @@ expect parse("p c B2-1, b1") == :work(:plant(:cedar), [place(1, 2), place(1, 1)]
 expect parse("fence AC19-20")
   == :work(:fence, [place(0, 19), place(2, 19), place(0, 20), place(2, 20)])
 
+expect parse("creek B9 A5 B3 C1 A7")
+  == :work(:creek, [place(1, 3), place(0, 5), place(1, 9), place(2, 1), place(0, 7)])
+
 expect parse("next") == :next(1)
 expect parse("n 30") == :next(30)
 expect parse("look") == :look([0, 1, 2])

@@ -30,6 +30,14 @@ test "a creek that's named from the sea inward costs a day for three plots" {
   expect answer(["creek B20-9"]).lines()[0] == "Opened a creek to B9, for 4 days."
 }
 
+test "a creek that's too dear is dug to the innermost named plot that can be paid for" {
+  expect answer(["fence A9-11", each("creek B1-20", "creek B20-1")]) == """
+    Opened a creek to B12, for 3 days.
+    Not B1-11: not enough labor or wood.
+    Not B13-20: the creek already reaches there.
+    """
+}
+
 test "however its plots are named, a creek costs a day for three of those dug" (
   first: Place,
   others: List<Place>,
