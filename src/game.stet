@@ -54,6 +54,10 @@ pub fn Game.new(seed: u32) -> Game {
 pub fn Game.year(self) -> Int { @years_passed + 1 }
 
 pub fn Game.ending(self) -> Ending? {
+  spec homes = @coast.strips[0].homes + @coast.strips[1].homes + @coast.strips[2].homes
+  claim (result == :abandoned) == (homes < 40)
+  claim (result == :saved) == (homes >= 40 and @years_passed == 30)
+
   if @coast.homes() < homes_needed {
     :abandoned
   } else if @years_passed == last_year {
@@ -77,6 +81,7 @@ pub fn Game.order(edit self, job: Job, index: StripIndex, at: PlotIndex) -> Rece
   }
 
   claim if @purse.wood < old @purse.wood { @purse.labor == 0 }
+  claim if succeeds { @purse.labor == max(old @purse.labor - result.cost, 0) }
   claim if succeeds and job is not :cut { result.wood_cut == 0 }
   claim mud.volume(@coast) == mud.volume(old @coast)
   claim @coast.homes() == (old @coast).homes()
@@ -320,4 +325,11 @@ pub proof fn years_add_up(state: Game, first: Int, then: Int) {
   require first >= 0, then >= 0
 
   claim years_on(years_on(state, first), then) == years_on(state, first + then)
+}
+
+// `order` as a value, for claims about several plots. A refused job leaves the game as it was.
+pub fn after_order(state: Game, job: Job, index: StripIndex, at: PlotIndex) -> Game {
+  var later = state
+  _ = later.order(job, index, at) catch _ {}
+  later
 }

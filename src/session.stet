@@ -45,6 +45,12 @@ pub fn Session.respond(edit self, line: Str) -> List<Text> uses nothing {
   lines
 }
 
+// The game after the job has been ordered on each of these plots in turn.
+spec fn after_work(state: Game, job: Job, places: [Place]) -> Game {
+  last = places.last() else return state
+  game.after_order(after_work(state, job, places[..places.size - 1]), job, last.strip, last.at)
+}
+
 fn Session.run(edit self, command: Command) -> List<Text> {
   require not @is_over()
 
@@ -64,7 +70,11 @@ fn Session.run(edit self, command: Command) -> List<Text> {
       }
   }
 
-  // Looking changes nothing.
+  // A command's job is ordered on just the plots that it names.
+  claim if command is :work(job, places) { @state == after_work(old @state, job, places) }
+
+  // Looking changes nothing, and only `quit` leaves the game.
+  claim @has_quit == (command is :quit)
   claim if command is not :work(_, _) | :next(_) | :undo { @state == old @state }
 
   match command {
