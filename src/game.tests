@@ -72,6 +72,11 @@ test "orders don't change the weather" (seed: u32, orders: List<(Job, StripIndex
 
 test "careful work saves the village" (seed: u32) { expect play(seed, Style {}).ending() == :saved }
 
+// This is the one seed of the first 100,000 on which the usual player loses, by one home.
+test "a shore that beats the usual player can still be saved" {
+  expect play(89_317, Style { creeks: false }).ending() == :saved
+}
+
 fn homes_over_seeds(style: Style) -> Int {
   List.filled_by(8, seed => play(u32(seed), style).coast.homes()).sum()
 }
@@ -263,7 +268,7 @@ test "a job is charged its price, and a cut pays its timber" {
 }
 
 // A seed is a player's only saved game, so these recorded numbers mustn't change by accident.
-test "seed 1 keeps its shore and its weather" {
+test "seed 1 keeps its shore, its weather and its mud" {
   var game = Game.new(1), river = 0, swells = List<(Int, Int, Int)>()
   expect game.coast.sea == 0
   expect game.coast.strips.map(strip => model.volume(strip)) == [2216, 152, -2188]
@@ -277,6 +282,7 @@ test "seed 1 keeps its shore and its weather" {
   }
 
   expect river == 38_485
+  expect game.coast.strips.map(strip => model.volume(strip)) == [10_696, 10_808, 8265]
   expect swells == [
     (9, 1267, 1507),
     (10, 1650, 1675),
