@@ -316,24 +316,3 @@ pub proof fn a_rival_never_adds_mud(
   pull = pulls(scoured_strip(a.strips[index], a.sea), a.sea)[at]
   shares_shrink(pull, supply_of(a, river), all_pull_of(a), supply_of(b, river), all_pull_of(b))
 }
-
-proof fn shares_grow(pull: Int, supply: Int, more_supply: Int, whole: Int) {
-  require pull >= 0, 0 <= supply <= more_supply, whole > 0
-
-  claim supply * pull / whole <= more_supply * pull / whole
-}
-
-pub proof fn a_richer_river_lowers_no_plot(
-  coast: Shore,
-  lean: Size,
-  rich: Size,
-  index: StripIndex,
-  at: PlotIndex,
-) {
-  require lean <= rich
-
-  claim new_ground(coast, lean, index, at) <= new_ground(coast, rich, index, at)
-
-  pull = pulls(scoured_strip(coast.strips[index], coast.sea), coast.sea)[at]
-  shares_grow(pull, supply_of(coast, lean), supply_of(coast, rich), all_pull_of(coast))
-}

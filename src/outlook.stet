@@ -28,12 +28,6 @@ proof fn a_richer_river_is_calmer(
   claim coming_wave(state, rich, index, at) <= coming_wave(state, lean, index, at)
 
   coast = flooded(state)
-  prove every near in 0..shore.plot_count {
-    mud.new_ground(coast, lean, index, near) <= mud.new_ground(coast, rich, index, near)
-  } by {
-    mud.a_richer_river_lowers_no_plot(coast, lean, rich, index, near)
-  }
-
   waves.mud_never_worsens_a_wave(
     mud.silted_strip(coast, lean, index),
     mud.silted_strip(coast, rich, index),
