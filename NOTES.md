@@ -8,6 +8,15 @@ SPEC.md is a short brief, so all the numbers are ours. These readings are worth 
   never cross into the next. The strips do share one supply of mud.
 - **"Establish."** A seedling establishes at the end of its first year. A tree that has established
   outlasts its flooding range by a few years.
+- **Only waves are warned of, and only on planting.** Seedlings at the edge of their range can be
+  out of it by the year's end, as about one in 14 unwarned trial plantings was. A later `cut`
+  or `creek` can doom them just as silently. Should these be warned of too, or is judging them
+  part of the game?
+- **A creek can cost a pond mud.** It brings muddier water, but a drained plot is underwater for
+  less time. For one ponded plot in 23, such as B5 on seed 299, the loss was the greater, though
+  `rules` says that a creek "brings them mud". Should it always be a gain?
+- **Words after `undo`, `quit`, `storm`, `history`, `rules` and `help` are ignored,** so `undo A3`
+  takes back the whole year's orders. Should they be refused?
 - **Winning** isn't defined. The village wins if 40 of its 60 homes stand after 30 years.
 
 ## Rules that must always hold

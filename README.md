@@ -66,12 +66,16 @@ These hold of the whole year that `next` runs, and of each order, on any shore.
   strip. Behind a fence, everyday waves are at most half as high as at sea, and grown, healthy trees
   lower any wave of 0.10 m or more. Just how much each takes off is only tested, as are the height
   of the sea and of its waves.
+- **The warning** finds a plot's water calm, or rough, exactly when it will be so at the year's end
+  whatever the river brings, given no more orders and no storm. A fence there or farther out always
+  makes it calm. Which plots are then named in the warning is only tested.
 - **Homes** are lost only in a storm, one for each 6 cm or part of it that the wave at their ward is
-  over 0.40 m. The first five years have no storm, and every tenth has a great one.
+  over 0.40 m. The first five years have no storm, and every tenth has a great one. The village is
+  lost exactly when fewer than 40 stand, and saved exactly when 40 or more have lasted 30 years.
 - **Paying.** A job on a plot is done exactly when the plot suits it and you can pay. It takes just
   its price, from labor before wood, and changes only what was ordered. A refused one changes
-  nothing. The prices, the yield of a cut, and which plots suit a fence, a creek or a cut are only
-  tested.
+  nothing. A command's job is tried on each of its plots in turn, and on no other. The prices, the
+  yield of a cut, and which plots suit a fence, a creek or a cut are only tested.
 - **Undo** returns to the start of the year, and looking changes nothing. `next 3` leaves the game
   and its history as three of `next` do.
 
@@ -82,9 +86,11 @@ runs. The compiler also checks that a game in progress can't read the clock or f
 ## What's only tested
 - **All that's printed.** The mud line, each plot's fate, the survey, the storm forecast and the
   warning of rough water are compared over many years with a slow model of the rules, in
-  src/model.tests. The profiles, the history and the other pages have examples.
-- Reading commands, and orders for several plots.
+  src/model.tests. The warning is also checked against what the year then does, and each wave's
+  printed height against its toll. The profiles, the history and the other pages have examples.
+- Reading commands, which includes putting a creek's plots in the cheapest order.
 - How fences rot and creeks silt up, how often trees seed and lesser storms come, that no order
   changes the weather, and that a seed repeats a game.
 - **The balance,** by simple automatic players: doing nothing loses, as do fences alone and cutting
-  every grown tree, while careful work wins.
+  every grown tree, while careful work wins. That player does lose on seed 89317, alone of the
+  first 100,000, where it wins if it digs no creeks.
