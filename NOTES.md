@@ -1,13 +1,6 @@
 # Notes
 
 ## Open questions about the spec
-SPEC.md is a short brief, so all the numbers are ours. These readings are worth a look:
-- **"Cut wood to pay for them."** There is no money. A load of wood pays for one day of labor, and
-  keeps from year to year, which labor doesn't.
-- **"Along their path."** The shore is three strips side by side. Waves run straight up a strip, and
-  never cross into the next. The strips do share one supply of mud.
-- **"Establish."** A seedling establishes at the end of its first year. A tree that has established
-  outlasts its flooding range by a few years.
 - **Only waves are warned of, and only on planting.** Seedlings at the edge of their range can be
   out of it by the year's end, as about one in 14 unwarned trial plantings was. A later `cut`
   or `creek` can doom them just as silently. Should these be warned of too, or is judging them
@@ -17,7 +10,6 @@ SPEC.md is a short brief, so all the numbers are ours. These readings are worth 
   `rules` says that a creek "brings them mud". Should it always be a gain?
 - **Words after `undo`, `quit`, `storm`, `history`, `rules` and `help` are ignored,** so `undo A3`
   takes back the whole year's orders. Should they be refused?
-- **Winning** isn't defined. The village wins if 40 of its 60 homes stand after 30 years.
 
 ## Rules that must always hold
 1. Mud that settles in one place is taken from the supply for every other, unit for unit. None
@@ -31,6 +23,13 @@ SPEC.md is a short brief, so all the numbers are ours. These readings are worth 
 
 ## Other rules
 The game's `help` and `rules` pages give the costs and the species' numbers.
+- The village wins if 40 of its 60 homes stand after 30 years.
+- There is no money. A load of wood pays for one day of labor, and keeps from year to year, which
+  labor doesn't.
+- The shore is three strips side by side. Waves run straight up a strip, and never cross into the
+  next. The strips do share one supply of mud.
+- A seedling establishes at the end of its first year. A tree that has established outlasts its
+  flooding range by a few years.
 - A year goes in this order: the sea rises, mud settles, any storm strikes, trees grow, fences rot
   and creeks silt up.
 - The sea rises 10 mm in the first year and 25 mm in the last. The river brings 1,100 to 1,500 units
