@@ -4,8 +4,8 @@ import ./players { Style, give_orders }
 import ./species { Species }
 
 // Types these lines into a new game, and returns the answer to the last without its status line.
-fn answer(typed: [Str]) -> Text {
-  var sitting = Session.new(1), lines = List<Text>()
+fn answer(typed: [Str], seed: u32 = 1) -> Text {
+  var sitting = Session.new(seed), lines = List<Text>()
   for line in typed { lines = sitting.respond(line) }
   lines.filter(line => not line.starts_with("[Year")).join("\n")
 }
@@ -167,6 +167,63 @@ test "seedlings that the year's mud shelters aren't said to be doomed" {
   warning = sitting.respond("plant red B7")[1]
   expect sitting.respond("next").has("Seedlings took root: B7")
   expect not warning.contains("will wash out")
+}
+
+test "a fence that will lift seedlings out of their range is warned of" {
+  expect answer(["plant apple A10", "fence A10"])
+    == "Fenced A10, for 3 days.\nSeedlings will be too dry on A10 by the year's end."
+  expect answer(["plant apple A10", "fence A10", "next"]).contains("failed, too dry: A10")
+}
+
+test "a planting that the year will leave too wet is warned of, and again after an undo" {
+  typed: [Str] = ["plant red B4", "plant cedar C1 B2", "undo", "plant red B4"]
+  expect answer(typed[..each(1, 4)])
+    == "Planted red on B4, for 2 days.\nSeedlings will be too wet on B4 by the year's end."
+  expect answer(typed[..2])
+    == "Planted cedar on B2 C1, for 4 days.\nSeedlings may be too wet on B2 C1 by the year's end."
+}
+
+test "a cut that lets waves onto seedlings is warned of, and only once" {
+  typed: [Str] = ["plant red B7", "cut B8", "fence C8", "fence B8"]
+  expect answer(typed[..1]) == "Planted red on B7, for 2 days."
+  expect answer(typed[..2]) == """
+    Cut B8, for 3 loads of wood.
+    Waves will wash out B7, unless you fence there or farther out.
+    """
+  expect answer(typed[..3]) == "Fenced C8, for 3 days."
+  expect answer(typed)
+    == "Fenced B8, for 3 days.\nSeedlings may be too wet on B7 by the year's end."
+}
+
+test "a creek that drains seedlings is warned of, and a refused one isn't" {
+  typed: [Str] = ["plant apple B4-5", "creek B4", "creek B4"]
+  expect answer(typed[..1]) == "Planted apple on B4-5, for 4 days."
+  expect answer(typed[..2])
+    == "Opened a creek to B4, for 6 days.\nSeedlings will be too dry on B4-5 by the year's end."
+  expect answer(typed) == "Not B4: the creek already reaches there."
+}
+
+test "a danger is warned of again when it goes from may to will" {
+  typed: [Str] = ["plant cedar B2", "fence A12", "fence B6"]
+  expect answer(typed[..1])
+    == "Planted cedar on B2, for 2 days.\nSeedlings may be too wet on B2 by the year's end."
+  expect answer(typed[..2]) == "Fenced A12, for 3 days."
+  expect answer(typed)
+    == "Fenced B6, for 3 days.\nSeedlings will be too wet on B2 by the year's end."
+}
+
+test "a danger that neither the leanest nor the richest river brings is warned of" {
+  expect answer(["fence A10", "plant red A9"], seed: 12)
+    == "Planted red on A9, for 2 days.\nSeedlings may be too wet on A9 by the year's end."
+}
+
+test "a plot is named for each of its dangers, after the order's other lines" {
+  expect answer(["plant apple A15-17"], seed: 7) == """
+    Planted apple on A15-16, for 4 days.
+    Not A17: too wet for that species.
+    Waves will wash out A15-16, unless you fence there or farther out.
+    Seedlings will be too wet on A16 by the year's end.
+    """
 }
 
 test "only planting is warned of" {
