@@ -15,13 +15,13 @@ pub fn flooding(strip: Strip, at: Int, sea: Int) -> Int {
   min(tidal + pond, 100)
 }
 
-pub fn suits(kind: Species, percent: Int) -> Bool {
-  match kind {
-    :apple => 40 <= percent <= 60
-    :red => 24 <= percent <= 44
-    :cedar => 6 <= percent <= 28
-  }
+table range(kind: Species) -> (Int, Int) {
+  :apple => (40, 60)
+  :red   => (24, 44)
+  :cedar => (6, 28)
 }
+
+pub fn suits(kind: Species, percent: Int) -> Bool { range(kind).0 <= percent <= range(kind).1 }
 
 // The percent that a grown, healthy stand takes off a wave, and the years that it takes to grow.
 table drag_and_years(kind: Species) -> (Int, Int) {
@@ -57,6 +57,14 @@ pub fn wave(strip: Strip, at: Int, swell: Swell) -> Int {
 
 pub fn everyday_wave(strip: Strip, at: Int, sea: Int) -> Int {
   wave(strip, at, Swell { height: 400, water: sea + 500, is_surge: false })
+}
+
+// Whether the seedlings on a plot are in rough water, too dry, and too wet.
+pub fn dangers(strip: Strip, at: Int, sea: Int) -> [Bool; 3] {
+  kind = strip.plots[at].stand?.species else panic("no seedlings")
+  percent = flooding(strip, at, sea)
+  (driest, wettest) = range(kind)
+  [everyday_wave(strip, at, sea) > 250, percent < driest, percent > wettest]
 }
 
 // The homes that a wave takes from a ward.

@@ -1,3 +1,4 @@
+import random
 import ./model
 import ./mud
 import ./players { Style, give_orders }
@@ -278,6 +279,125 @@ test "what's said of a planting's waves comes true, unless a storm makes them wo
     if warnings.is_empty() and report.storm is none { expect fate != :washed_out }
     if warnings.any(line => line.contains("will wash out")) { expect fate != :established }
   })
+}
+
+// An order for a few neighboring plots. Half are plantings, of a species that suits the first.
+fn likely_order(state: Game, edit rng: random.Rng) -> Text {
+  index = rng.below(3)
+  strip = state.coast.strips[index]
+  at = rng.below(17)
+  plots = "{shore.strip_name(index)}{at + 1}-{at + 1 + rng.below(3)}"
+  flooding = model.flooding(strip, at, state.coast.sea)
+  kinds = Species.all.filter(kind => model.suits(kind, flooding))
+  if rng.below(2) == 0 and rng.choice(kinds) is some(kind) { return "plant {kind.name} {plots}" }
+  "{["fence", "creek", "cut"][rng.below(3)]} {plots}"
+}
+
+// The lines of an order's answer that follow what was done and refused.
+fn warnings_in(lines: [Text]) -> List<Text> {
+  start = lines.find_where(line => line.starts_with("Waves") or line.starts_with("Seedlings"))
+  copy lines[(start else lines.size - 1)..lines.size - 1]
+}
+
+fn plots_in(warning: Str) -> List<Place> {
+  names = warning.words().filter(word => word.size > 1 and word[1].is_digit())
+  :work(_, plots) = commands.parse("cut {names.join(" ")}") else panic("no plots are named")
+  plots
+}
+
+// How each of the model's dangers is warned of: the words before "will" or "may", and those before
+// and after the plots.
+const wordings: [(Str, Str, Str)] = [
+  ("Waves", "wash out", ", unless you fence there or farther out."),
+  ("Seedlings", "be too dry on", " by the year's end."),
+  ("Seedlings", "be too wet on", " by the year's end."),
+]
+
+test "with no storm, unwarned seedlings take root, and what will come does come" (seed: u32) {
+  var played = Session.new(seed), rng = random.new(seed)
+  while not played.is_over() {
+    var sitting = copy played, warned = Set<Place>()
+    for _ in 0..8 {
+      warnings = warnings_in(sitting.respond(likely_order(sitting.state, edit rng)))
+      for line in warnings { warned.extend(plots_in(line)) }
+
+      var later = copy sitting.state
+      if later.advance().storm is not none { break }
+      for index, start in sitting.state.coast.strips {
+        end = later.coast.strips[index]
+        var judged = copy start
+        for at, edit plot in judged.plots { plot.ground = end.plots[at].ground }
+
+        for at, plot in start.plots {
+          if plot.stand?.age != 0 { continue }
+          place = Place { strip: index, at }
+          if not warned.has(place) { expect end.plots[at].has_roots() }
+          for danger, has_come in model.dangers(judged, at, later.coast.sea) {
+            will = "will {wordings[danger].1}"
+            if warnings.any(line => line.contains(will) and plots_in(line).has(place)) {
+              expect has_come and end.plots[at].stand is none
+            }
+          }
+        }
+      }
+    }
+
+    give_orders(edit played.state, Style {})
+    _ = played.respond("next")
+  }
+}
+
+// For each danger and plot of seedlings, how many of the 401 rivers bring it.
+fn rivers_that_bring(state: Game) -> Map<(Int, Place), Int> {
+  var counts = Map<(Int, Place), Int>()
+  for river in 1100..=1500 {
+    var coast = shore.Shore { ..state.coast, sea: game.sea_after(state.years_passed + 1) }
+    _ = mud.settle(edit coast, river)
+    for index, strip in coast.strips {
+      for at, plot in strip.plots {
+        if plot.stand?.age != 0 { continue }
+        for danger, has_come in model.dangers(strip, at, coast.sea) {
+          if has_come { counts.increment((danger, Place { strip: index, at })) }
+        }
+      }
+    }
+  }
+
+  counts
+}
+
+test "each order is warned of just where the model finds that it made a danger surer" (seed: u32) {
+  var sitting = Session.new(seed), rng = random.new(seed)
+  for _ in 0..rng.below(20) {
+    give_orders(edit sitting.state, Style {})
+    _ = sitting.respond("next")
+  }
+
+  var before = Map<(Int, Place), Int>()
+  for _ in 0..8 {
+    warnings = warnings_in(sitting.respond(likely_order(sitting.state, edit rng)))
+    after = rivers_that_bring(sitting.state)
+    var expected = List<Text>()
+    for danger, (subject, harm, ending) in wordings {
+      var will = List<Place>(), may = List<Place>()
+      for key, rivers in after {
+        if key.0 != danger { continue }
+        if rivers == 401 and before.get(key) != 401 { will.push(key.1) }
+        if rivers < 401 and not before.has(key) { may.push(key.1) }
+      }
+
+      if not will.is_empty() {
+        expected.push("{subject} will {harm} {name_places(will)}{ending}")
+      }
+
+      if not may.is_empty() {
+        expected.push("{subject} may {harm} {name_places(may)}{ending}")
+      }
+    }
+
+    expect warnings == expected
+    before = after
+  }
 }
 
 type Order = (Job, Place)
