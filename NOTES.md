@@ -1,10 +1,6 @@
 # Notes
 
 ## Open questions about the spec
-- **Only waves are warned of, and only on planting.** Seedlings at the edge of their range can be
-  out of it by the year's end, as about one in 14 unwarned trial plantings was. A later `cut`
-  or `creek` can doom them just as silently. Should these be warned of too, or is judging them
-  part of the game?
 - **A creek can cost a pond mud.** It brings muddier water, but a drained plot is underwater for
   less time. For one ponded plot in 23, such as B5 on seed 299, the loss was the greater, though
   `rules` says that a creek "brings them mud". Should it always be a gain?
@@ -20,6 +16,9 @@
 5. I lose homes only to a storm wave that reaches them.
 6. Doing nothing loses the village, and careful work saves it.
 7. The same seed and the same orders give the same game.
+8. In a year with no storm, seedlings that I was never warned about take root, and a danger that
+   "will" come does come, unless I give another order.
+9. No warning gives away the weather or changes the game.
 
 ## Other rules
 The game's `help` and `rules` pages give the costs and the species' numbers.
@@ -42,10 +41,16 @@ The game's `help` and `rules` pages give the costs and the species' numbers.
 - A year's labor is 6 days, and one more for every 10 homes. Cutting takes none. Homes aren't rebuilt.
 - An order for several plots does each by itself, in the order named, and says which were refused.
   But a creek's plots on a strip go from the innermost out, so that it's dug and paid for in one go.
-- Planting outside a species' range is refused. Planting in rough water is allowed, with a warning.
-- The warning looks to the year's end, by the orders given so far. Waves "will" wash seedlings out
-  if no river could shelter them, and "may" if it depends on the river. It never uses the year's
-  real weather, and leaves out storms. The survey's "calm" and "rough" are today's.
+- Planting outside a species' range today is refused. A warning refuses nothing and costs nothing.
+- This year's seedlings face three dangers at the year's end: rough water, too dry and too wet. Each
+  is judged by itself, by the orders given so far and with no storm. It "will" come if it comes with
+  every river from 1,100 to 1,500 units, and "may" if with only some. Established trees get no
+  warning. The survey's "calm" and "rough" are today's.
+- After a `plant`, `fence`, `creek` or `cut`, each plot of seedlings on any strip is warned of each
+  danger that the whole order planted it into or made surer: from none to "may" or "will", or from
+  "may" to "will". Nothing is said of one that stayed the same or eased.
+- Warnings follow the order's other lines: waves, too dry and too wet, each "will" before its "may".
+  A plot can be in several lines, but the year's news gives it one fate, and flooding comes first.
 - Seedlings need everyday waves of 0.25 m or less. A fence halves those, but takes only 5% off a storm's.
 - A fence can be renewed at full price, and can share a plot with trees.
 - An ailing stand doesn't grow, and recovers by one year for each year back in its range.

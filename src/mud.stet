@@ -177,6 +177,38 @@ proof fn sum_of_three<T: Exact>(items: [T], amount: fn(T) -> Int) {
   claim items.sum(amount) == amount(items[0]) + amount(items[1]) + amount(items[2])
 }
 
+// What the waves have lifted, and how hard each plot pulls at it. Neither depends on the river.
+data Stirred { scoured: Size, pull: [[Size; plot_count]; strip_count], all_pull: Size }
+
+// The part of a year's tides that comes before any mud settles.
+fn stir(edit coast: Shore) -> Stirred {
+  claim coast.sea == old coast.sea
+  claim every index in 0..strip_count {
+    coast.strips[index] == scoured_strip((old coast).strips[index], coast.sea)
+      and result.pull[index] == pulls(coast.strips[index], coast.sea)
+  }
+
+  claim result.scoured == scoured_from(old coast)
+  claim result.all_pull == all_pull_of(old coast)
+  claim result.all_pull == ebb_pull + result.pull.sum(strip_pull => strip_pull.sum())
+
+  sea = coast.sea
+  var scoured = 0
+  for edit strip in coast.strips { scoured += scour(edit strip, sea) }
+
+  var pull: [[Size; plot_count]; strip_count] = [[0; plot_count]; strip_count]
+  for index in 0..strip_count { pull[index] = pulls(coast.strips[index], sea) }
+  prove every index in 0..strip_count {
+    coast.strips[index] == scoured_strip((old coast).strips[index], sea)
+  }
+
+  prove every index in 0..strip_count { pull[index] == pulls(coast.strips[index], sea) }
+  prove every index in 0..strip_count { pull[index].sum() == pull_of(old coast, index) }
+  prove pull.size == strip_count
+  proof sum_of_three(pull, strip_pull => strip_pull.sum())
+  Stirred { scoured, pull, all_pull: ebb_pull + pull.sum(strip_pull => strip_pull.sum()) }
+}
+
 // Runs a year of tides, with this much mud from the river.
 pub fn settle(edit coast: Shore, river: Size) -> Budget {
   claim result.river == river
@@ -223,26 +255,10 @@ pub fn settle(edit coast: Shore, river: Size) -> Budget {
   claim volume(coast) <= volume(old coast) + river
 
   sea = coast.sea
-  var scoured = 0
-  for edit strip in coast.strips { scoured += scour(edit strip, sea) }
-  prove scoured == scoured_from(old coast)
-
+  Stirred { scoured, pull, all_pull } = stir(edit coast)
   supply = river + scoured
-  var pull: [[Size; plot_count]; strip_count] = [[0; plot_count]; strip_count]
-  for index in 0..strip_count { pull[index] = pulls(coast.strips[index], sea) }
-  shore_pull: Size = pull.sum(strip_pull => strip_pull.sum())
-  all_pull = ebb_pull + shore_pull
   spec washed = coast
-  prove every index in 0..strip_count {
-    washed.strips[index] == scoured_strip((old coast).strips[index], sea)
-  }
-
-  prove every index in 0..strip_count { pull[index] == pulls(washed.strips[index], sea) }
-  prove every index in 0..strip_count { pull[index].sum() == pull_of(old coast, index) }
-  prove pull.size == strip_count
-  proof sum_of_three(pull, strip_pull => strip_pull.sum())
-  prove supply == supply_of(old coast, river)
-  prove all_pull == all_pull_of(old coast)
+  spec shore_pull = all_pull - ebb_pull
 
   var settled: [Size; strip_count] = [0; strip_count]
   for index in 0..strip_count {
@@ -262,6 +278,24 @@ pub fn settle(edit coast: Shore, river: Size) -> Budget {
   prove pull[..strip_count].sum(strip_pull => strip_pull.sum()) == shore_pull
   proof shares_fit(settled.sum(), supply, shore_pull, all_pull)
   Budget { river, scoured, settled, to_sea: supply - settled.sum() }
+}
+
+// The strip that a year of tides would leave, for each river from `lean` to `rich`.
+pub fn silted_strips(coast: Shore, lean: Size, rich: Size, index: StripIndex) -> List<Strip> {
+  require lean <= rich
+  claim result.size == rich - lean + 1
+  claim every step, strip in result { strip == silted_strip(coast, lean + step, index) }
+
+  var washed = coast
+  Stirred { scoured, pull, all_pull } = stir(edit washed)
+  var strips = List<Strip>()
+  for river in lean..=rich {
+    var strip = washed.strips[index]
+    _ = deposit(edit strip, pull[index], river + scoured, all_pull, coast.sea)
+    strips.push(strip)
+  }
+
+  strips
 }
 
 // `settle` as a value, for the rules that compare two shores.

@@ -1,13 +1,20 @@
-// The water that this year's seedlings will be judged in, once the sea and the mud have moved. It
-// tries the least and the most that the river can bring, so it gives away none of the weather.
+// The dangers that this year's seedlings will be judged by, once the sea and the mud have moved.
+// It goes by all that the river can bring, so it gives away none of the weather.
+import ./commands { Place }
 import ./forest { seedling_wave_limit }
 import ./game { Game }
 import ./mud
-import ./shore { PlotIndex, Shore, StripIndex }
+import ./shore { PlotIndex, Shore, StripIndex, plot_count, strip_count }
+import ./species { Percent }
 import ./waves { Height }
 
-// Doubtful water is calm only if the river brings enough mud.
-pub type Water = calm | doubtful | rough
+pub type Danger = rough_water | too_dry | too_wet
+
+// Whether a danger comes with no river, with only some, or with every one. Each is surer than the
+// last.
+pub type Risk = safe | possible | certain
+
+pub data Warning { place: Place, danger: Danger, risk: Risk }
 
 spec fn flooded(state: Game) -> Shore { Shore { ..state.coast, sea: game.sea_after(state.year()) } }
 
@@ -45,18 +52,18 @@ fn wave_after_tides(state: Game, river: Size, index: StripIndex, at: PlotIndex) 
   waves.on_plot(coast.strips[index], at, waves.everyday(coast.sea))
 }
 
-// Goes by the orders given so far, and leaves out what a storm may tear away.
-pub fn water(state: Game, index: StripIndex, at: PlotIndex) -> Water {
+// More mud never makes a wave worse, so the leanest and the richest river speak for the rest.
+fn wave_risk(state: Game, index: StripIndex, at: PlotIndex) -> Risk {
   require state.ending() is none
 
-  claim (result == :calm)
+  claim (result == :safe)
     == every river in 1100..=1500 { coming_wave(state, river, index, at) <= 250 }
-  claim (result == :rough)
+  claim (result == :certain)
     == every river in 1100..=1500 { coming_wave(state, river, index, at) > 250 }
 
   // The warning's advice works: a fence there or farther out always lifts it.
   claim if any plot in state.coast.strips[index].plots[at..] { plot.fence_years > 0 } {
-    result == :calm
+    result == :safe
   }
 
   prove every river in 1100..=1500 {
@@ -68,9 +75,58 @@ pub fn water(state: Game, index: StripIndex, at: PlotIndex) -> Water {
     a_richer_river_is_calmer(state, river, 1500, index, at)
   }
 
-  if wave_after_tides(state, game.leanest_river, index, at) <= seedling_wave_limit { return :calm }
-  if wave_after_tides(state, game.richest_river, index, at) > seedling_wave_limit { return :rough }
-  :doubtful
+  if wave_after_tides(state, game.leanest_river, index, at) <= seedling_wave_limit { return :safe }
+  if wave_after_tides(state, game.richest_river, index, at) > seedling_wave_limit {
+    return :certain
+  }
+
+  :possible
+}
+
+// Flooding can peak between the two extremes, since a plot and the bank that ponds it rise by
+// different steps. So every river is tried.
+fn floodings(state: Game, index: StripIndex, at: PlotIndex) -> List<Percent> {
+  require state.ending() is none
+
+  coast = Shore { ..state.coast, sea: game.sea_after(state.year()) }
+  strips = mud.silted_strips(coast, game.leanest_river, game.richest_river, index)
+  strips.map(strip => strip.flooding(at, coast.sea))
+}
+
+fn risk_among(percents: [Percent], is_harmful: fn(Percent) -> Bool) -> Risk {
+  if not percents.any(is_harmful) { return :safe }
+  if percents.all(is_harmful) { :certain } else { :possible }
+}
+
+// Goes by the orders given so far, and leaves out what a storm may tear away.
+fn risk_of(danger: Danger, state: Game, index: StripIndex, at: PlotIndex) -> Risk {
+  require state.ending() is none
+
+  kind = state.coast.strips[index].plots[at].seedlings() else return :safe
+  match danger {
+    :rough_water => wave_risk(state, index, at)
+    :too_dry => risk_among(floodings(state, index, at), percent => percent < kind.driest)
+    :too_wet => risk_among(floodings(state, index, at), percent => percent > kind.wettest)
+  }
+}
+
+// Each danger that an order made surer. The strips share their mud, so it may be on any of them.
+pub fn warnings(before: Game, after: Game) -> List<Warning> {
+  require before.ending() is none, after.ending() is none
+
+  var found = List<Warning>()
+  for index in 0..strip_count {
+    for at in 0..plot_count {
+      for danger in Danger.all {
+        risk = risk_of(danger, after, index, at)
+        if risk != :safe and Int(risk) > Int(risk_of(danger, before, index, at)) {
+          found.push(Warning { place: Place { strip: index, at }, danger, risk })
+        }
+      }
+    }
+  }
+
+  found
 }
 
 // `Game.advance` claims all that this requires, so with no storm the seedlings meet just this wave.

@@ -4,7 +4,7 @@ import ./commands { Command, Place, name_places }
 import ./game { Game }
 import ./manual
 import ./news
-import ./outlook { Water }
+import ./outlook { Danger, Risk, Warning }
 import ./profile
 import ./shore { StripIndex }
 import ./survey
@@ -111,6 +111,7 @@ fn Session.history(self) -> List<Text> { chronicle.draw(@year_starts.map(start =
 
 // Each plot is done or refused by itself, in the order that they were named.
 fn Session.work(edit self, job: Job, places: [Place]) -> List<Text> {
+  before = @state
   var done = List<Place>(), refused = Map<Refusal, List<Place>>(), cost = 0, wood = 0
   for place in places {
     receipt = @state.order(job, place.strip, place.at) catch refusal {
@@ -135,16 +136,26 @@ fn Session.work(edit self, job: Job, places: [Place]) -> List<Text> {
   }
 
   for refusal, plots in refused { lines.push("Not {name_places(plots)}: {refusal.reason}.") }
-  if job is :plant(_) { lines.append(@wave_warnings(done)) }
+  if not done.is_empty() {
+    lines.append(warning_lines(outlook.warnings(before, @state)))
+  }
+
   lines
 }
 
-fn Session.wave_warnings(self, planted: [Place]) -> List<Text> {
+fn warning_lines(warnings: [Warning]) -> List<Text> {
   var lines = List<Text>()
-  for (water, verb) in [(Water.rough, "will"), (Water.doubtful, "may")] {
-    plots = planted.filter(place => outlook.water(@state, place.strip, place.at) == water)
-    if plots.is_empty() { continue }
-    lines.push("Waves {verb} wash out {name_places(plots)}, unless you fence there or farther out.")
+  for danger in Danger.all {
+    for (risk, verb) in [(Risk.certain, "will"), (Risk.possible, "may")] {
+      alike = warnings.filter(warning => warning.danger == danger and warning.risk == risk)
+      if alike.is_empty() { continue }
+      plots = name_places(alike.map(warning => warning.place))
+      lines.push(match danger {
+        :rough_water => "Waves {verb} wash out {plots}, unless you fence there or farther out."
+        :too_dry => "Seedlings {verb} be too dry on {plots} by the year's end."
+        :too_wet => "Seedlings {verb} be too wet on {plots} by the year's end."
+      })
+    }
   }
 
   lines

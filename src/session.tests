@@ -227,7 +227,7 @@ test "a plot is named for each of its dangers, after the order's other lines" {
     """
 }
 
-test "only planting is warned of" {
+test "with no seedlings, there is nothing to warn of" {
   expect answer([each("creek A12", "cut B8")]).lines().size == 1
 }
 
@@ -267,17 +267,24 @@ test "in any year, planting is warned of just where the model finds that water c
     rough = rivers.count(river => is_rough_after_tides(sitting.state, river, place))
     verb = if rough == rivers.size { "will" } else { "may" }
     warning = "Waves {verb} wash out {name_places([place])}, unless you fence there or farther out."
-    expect warnings.join("\n") == if rough == 0 { "" } else { warning }
+    of_waves = warnings.filter(line => line.starts_with("Waves"))
+    expect of_waves.join("\n") == if rough == 0 { "" } else { warning }
   })
 }
 
-test "what's said of a planting's waves comes true, unless a storm makes them worse" (seed: u32) {
+test "what's said of a planting comes true, unless a storm makes it worse" (seed: u32) {
   each_planting(seed, (sitting, place, warnings) => {
     var later = copy sitting.state
     report = later.advance()
     fate = report.events[place.strip].first_where(event => event.at == place.at)?.fate
-    if warnings.is_empty() and report.storm is none { expect fate != :washed_out }
-    if warnings.any(line => line.contains("will wash out")) { expect fate != :established }
+    if report.storm is none {
+      if warnings.is_empty() { expect fate == :established }
+      if not warnings.any(line => line.contains("wash out")) { expect fate != :washed_out }
+      if warnings.any(line => line.contains("will be too dry")) { expect fate == :too_dry }
+      if warnings.any(line => line.contains("will be too wet")) { expect fate == :too_wet }
+    }
+
+    if warnings.any(line => line.contains(" will ")) { expect fate != :established }
   })
 }
 
@@ -407,6 +414,7 @@ fn give(edit sitting: Session, orders: [Order]) {
 }
 
 test "orders that are undone leave no trace, in any year" (seed: u32, regretted: List<Order>) {
+  set_time_limit(120s)  // Each of up to thousands of orders tries every river on every seedling.
   var steady = Session.new(seed), fickle = Session.new(seed)
   while not steady.is_over() {
     for line in ["cut ABC1-20", "creek B1", "fence ABC6"] { _ = fickle.respond(line) }

@@ -48,6 +48,11 @@ pub fn Plot.has_fence(self) -> Bool { @fence_years > 0 }
 
 pub fn Plot.has_roots(self) -> Bool { @stand is some(stand) and stand.age > 0 }
 
+// The species that was planted here this year, if any.
+pub fn Plot.seedlings(self) -> Species? {
+  if @has_roots() { none } else { @stand?.species }
+}
+
 pub fn Shore.homes(self) -> Int { @strips.sum(strip => strip.homes) }
 
 // The share of time that the tide covers ground which drains freely.
