@@ -290,8 +290,16 @@ pub fn silted_strips(coast: Shore, lean: Size, rich: Size, index: StripIndex) ->
   Stirred { scoured, pull, all_pull } = stir(edit washed)
   var strips = List<Strip>()
   for river in lean..=rich {
+    invariant strips.size == river - lean
+    invariant every step, strip in strips { strip == silted_strip(coast, lean + step, index) }
+
     var strip = washed.strips[index]
     _ = deposit(edit strip, pull[index], river + scoured, all_pull, coast.sea)
+    prove every at in 0..plot_count {
+      strip.plots[at].ground == new_ground(coast, river, index, at)
+    }
+
+    prove strip == silted_strip(coast, river, index)
     strips.push(strip)
   }
 

@@ -4,7 +4,7 @@ import ./commands { Place }
 import ./forest { seedling_wave_limit }
 import ./game { Game }
 import ./mud
-import ./shore { PlotIndex, Shore, StripIndex, plot_count, strip_count }
+import ./shore { PlotIndex, Shore, Stand, StripIndex, plot_count, strip_count }
 import ./species { Percent }
 import ./waves { Height }
 
@@ -21,6 +21,46 @@ spec fn flooded(state: Game) -> Shore { Shore { ..state.coast, sea: game.sea_aft
 spec fn coming_wave(state: Game, river: Size, index: StripIndex, at: PlotIndex) -> Int {
   coast = flooded(state)
   waves.on_plot(mud.silted_strip(coast, river, index), at, waves.everyday(coast.sea))
+}
+
+spec fn coming_flooding(state: Game, river: Size, index: StripIndex, at: PlotIndex) -> Int {
+  coast = flooded(state)
+  shore.time_underwater(mud.silted_strip(coast, river, index), at, coast.sea)
+}
+
+// Whether this year's seedlings stand on the plot and meet the danger there, if no storm comes. The
+// ranges are README.md's, and not those of the table of species.
+spec fn meets(danger: Danger, stand: Stand?, wave: Int, flooding: Int) -> Bool {
+  some(planted) = stand else return false
+  (driest, wettest) = match planted.species {
+    :apple => (40, 60)
+    :red => (24, 44)
+    :cedar => (6, 28)
+  }
+
+  planted.age == 0 and match danger {
+    :rough_water => wave > 250
+    :too_dry => flooding < driest
+    :too_wet => flooding > wettest
+  }
+}
+
+spec fn comes(danger: Danger, state: Game, river: Size, index: StripIndex, at: PlotIndex) -> Bool {
+  meets(
+    danger,
+    state.coast.strips[index].plots[at].stand,
+    coming_wave(state, river, index, at),
+    coming_flooding(state, river, index, at),
+  )
+}
+
+spec fn sureness(danger: Danger, state: Game, index: StripIndex, at: PlotIndex) -> Risk {
+  if every river in 1100..=1500 { comes(danger, state, river, index, at) } { return :certain }
+  if any river in 1100..=1500 { comes(danger, state, river, index, at) } {
+    :possible
+  } else {
+    :safe
+  }
 }
 
 proof fn a_richer_river_is_calmer(
@@ -87,6 +127,11 @@ fn wave_risk(state: Game, index: StripIndex, at: PlotIndex) -> Risk {
 // different steps. So every river is tried.
 fn floodings(state: Game, index: StripIndex, at: PlotIndex) -> List<Percent> {
   require state.ending() is none
+  claim result.size == 401
+  claim every step, percent in result { percent == coming_flooding(state, 1100 + step, index, at) }
+  claim every river in 1100..=1500 {
+    result[river - 1100] == coming_flooding(state, river, index, at)
+  }
 
   coast = Shore { ..state.coast, sea: game.sea_after(state.year()) }
   strips = mud.silted_strips(coast, game.leanest_river, game.richest_river, index)
@@ -101,6 +146,7 @@ fn risk_among(percents: [Percent], is_harmful: fn(Percent) -> Bool) -> Risk {
 // Goes by the orders given so far, and leaves out what a storm may tear away.
 fn risk_of(danger: Danger, state: Game, index: StripIndex, at: PlotIndex) -> Risk {
   require state.ending() is none
+  claim result == sureness(danger, state, index, at)
 
   kind = state.coast.strips[index].plots[at].seedlings() else return :safe
   match danger {
@@ -110,14 +156,38 @@ fn risk_of(danger: Danger, state: Game, index: StripIndex, at: PlotIndex) -> Ris
   }
 }
 
+spec fn is_due(warning: Warning, before: Game, after: Game) -> Bool {
+  was = sureness(warning.danger, before, warning.place.strip, warning.place.at)
+  now = sureness(warning.danger, after, warning.place.strip, warning.place.at)
+  warning.risk == now
+    and (was, now) is (:safe, :possible) | (:safe, :certain) | (:possible, :certain)
+}
+
 // Each danger that an order made surer. The strips share their mud, so it may be on any of them.
 pub fn warnings(before: Game, after: Game) -> List<Warning> {
   require before.ending() is none, after.ending() is none
+  claim every warning: Warning { result.has(warning) == is_due(warning, before, after) }
 
   var found = List<Warning>()
   for index in 0..strip_count {
+    invariant every warning: Warning {
+      found.has(warning) == (warning.place.strip < index and is_due(warning, before, after))
+    }
+
     for at in 0..plot_count {
-      for danger in Danger.all {
+      invariant every warning: Warning {
+        found.has(warning)
+          == ((warning.place.strip, warning.place.at) < (index, at)
+            and is_due(warning, before, after))
+      }
+
+      for turn, danger in Danger.all {
+        invariant every warning: Warning {
+          found.has(warning)
+            == ((warning.place.strip, warning.place.at, Int(warning.danger)) < (index, at, turn)
+              and is_due(warning, before, after))
+        }
+
         risk = risk_of(danger, after, index, at)
         if risk != :safe and Int(risk) > Int(risk_of(danger, before, index, at)) {
           found.push(Warning { place: Place { strip: index, at }, danger, risk })
@@ -143,4 +213,83 @@ pub proof fn the_year_brings_the_coming_wave(
   spec judged = game.after_mud(state.coast.strips[index], end.strips[index])
   claim waves.on_plot(judged, at, waves.everyday(end.sea))
     == coming_wave(state, budget.river, index, at)
+}
+
+// With no storm, seedlings that are safe from each danger take root, and one that's certain does
+// come, and kills them.
+spec fn bears_out_the_risks(state: Game, end: Shore, index: StripIndex, at: PlotIndex) -> Bool {
+  judged = game.after_mud(state.coast.strips[index], end.strips[index])
+  wave = waves.on_plot(judged, at, waves.everyday(end.sea))
+  flooding = shore.time_underwater(judged, at, end.sea)
+  left = end.strips[index].plots[at]
+  is_safe = every danger: Danger { sureness(danger, state, index, at) == :safe }
+  (not is_safe or left.has_roots()) and every danger: Danger {
+    if sureness(danger, state, index, at) == :certain {
+      meets(danger, judged.plots[at].stand, wave, flooding) and left.stand is none
+    }
+  }
+}
+
+proof fn a_calm_year_bears_out_the_risks(
+  state: Game,
+  end: Shore,
+  budget: mud.Budget,
+  index: StripIndex,
+  at: PlotIndex,
+) {
+  require state.ending() is none, end.sea == game.sea_after(state.years_passed + 1)
+  require game.mud_is_shared(state.coast, end, budget), 1100 <= budget.river <= 1500
+  require game.forest_has_grown(state.coast.strips[index], end.strips[index], end.sea, none)
+  require state.coast.strips[index].plots[at].stand?.age == 0
+
+  claim bears_out_the_risks(state, end, index, at)
+
+  judged = game.after_mud(state.coast.strips[index], end.strips[index])
+  the_year_brings_the_coming_wave(state, end, budget, index, at)
+  prove judged == mud.silted_strip(flooded(state), budget.river, index)
+  prove shore.time_underwater(judged, at, end.sea)
+    == coming_flooding(state, budget.river, index, at)
+  prove forest.may_grow_into(judged, at, end.sea, end.strips[index].plots[at].stand)
+  prove every danger: Danger {
+    if sureness(danger, state, index, at) == :certain {
+      comes(danger, state, budget.river, index, at)
+    }
+  }
+
+  prove if sureness(:rough_water, state, index, at) == :safe {
+    not comes(:rough_water, state, budget.river, index, at)
+  }
+
+  prove if sureness(:too_dry, state, index, at) == :safe {
+    not comes(:too_dry, state, budget.river, index, at)
+  }
+
+  prove if sureness(:too_wet, state, index, at) == :safe {
+    not comes(:too_wet, state, budget.river, index, at)
+  }
+}
+
+// This holds of the year that `next` really runs, for any of this year's seedlings.
+pub fn the_risks_come_true(state: Game, index: StripIndex, at: PlotIndex) -> ProofOnly<Bool> {
+  require state.ending() is none, state.coast.strips[index].plots[at].stand?.age == 0
+  claim result
+
+  var later = state
+  report = later.advance()
+  if report.storm is not none { return proof_only(true) }
+  proof a_calm_year_bears_out_the_risks(state, later.coast, report.budget, index, at)
+  proof_only(bears_out_the_risks(state, later.coast, index, at))
+}
+
+// The seed, which decides the weather, makes no difference to what's warned of.
+pub proof fn no_risk_tells_the_weather(
+  a: Game,
+  b: Game,
+  danger: Danger,
+  index: StripIndex,
+  at: PlotIndex,
+) {
+  require a.ending() is none, a.coast == b.coast, a.years_passed == b.years_passed
+
+  claim sureness(danger, a, index, at) == sureness(danger, b, index, at)
 }
