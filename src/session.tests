@@ -74,6 +74,21 @@ test "undo takes back this year's orders, and no earlier ones" {
   expect sitting.state.coast.strips[0].plots[8].has_fence()
 }
 
+test "undo or quit with a word after it does nothing but say how it's typed" {
+  var sitting = Session.new(1)
+  _ = sitting.respond("plant red C3-5")
+  before = copy sitting
+  status = "[Year 1 of 30 | labor 6 | wood 0 | homes 60 | great storm in 9 years]"
+  expect sitting.respond("undo C5")
+    == ["Type undo by itself. It takes back all of this year's orders.", status]
+  expect sitting.respond("quit B")
+    == ["Type quit by itself. It ends the game, and nothing is saved.", status]
+  expect sitting == before
+  expect sitting.respond("storm B") == sitting.respond("storm")
+  expect sitting.respond("undo")[0] == "This year's orders are taken back."
+  expect sitting.respond("quit") == ["You leave the shore to the tide."]
+}
+
 test "the history has the start and each year since" {
   expect answer(["next 2", "cut A1", "history"]).lines()[1..4].map(line => line[..9])
     == ["   0  CCC", "   1  CCC", "   2  CCC"]
