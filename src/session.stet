@@ -33,6 +33,7 @@ pub fn Session.opening(self) -> List<Text> uses nothing {
 // Every answer ends with the status line, which is the prompt, until the game is over.
 pub fn Session.respond(edit self, line: Str) -> List<Text> uses nothing {
   require not @is_over()
+  claim if commands.parse(line) fails { identical(self, old self) }
 
   var lines = List<Text>()
   {

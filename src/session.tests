@@ -89,6 +89,25 @@ test "undo or quit with a word after it does nothing but say how it's typed" {
   expect sitting.respond("quit") == ["You leave the shore to the tide."]
 }
 
+test "no command changes the game unless all of its words are understood" (text: Text) {
+  var sitting = Session.new(1)
+  _ = sitting.respond("plant red C3-5")
+  command = each("plant red C6", "fence C8", "creek C9", "cut A1", "next", "next 2", "undo", "quit")
+  var meant = copy sitting
+  _ = meant.respond(command)
+  expect meant != sitting
+
+  // No command has a use for a word that begins with x.
+  var mistyped = copy sitting
+  _ = mistyped.respond("{command}{each(" ", ",", "\t")}x{text}")
+  expect mistyped == sitting
+}
+
+test "a page is shown whatever follows its name" (text: Text) {
+  page = each("storm", "history", "rules", "help")
+  expect answer(["{page} {text}"]) == answer([page])
+}
+
 test "the history has the start and each year since" {
   expect answer(["next 2", "cut A1", "history"]).lines()[1..4].map(line => line[..9])
     == ["   0  CCC", "   1  CCC", "   2  CCC"]
