@@ -4,8 +4,6 @@
 - **A creek can cost a pond mud.** It brings muddier water, but a drained plot is underwater for
   less time. For one ponded plot in 23, such as B5 on seed 299, the loss was the greater, though
   `rules` says that a creek "brings them mud". Should it always be a gain?
-- **Words after `undo`, `quit`, `storm`, `history`, `rules` and `help` are ignored,** so `undo A3`
-  takes back the whole year's orders. Should they be refused?
 
 ## Rules that must always hold
 1. Mud that settles in one place is taken from the supply for every other, unit for unit. None
@@ -19,6 +17,7 @@
 8. In a year with no storm, seedlings that I was never warned about take root, and a danger that
    "will" come does come, unless I give another order.
 9. No warning gives away the weather or changes the game.
+10. A refused command changes nothing.
 
 ## Other rules
 The game's `help` and `rules` pages give the costs and the species' numbers.
@@ -60,6 +59,8 @@ The game's `help` and `rules` pages give the costs and the species' numbers.
   1.20 m tear out fences and trees under three years old. Waves are shown rounded up to the
   centimeter, so both rules hold of the heights as they're printed.
 - No order changes the weather or the river, and `undo` can't go back past the start of the year.
+- With any word after it, `undo` or `quit` does nothing but say to type it by itself. A comma isn't
+  a word. `storm`, `history`, `rules` and `help` ignore what follows them.
 - `next 3` prints each year's news but only the last year's profiles. It stops if the game ends.
 - Tables and drawings fit in 80 columns. A sentence that names many plots may be longer.
 - The program exits with 0 whether you win, lose, quit or end the input.
