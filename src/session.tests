@@ -60,6 +60,22 @@ test "however its plots are named, a creek costs a day for three of those dug" (
   expect after.labor + after.wood == before.labor + before.wood - price
 }
 
+test "a creek can cost a pond mud, and the rules say so" {
+  var ponded = Session.new(299), drained = Session.new(299)
+  expect ponded.state.coast.strips[1].is_ponded(4, 0)
+  _ = drained.respond("creek B5")
+  _ = ponded.respond("next")
+  _ = drained.respond("next")
+  expect drained.state.coast.strips[1].plots[4].ground
+    < ponded.state.coast.strips[1].plots[4].ground
+
+  page = answer(["rules"]).replace("\n", " ")
+  expect not page.contains("brings them mud")
+  expect page.contains(
+    "muddier water, but a drained plot is underwater for less time, and can gain less"
+  )
+}
+
 test "years stop passing when the village is lost" {
   text = answer(["next 30"])
   expect text.ends_with("You lose.") and not text.contains("== Year 30")
