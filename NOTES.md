@@ -1,10 +1,5 @@
 # Notes
 
-## Open questions about the spec
-- **A creek can cost a pond mud.** It brings muddier water, but a drained plot is underwater for
-  less time. For one ponded plot in 23, such as B5 on seed 299, the loss was the greater, though
-  `rules` says that a creek "brings them mud". Should it always be a gain?
-
 ## Rules that must always hold
 1. Mud that settles in one place is taken from the supply for every other, unit for unit. None
    appears from nowhere, and none vanishes.

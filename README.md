@@ -35,7 +35,7 @@ Among what that prints is strip C, a year on:
 |-|-|
 | `plant red A7-9` | Plants apple (40-60% of the time underwater), red (24-44%) or cedar (6-28%) |
 | `fence B12` | Builds a brush fence, which shelters seedlings and traps mud |
-| `creek B3` | Opens a creek from the sea, which drains ponded plots and brings them mud |
+| `creek B3` | Opens a creek from the sea, which drains ponded plots. Its water is muddier, but a drained plot can gain less mud |
 | `cut A1` | Cuts trees, whose wood pays for more work |
 | `undo` | Takes back this year's orders |
 | `next`, `next 3` | Lets years pass |

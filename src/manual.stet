@@ -69,8 +69,9 @@ pub fn rules() -> Text {
     time. Use it to raise a flat until apple can grow there. Surges go over it.
 
     CREEKS  Higher ground to seaward ponds the water behind it. A creek drains those
-    plots and brings them mud, but the trees along it lose a tenth of their drag.
-    It silts up from its inland end.
+    plots. It brings muddier water, but a drained plot is underwater for less time,
+    and can gain less mud. The trees along a creek lose a tenth of their drag, and
+    it silts up from its inland end.
 
     STORMS  Waves run straight up a strip, so each ward has only its own forest.
     A great storm comes every {storms.great_storm_interval} years, each worse than the last, and lesser ones
