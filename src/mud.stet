@@ -171,12 +171,6 @@ proof fn shares_fit(shared: Int, supply: Int, part: Int, whole: Int) {
   claim shared <= supply
 }
 
-proof fn sum_of_three<T: Exact>(items: [T], amount: fn(T) -> Int) {
-  require items.size == 3
-
-  claim items.sum(amount) == amount(items[0]) + amount(items[1]) + amount(items[2])
-}
-
 // What the waves have lifted, and how hard each plot pulls at it. Neither depends on the river.
 data Stirred { scoured: Size, pull: [[Size; plot_count]; strip_count], all_pull: Size }
 
@@ -198,14 +192,7 @@ fn stir(edit coast: Shore) -> Stirred {
 
   var pull: [[Size; plot_count]; strip_count] = [[0; plot_count]; strip_count]
   for index in 0..strip_count { pull[index] = pulls(coast.strips[index], sea) }
-  prove every index in 0..strip_count {
-    coast.strips[index] == scoured_strip((old coast).strips[index], sea)
-  }
 
-  prove every index in 0..strip_count { pull[index] == pulls(coast.strips[index], sea) }
-  prove every index in 0..strip_count { pull[index].sum() == pull_of(old coast, index) }
-  prove pull.size == strip_count
-  proof sum_of_three(pull, strip_pull => strip_pull.sum())
   Stirred { scoured, pull, all_pull: ebb_pull + pull.sum(strip_pull => strip_pull.sum()) }
 }
 
@@ -291,7 +278,6 @@ pub fn silted_strips(coast: Shore, lean: Size, rich: Size, index: StripIndex) ->
   var strips = List<Strip>()
   for river in lean..=rich {
     invariant strips.size == river - lean
-    invariant every step, strip in strips { strip == silted_strip(coast, lean + step, index) }
 
     var strip = washed.strips[index]
     _ = deposit(edit strip, pull[index], river + scoured, all_pull, coast.sea)
@@ -299,7 +285,6 @@ pub fn silted_strips(coast: Shore, lean: Size, rich: Size, index: StripIndex) ->
       strip.plots[at].ground == new_ground(coast, river, index, at)
     }
 
-    prove strip == silted_strip(coast, river, index)
     strips.push(strip)
   }
 

@@ -175,12 +175,6 @@ pub fn warnings(before: Game, after: Game) -> List<Warning> {
     }
 
     for at in 0..plot_count {
-      invariant every warning: Warning {
-        found.has(warning)
-          == ((warning.place.strip, warning.place.at) < (index, at)
-            and is_due(warning, before, after))
-      }
-
       for turn, danger in Danger.all {
         invariant every warning: Warning {
           found.has(warning)
@@ -245,16 +239,7 @@ proof fn a_calm_year_bears_out_the_risks(
   claim bears_out_the_risks(state, end, index, at)
 
   judged = game.after_mud(state.coast.strips[index], end.strips[index])
-  the_year_brings_the_coming_wave(state, end, budget, index, at)
   prove judged == mud.silted_strip(flooded(state), budget.river, index)
-  prove shore.time_underwater(judged, at, end.sea)
-    == coming_flooding(state, budget.river, index, at)
-  prove forest.may_grow_into(judged, at, end.sea, end.strips[index].plots[at].stand)
-  prove every danger: Danger {
-    if sureness(danger, state, index, at) == :certain {
-      comes(danger, state, budget.river, index, at)
-    }
-  }
 
   prove if sureness(:rough_water, state, index, at) == :safe {
     not comes(:rough_water, state, budget.river, index, at)
