@@ -277,6 +277,21 @@ test "a plot is named for each of its dangers, after the order's other lines" {
     """
 }
 
+test "each will comes just before its may" {
+  expect answer(["cut A1-6", "plant red ABC1-20"], seed: 33).lines()[4..] == [
+    "Waves will wash out A10 C6-7, unless you fence there or farther out.",
+    "Waves may wash out A9, unless you fence there or farther out.",
+    "Seedlings will be too wet on B4 by the year's end.",
+    "Seedlings may be too wet on C7 by the year's end.",
+  ]
+}
+
+test "fences that take mud from another strip's seedlings are warned of" {
+  expect answer(["plant red A9"], seed: 9).contains("Waves may wash out A9")
+  expect answer(["plant red A9", "fence C8-10"], seed: 9)
+    == "Fenced C8-10, for 9 days.\nWaves will wash out A9, unless you fence there or farther out."
+}
+
 test "with no seedlings, there is nothing to warn of" {
   expect answer([each("creek A12", "cut B8")]).lines().size == 1
 }
@@ -338,12 +353,14 @@ test "what's said of a planting comes true, unless a storm makes it worse" (seed
   })
 }
 
-// An order for a few neighboring plots. Half are plantings, of a species that suits the first.
+// An order for a few neighboring plots, on one strip or all three. Half are plantings, of a species
+// that suits one of them.
 fn likely_order(state: Game, edit rng: random.Rng) -> Text {
   index = rng.below(3)
   strip = state.coast.strips[index]
   at = rng.below(17)
-  plots = "{shore.strip_name(index)}{at + 1}-{at + 1 + rng.below(3)}"
+  strips = if rng.below(2) == 0 { "ABC" } else { shore.strip_name(index) }
+  plots = "{strips}{at + 1}-{at + 1 + rng.below(4)}"
   flooding = model.flooding(strip, at, state.coast.sea)
   kinds = Species.all.filter(kind => model.suits(kind, flooding))
   if rng.below(2) == 0 and rng.choice(kinds) is some(kind) { return "plant {kind.name} {plots}" }
@@ -430,9 +447,17 @@ test "each order is warned of just where the model finds that it made a danger s
     _ = sitting.respond("next")
   }
 
+  // Felling the forest pays for a shore full of seedlings, some at each end of their range.
+  _ = sitting.respond("cut ABC1-20")
   var before = Map<(Int, Place), Int>()
-  for _ in 0..8 {
-    warnings = warnings_in(sitting.respond(likely_order(sitting.state, edit rng)))
+  for turn in 0..8 {
+    order = if turn == 0 {
+      "plant {Species.all[rng.below(3)].name} ABC1-20"
+    } else {
+      likely_order(sitting.state, edit rng)
+    }
+
+    warnings = warnings_in(sitting.respond(order))
     after = rivers_that_bring(sitting.state)
     var expected = List<Text>()
     for danger, (subject, harm, ending) in wordings {
