@@ -21,3 +21,9 @@ tail -n 1 lost | grep -q 'You lose'
 grep -qF "That isn't a command" odd
 grep -qF 'Cut A1-3 A5-6 B6 B8 C2, for 50 loads of wood.' odd
 grep -qF '== Year 1:' odd
+
+# Each of many orders looks ahead for all the seedlings that a first year can pay for.
+for _ in $(seq 200); do
+  printf 'cut ABC1-20\nplant apple ABC1-20\nplant red ABC1-20\nundo\n'
+done | "$PROGRAM" --seed 1 > crowded
+test "$(grep -cxF "Seedlings may be too dry on B4 by the year's end." crowded)" -eq 200
