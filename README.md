@@ -42,6 +42,10 @@ Among what that prints is strip C, a year on:
 | `look`, `survey B`, `storm`, `history` | Show the profiles, each plot's numbers, a storm forecast, and the forests year by year |
 | `help`, `rules`, `quit` | |
 
+After an order, the game warns of any seedlings that it has put in more danger of being washed out,
+too dry or too wet at the year's end. A danger "will" come whatever mud the river brings, or "may",
+if it depends on the river. Storms are left out. Type `undo` and `quit` by themselves.
+
 Nothing is saved, but the same seed and orders replay a game. This one is won:
 
     tmp/main --seed 1 < test/winning-orders.txt
@@ -66,9 +70,12 @@ These hold of the whole year that `next` runs, and of each order, on any shore.
   strip. Behind a fence, everyday waves are at most half as high as at sea, and grown, healthy trees
   lower any wave of 0.10 m or more. Just how much each takes off is only tested, as are the height
   of the sea and of its waves.
-- **The warning** finds a plot's water calm, or rough, exactly when it will be so at the year's end
-  whatever the river brings, given no more orders and no storm. A fence there or farther out always
-  makes it calm. Which plots are then named in the warning is only tested.
+- **Warnings.** Rough water, too dry and too wet are each found certain for a plot's seedlings
+  exactly when every river brings that danger, and possible when only some do. An order's warnings
+  are just the dangers that it made surer, on any strip. With no storm and no more orders, seedlings
+  that are safe from all three take root, and a certain danger does come and kills them. A fence
+  there or farther out always calms the water. No warning depends on the year's weather, or changes
+  the game. Asking for them after each order and putting them into lines is only tested.
 - **Homes** are lost only in a storm, one for each 6 cm or part of it that the wave at their ward is
   over 0.40 m. The first five years have no storm, and every tenth has a great one. The village is
   lost exactly when fewer than 40 stand, and saved exactly when 40 or more have lasted 30 years.
@@ -76,8 +83,8 @@ These hold of the whole year that `next` runs, and of each order, on any shore.
   its price, from labor before wood, and changes only what was ordered. A refused one changes
   nothing. A command's job is tried on each of its plots in turn, and on no other. The prices, the
   yield of a cut, and which plots suit a fence, a creek or a cut are only tested.
-- **Undo** returns to the start of the year, and looking changes nothing. `next 3` leaves the game
-  and its history as three of `next` do.
+- **Undo** returns to the start of the year, and looking changes nothing. Nor does a line that's
+  refused as mistyped. `next 3` leaves the game and its history as three of `next` do.
 
 The proofs start from a command that's been read, and stop at the numbers, before they're printed.
 They cover calls that return: arithmetic and indexes that aren't proved safe are checked as the game
@@ -85,10 +92,11 @@ runs. The compiler also checks that a game in progress can't read the clock or f
 
 ## What's only tested
 - **All that's printed.** The mud line, each plot's fate, the survey, the storm forecast and the
-  warning of rough water are compared over many years with a slow model of the rules, in
-  src/model.tests. The warning is also checked against what the year then does, and each wave's
-  printed height against its toll. The profiles, the history and the other pages have examples.
-- Reading commands, which includes putting a creek's plots in the cheapest order.
+  warnings are compared over many years with a slow model of the rules, in src/model.tests. The
+  warnings are also checked against what the year then does, and each wave's printed height against
+  its toll. The profiles, the history and the other pages have examples.
+- Reading commands, which includes putting a creek's plots in the cheapest order, and refusing `undo`
+  or `quit` with a word after it.
 - How fences rot and creeks silt up, how often trees seed and lesser storms come, that no order
   changes the weather, and that a seed repeats a game.
 - **The balance,** by simple automatic players: doing nothing loses, as do fences alone and cutting
