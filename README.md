@@ -42,9 +42,9 @@ Among what that prints is strip C, a year on:
 | `look`, `survey B`, `storm`, `history` | Show the profiles, each plot's numbers, a storm forecast, and the forests year by year |
 | `help`, `rules`, `quit` | |
 
-After an order, the game warns of any seedlings that it has put in more danger of being washed out,
-too dry or too wet at the year's end. A danger "will" come whatever mud the river brings, or "may",
-if it depends on the river. Storms are left out. Type `undo` and `quit` by themselves.
+After an order, the game warns of any seedlings that it has put in more danger of being washed
+out, too dry or too wet at the year's end. A danger "will" come whatever mud the river brings, or
+"may", if it depends on the river. Storms are left out. Type `undo` and `quit` by themselves.
 
 Nothing is saved, but the same seed and orders replay a game. This one is won:
 
@@ -95,8 +95,8 @@ runs. The compiler also checks that a game in progress can't read the clock or f
   warnings are compared over many years with a slow model of the rules, in src/model.tests. The
   warnings are also checked against what the year then does, and each wave's printed height against
   its toll. The profiles, the history and the other pages have examples.
-- Reading commands, which includes putting a creek's plots in the cheapest order, and refusing `undo`
-  or `quit` with a word after it.
+- Reading commands, which includes putting a creek's plots in the cheapest order, and refusing
+  `undo` or `quit` with a word after it.
 - How fences rot and creeks silt up, how often trees seed and lesser storms come, that no order
   changes the weather, and that a seed repeats a game.
 - **The balance,** by simple automatic players: doing nothing loses, as do fences alone and cutting
