@@ -3,23 +3,26 @@ import random
 import ./forest
 import ./mud
 import ./shore { Plot, PlotIndex, SeaLevel, Shore, Strip, StripIndex, plot_count, strip_count }
+import ./sites { Site }
 import ./storms { Landfall }
 import ./waves { Swell }
 import ./works { Job, Refusal }
 
 pub const last_year = 30
 pub const homes_needed = 40
-pub const leanest_river = 1100
+pub const leanest_river = 1100  // These two are the bay's.
 pub const richest_river = 1500
 const silting_interval = 3
 
 pub type Years = Int where 0 <= it <= last_year
+pub type BayRiver = Int where leanest_river <= it <= richest_river
 
 // Labor lasts for the year. Wood keeps, and a load of it pays for one day of labor.
 pub data Purse { labor: Size, wood: Size }
 
 pub type Game {
   pub readonly seed: u32,
+  pub readonly site: Site,
   pub readonly years_passed: Years = 0,
   pub readonly coast: Shore,
   pub readonly purse: Purse,
@@ -44,14 +47,33 @@ pub fn sea_after(years: Years) -> SeaLevel { 10 * years + years * years / 4 }
 
 fn yearly_labor(coast: Shore) -> Size { 6 + coast.homes() / 10 }
 
-pub fn Game.new(seed: u32) -> Game {
+pub fn Game.new(seed: u32, site: Site = :bay) -> Game {
   var rng = random.stream(seed, 0)
-  coast = Shore.new(edit rng)
-  Game { seed, purse: Purse { labor: yearly_labor(coast), wood: 0 }, coast }
+  coast = site.reshape(Shore.new(edit rng))
+  Game { seed, site, purse: Purse { labor: yearly_labor(coast), wood: 0 }, coast }
 }
 
 // The year that the player is giving orders for.
 pub fn Game.year(self) -> Int { @years_passed + 1 }
+
+// The least mud that can reach the shore this year. These numbers are NOTES.md's, and not worked
+// out from the table of sites.
+pub spec fn least_river(state: Game) -> Size {
+  match state.site {
+    :bay => 1100
+    :delta => 3500
+    :ponds => 400
+  }
+}
+
+pub spec fn most_river(state: Game) -> Size { least_river(state) + 400 }
+
+// The mud that reaches this shore this year, if the bay's river brings this much.
+pub fn Game.river(self, on_bay: BayRiver) -> Size {
+  claim result == least_river(self) + on_bay - 1100
+
+  on_bay + @site.extra_mud
+}
 
 pub fn Game.ending(self) -> Ending? {
   spec homes = @coast.strips[0].homes + @coast.strips[1].homes + @coast.strips[2].homes
@@ -98,6 +120,7 @@ pub fn Game.order(edit self, job: Job, index: StripIndex, at: PlotIndex) -> Rece
   }
 
   claim @seed == old @seed and @years_passed == old @years_passed and @coast.sea == old @coast.sea
+  claim @site == old @site
 
   // No order gives a plot roots.
   claim every near, plot in @coast.strips[index].plots {
@@ -232,7 +255,7 @@ pub fn Game.advance(edit self) -> YearReport {
   // Over the whole year, the ground gains what the river brought, less what the ebb took away.
   claim mud.volume(@coast) == mud.volume(old @coast) + result.budget.river - result.budget.to_sea
   claim mud_is_shared(start, @coast, result.budget)
-  claim 1100 <= result.budget.river <= 1500
+  claim least_river(old self) <= result.budget.river <= most_river(old self)
   claim every index in 0..strip_count {
     if @coast.strips[index].homes != (old @coast).strips[index].homes {
       result.storm is some(storm) and storm.landfalls[index].wave > storms.safe_wave
@@ -258,7 +281,7 @@ pub fn Game.advance(edit self) -> YearReport {
 
   claim if @years_passed <= 5 { result.storm is none }
   claim @years_passed == old @years_passed + 1 and result.year == @years_passed
-  claim @seed == old @seed and @coast.sea == sea_after(@years_passed)
+  claim @seed == old @seed and @site == old @site and @coast.sea == sea_after(@years_passed)
   claim @purse.wood == old @purse.wood and @purse.labor == 6 + @coast.homes() / 10
 
   @years_passed += 1
@@ -267,9 +290,11 @@ pub fn Game.advance(edit self) -> YearReport {
   sea_rise = sea - @coast.sea
   @coast.sea = sea
 
-  // Each year has its own generator, so that no order can change the weather.
+  // Each year has its own generator, so that no order can change the weather. Every coast draws
+  // the bay's river from it, and so goes on to draw the same storm.
   var rng = random.stream(@seed, year)
-  budget = mud.settle(edit @coast, rng.between(leanest_river, richest_river))
+  river = @river(rng.between(leanest_river, richest_river))
+  budget = mud.settle(edit @coast, river)
   spec silted = @coast
 
   var storm: Storm? = none

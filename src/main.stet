@@ -1,13 +1,15 @@
 import cli
 import io
 import ./session { Session }
+import ./sites { Site }
 
 // Walking the Mangroves Seaward: defend a village from a rising sea by planting mangroves.
 data Options {
-  seed: u32?,  // play the shore and the weather that this number gives
+  seed: u32?,          // play the shore and the weather that this number gives
+  coast: Site = :bay,  // the coast to defend
 }
 
-Options is cli.Cli { seed as "--seed N" }
+Options is cli.Cli { seed as "--seed N", coast as "--coast" }
 
 fn print_lines(lines: [Text]) {
   for line in lines { Console.print(line) }
@@ -15,7 +17,7 @@ fn print_lines(lines: [Text]) {
 
 fn main() -> u8 {
   options = cli.read<Options>("mangroves") catch e { return cli.report(e) }
-  var sitting = Session.new(options.seed else u32(Random.below(100_000)))
+  var sitting = Session.new(options.seed else u32(Random.below(100_000)), options.coast)
   print_lines(sitting.opening())
 
   var input = io.stdin()

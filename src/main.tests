@@ -49,3 +49,30 @@ test "every line is answered and printed, until the game is lost" with scenarios
     expect run.stdout == lines.join("\n") + "\n" and run.stdout.ends_with("You lose.\n")
   })
 }
+
+test "a coast is picked by name, with or without a seed, and the bay is the default"
+    with scenarios {
+  with_game(() => {
+    orders = "plant red C3-5\nnext 8\n"
+    expect run_command("--seed 7 --coast bay", input: orders)
+      == run_command("--seed 7", input: orders)
+    for name in ["delta", "ponds"] {
+      first = run_command("--coast {name}", input: orders)
+      (_, some(rest)) =
+        first.stdout.lines()[0].cut_text("(seed ") else panic("no seed in the title")
+      expect first.exit_code == 0 and rest.ends_with(", {name})")
+      expect run_command("--seed {rest.cut(',').0} --coast {name}", input: orders) == first
+    }
+  })
+}
+
+test "any other coast is refused, and the error and --help list the coasts" with scenarios {
+  with_game(() => {
+    run = run_command(each("--coast reef", "--seed 1 --coast Delta", "--coast pond", "--coast="))
+    expect run.exit_code == 2 and run.stdout == ""
+    help = run_command("--help").stdout
+    for name in ["bay", "delta", "ponds"] {
+      expect run.stderr.contains(name) and help.contains(name)
+    }
+  })
+}

@@ -1,20 +1,36 @@
 // What the game tells the player about itself.
 import ./game
 import ./shore
+import ./sites { Site }
 import ./species { Species }
 import ./storms
 import ./works
 
-pub fn title(seed: u32) -> Text { "WALKING THE MANGROVES SEAWARD (seed {seed})" }
+pub fn title(seed: u32, site: Site) -> Text {
+  coast = if site == :bay { "" } else { ", {site.name}" }
+  "WALKING THE MANGROVES SEAWARD (seed {seed}{coast})"
+}
 
-pub fn introduction() -> Text {
+fn advice(site: Site) -> Text {
+  story = match site {
+    :bay => return """
+      The village is on the left. To begin, try: plant red C3-5, then fence C8, then
+      next. Type help for the commands, and rules for how the shore works.
+      """
+    :delta => "Storms have stripped this delta bare, but its river is thick with mud."
+    :ponds => "The forest was cleared for fish ponds, and their bank holds in the tide."
+  }
+
+  "{story}\nThe village is on the left. Type help for the commands, and rules for the rest."
+}
+
+pub fn introduction(site: Site) -> Text {
   """
     The sea is rising. Keep {game.homes_needed} of your village's homes standing for {game.last_year} years.
     Mangroves break storm waves and trap mud, but the mud lifts them out of the
     tides that they need. Follow them with drier species, and walk the wet ones out.
 
-    The village is on the left. To begin, try: plant red C3-5, then fence C8, then
-    next. Type help for the commands, and rules for how the shore works.
+    {advice(site)}
     """
 }
 

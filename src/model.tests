@@ -1,6 +1,7 @@
 // The shore's rules, worked out the slow way. Tests judge the game by these, so they must never
 // call the game's own functions or read its constants.
 import ./shore { Stand, Strip }
+import ./sites { Site }
 import ./species { Species }
 import ./waves { Swell }
 
@@ -86,4 +87,13 @@ pub fn scoured(strip: Strip, sea: Int) -> Int {
   }
 
   lifted
+}
+
+// The mud that reaches a coast in a year when the bay gets this much.
+pub fn river(site: Site, on_bay: Int) -> Int {
+  match site {
+    :bay => on_bay
+    :delta => on_bay + 2400
+    :ponds => on_bay - 700
+  }
 }

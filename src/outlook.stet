@@ -1,8 +1,8 @@
 // The dangers that this year's seedlings will be judged by, once the sea and the mud have moved.
-// It goes by all that the river can bring, so it gives away none of the weather.
+// It goes by all that the river can bring to this shore, so it gives away none of the weather.
 import ./commands { Place }
 import ./forest { seedling_wave_limit }
-import ./game { Game }
+import ./game { Game, least_river, most_river }
 import ./mud
 import ./shore { PlotIndex, Shore, Stand, StripIndex, plot_count, strip_count }
 import ./species { Percent }
@@ -55,8 +55,15 @@ spec fn comes(danger: Danger, state: Game, river: Size, index: StripIndex, at: P
 }
 
 spec fn sureness(danger: Danger, state: Game, index: StripIndex, at: PlotIndex) -> Risk {
-  if every river in 1100..=1500 { comes(danger, state, river, index, at) } { return :certain }
-  if any river in 1100..=1500 { comes(danger, state, river, index, at) } {
+  if every river in least_river(state)..=most_river(state) {
+    comes(danger, state, river, index, at)
+  } {
+    return :certain
+  }
+
+  if any river in least_river(state)..=most_river(state) {
+    comes(danger, state, river, index, at)
+  } {
     :possible
   } else {
     :safe
@@ -96,30 +103,32 @@ fn wave_after_tides(state: Game, river: Size, index: StripIndex, at: PlotIndex) 
 fn wave_risk(state: Game, index: StripIndex, at: PlotIndex) -> Risk {
   require state.ending() is none
 
-  claim (result == :safe)
-    == every river in 1100..=1500 { coming_wave(state, river, index, at) <= 250 }
-  claim (result == :certain)
-    == every river in 1100..=1500 { coming_wave(state, river, index, at) > 250 }
+  claim (result == :safe) == every river in least_river(state)..=most_river(state) {
+    coming_wave(state, river, index, at) <= 250
+  }
+
+  claim (result == :certain) == every river in least_river(state)..=most_river(state) {
+    coming_wave(state, river, index, at) > 250
+  }
 
   // The warning's advice works: a fence there or farther out always lifts it.
   claim if any plot in state.coast.strips[index].plots[at..] { plot.fence_years > 0 } {
     result == :safe
   }
 
-  prove every river in 1100..=1500 {
-    coming_wave(state, 1500, index, at)
+  prove every river in least_river(state)..=most_river(state) {
+    coming_wave(state, most_river(state), index, at)
       <= coming_wave(state, river, index, at)
-      <= coming_wave(state, 1100, index, at)
+      <= coming_wave(state, least_river(state), index, at)
   } by {
-    a_richer_river_is_calmer(state, 1100, river, index, at)
-    a_richer_river_is_calmer(state, river, 1500, index, at)
+    a_richer_river_is_calmer(state, least_river(state), river, index, at)
+    a_richer_river_is_calmer(state, river, most_river(state), index, at)
   }
 
-  if wave_after_tides(state, game.leanest_river, index, at) <= seedling_wave_limit { return :safe }
-  if wave_after_tides(state, game.richest_river, index, at) > seedling_wave_limit {
-    return :certain
-  }
-
+  lean = state.river(game.leanest_river)
+  rich = state.river(game.richest_river)
+  if wave_after_tides(state, lean, index, at) <= seedling_wave_limit { return :safe }
+  if wave_after_tides(state, rich, index, at) > seedling_wave_limit { return :certain }
   :possible
 }
 
@@ -128,13 +137,18 @@ fn wave_risk(state: Game, index: StripIndex, at: PlotIndex) -> Risk {
 fn floodings(state: Game, index: StripIndex, at: PlotIndex) -> List<Percent> {
   require state.ending() is none
   claim result.size == 401
-  claim every step, percent in result { percent == coming_flooding(state, 1100 + step, index, at) }
-  claim every river in 1100..=1500 {
-    result[river - 1100] == coming_flooding(state, river, index, at)
+  claim every step, percent in result {
+    percent == coming_flooding(state, least_river(state) + step, index, at)
+  }
+
+  claim every river in least_river(state)..=most_river(state) {
+    result[river - least_river(state)] == coming_flooding(state, river, index, at)
   }
 
   coast = Shore { ..state.coast, sea: game.sea_after(state.year()) }
-  strips = mud.silted_strips(coast, game.leanest_river, game.richest_river, index)
+  lean = state.river(game.leanest_river)
+  rich = state.river(game.richest_river)
+  strips = mud.silted_strips(coast, lean, rich, index)
   strips.map(strip => strip.flooding(at, coast.sea))
 }
 
@@ -232,7 +246,8 @@ proof fn a_calm_year_bears_out_the_risks(
   at: PlotIndex,
 ) {
   require state.ending() is none, end.sea == game.sea_after(state.years_passed + 1)
-  require game.mud_is_shared(state.coast, end, budget), 1100 <= budget.river <= 1500
+  require game.mud_is_shared(state.coast, end, budget)
+  require least_river(state) <= budget.river <= most_river(state)
   require game.forest_has_grown(state.coast.strips[index], end.strips[index], end.sea, none)
   require state.coast.strips[index].plots[at].stand?.age == 0
 
@@ -275,6 +290,7 @@ pub proof fn no_risk_tells_the_weather(
   at: PlotIndex,
 ) {
   require a.ending() is none, a.coast == b.coast, a.years_passed == b.years_passed
+  require a.site == b.site
 
   claim sureness(danger, a, index, at) == sureness(danger, b, index, at)
 }

@@ -7,6 +7,7 @@ import ./news
 import ./outlook { Danger, Risk, Warning }
 import ./profile
 import ./shore { StripIndex }
+import ./sites { Site }
 import ./survey
 import ./works { Job, Refusal }
 
@@ -15,19 +16,21 @@ pub type Session { state: Game, year_starts: List<Game>, has_quit: Bool = false 
   claim @year_starts.size == @state.years_passed + 1
   claim every year, start in @year_starts { start.years_passed == year }
 
-// A session has no way to the clock or to fresh random numbers, so a seed and the same orders
-// always give the same game.
-pub fn Session.new(seed: u32) -> Session uses nothing {
-  claim result.state == Game.new(seed) and result.year_starts == [result.state]
+// A session has no way to the clock or to fresh random numbers, so the same seed, coast and
+// orders always give the same game.
+pub fn Session.new(seed: u32, site: Site = :bay) -> Session uses nothing {
+  claim result.state == Game.new(seed, site) and result.year_starts == [result.state]
 
-  state = Game.new(seed)
+  state = Game.new(seed, site)
   Session { state, year_starts: [state] }
 }
 
 pub fn Session.is_over(self) -> Bool { @has_quit or @state.ending() is not none }
 
 pub fn Session.opening(self) -> List<Text> uses nothing {
-  [manual.title(@state.seed)] + @profiles([0, 1, 2]) + [manual.introduction(), news.status(@state)]
+  [manual.title(@state.seed, @state.site)]
+    + @profiles([0, 1, 2])
+    + [manual.introduction(@state.site), news.status(@state)]
 }
 
 // Every answer ends with the status line, which is the prompt, until the game is over.

@@ -5,8 +5,8 @@ import ./players { Style, give_orders }
 import ./species { Species }
 
 // Types these lines into a new game, and returns the answer to the last without its status line.
-fn answer(typed: [Str], seed: u32 = 1) -> Text {
-  var sitting = Session.new(seed), lines = List<Text>()
+fn answer(typed: [Str], seed: u32 = 1, site: Site = :bay) -> Text {
+  var sitting = Session.new(seed, site), lines = List<Text>()
   for line in typed { lines = sitting.respond(line) }
   lines.filter(line => not line.starts_with("[Year")).join("\n")
 }
@@ -615,4 +615,85 @@ expect answer(["cut A1 A5 B8"]) == "Cut A1 A5 B8, for 17 loads of wood."
 test "the opening draws all three strips" {
   titles = Session.new(1).opening().filter(line => line.starts_with("Strip"))
   expect titles.map(title => title.first_bytes(7)) == ["Strip A", "Strip B", "Strip C"]
+}
+
+test "the opening names its coast, and gives advice that suits it" {
+  (site, title, advice) = each(
+    (
+      Site.delta,
+      "(seed 1, delta)",
+      "Storms have stripped this delta bare, but its river is thick with mud.",
+    ),
+    (
+      Site.ponds,
+      "(seed 1, ponds)",
+      "The forest was cleared for fish ponds, and their bank holds in the tide.",
+    ),
+  )
+  lines = Session.new(1, site).opening().join("\n").lines().map(line => "{line}")
+  expect lines[0] == "WALKING THE MANGROVES SEAWARD {title}"
+  expect lines.last_items(5) == [
+    "tides that they need. Follow them with drier species, and walk the wet ones out.",
+    "",
+    "{advice}",
+    "The village is on the left. Type help for the commands, and rules for the rest.",
+    "[Year 1 of 30 | labor 12 | wood 0 | homes 60 | great storm in 9 years]",
+  ]
+}
+
+test "the bay's opening doesn't name it, and suggests the first orders" {
+  lines = Session.new(1, :bay).opening()
+  expect lines[0] == "WALKING THE MANGROVES SEAWARD (seed 1)"
+  expect lines[lines.size - 2].lines().last_items(3) == [
+    "",
+    "The village is on the left. To begin, try: plant red C3-5, then fence C8, then",
+    "next. Type help for the commands, and rules for how the shore works.",
+  ]
+}
+
+// All that's said in answer to these lines, without the profiles and the status lines.
+fn story(site: Site, typed: [Str], seed: u32 = 1) -> Text {
+  var sitting = Session.new(seed, site), told = List<Text>()
+  for line in typed {
+    lines = sitting.respond(line)
+    told.append(if line.starts_with("next") { news_in(lines) } else { lines })
+  }
+
+  told.filter(line => not line.starts_with("[Year")).join("\n")
+}
+
+test "the delta's river lifts a fenced plot fast, and seedlings are warned of it" {
+  expect story(:delta, ["fence A6", "plant apple A4-6", "plant red A3", "next"]) == """
+    Fenced A6, for 3 days.
+    Planted apple on A4-6, for 6 days.
+    Seedlings will be too dry on A6 by the year's end.
+    Seedlings will be too wet on A5 by the year's end.
+    Planted red on A3, for 2 days.
+    Seedlings will be too wet on A3 by the year's end.
+    == Year 1: the sea rose 10 mm ==
+    Mud: 3608 river + 530 scoured = 1089 on A + 853 on B + 867 on C + 1329 to sea
+    Seedlings took root: A4
+    Seedlings failed, too wet: A3 A5
+    Seedlings failed, too dry: A6
+    """
+}
+
+test "a delta that's left bare is lost to its first storm" {
+  text = answer(["next 30"], seed: 7, site: :delta)
+  expect text.contains("""
+    Mud: 3765 river + 472 scoured = 862 on A + 913 on B + 942 on C + 1520 to sea
+    A STORM comes in with 1.21 m waves.
+    """)
+  expect text.ends_with("Only 39 of 60 homes stand. In year 9 the village moves inland. You lose.")
+}
+
+test "the ponds can be planted once a creek drains them" {
+  expect story(:ponds, ["plant red A1", "creek A1", "plant red A1-2", "next"]) == """
+    Not A1: too wet for that species.
+    Opened a creek to A1, for 7 days.
+    Planted red on A1-2, for 4 days.
+    == Year 1: the sea rose 10 mm ==
+    Mud: 508 river + 346 scoured = 161 on A + 189 on B + 192 on C + 312 to sea
+    Seedlings took root: A1-2
+    """
 }
