@@ -1,5 +1,6 @@
 // The state of one game, the player's orders, and the passing of a year.
 import random
+import ./dams { Dam, Passage }
 import ./forest
 import ./mud
 import ./shore { Plot, PlotIndex, SeaLevel, Shore, Strip, StripIndex, plot_count, strip_count }
@@ -26,7 +27,9 @@ pub type Game {
   pub readonly years_passed: Years = 0,
   pub readonly coast: Shore,
   pub readonly purse: Purse,
+  pub readonly dam: Dam?,
 }
+  claim (@dam is not none) == (@site == :dam)
 
 pub type Ending = saved | abandoned
 
@@ -37,6 +40,7 @@ pub data Storm { swell: Swell, landfalls: [Landfall; strip_count] }
 pub data YearReport {
   year: Years,
   sea_rise: Int,
+  at_dam: Passage? = none,
   budget: mud.Budget,
   storm: Storm?,
   events: [List<forest.Event>; strip_count],
@@ -50,7 +54,8 @@ fn yearly_labor(coast: Shore) -> Size { 6 + coast.homes() / 10 }
 pub fn Game.new(seed: u32, site: Site = :bay) -> Game {
   var rng = random.stream(seed, 0)
   coast = site.reshape(Shore.new(edit rng))
-  Game { seed, site, purse: Purse { labor: yearly_labor(coast), wood: 0 }, coast }
+  dam: Dam? = if site == :dam { Dam.new() } else { none }
+  Game { seed, site, purse: Purse { labor: yearly_labor(coast), wood: 0 }, coast, dam }
 }
 
 // The year that the player is giving orders for.
@@ -63,6 +68,7 @@ pub spec fn least_river(state: Game) -> Size {
     :bay => 1100
     :delta => 3500
     :ponds => 400
+    :dam => 100
   }
 }
 
@@ -72,7 +78,8 @@ pub spec fn most_river(state: Game) -> Size { least_river(state) + 400 }
 pub fn Game.river(self, on_bay: BayRiver) -> Size {
   claim result == least_river(self) + on_bay - 1100
 
-  on_bay + @site.extra_mud
+  came_down = on_bay + @site.extra_mud
+  if @dam is some(dam) { dam.outflow(came_down) } else { came_down }
 }
 
 pub fn Game.ending(self) -> Ending? {
@@ -120,7 +127,7 @@ pub fn Game.order(edit self, job: Job, index: StripIndex, at: PlotIndex) -> Rece
   }
 
   claim @seed == old @seed and @years_passed == old @years_passed and @coast.sea == old @coast.sea
-  claim @site == old @site
+  claim @site == old @site and @dam == old @dam
 
   // No order gives a plot roots.
   claim every near, plot in @coast.strips[index].plots {
@@ -293,8 +300,10 @@ pub fn Game.advance(edit self) -> YearReport {
   // Each year has its own generator, so that no order can change the weather. Every coast draws
   // the bay's river from it, and so goes on to draw the same storm.
   var rng = random.stream(@seed, year)
-  river = @river(rng.between(leanest_river, richest_river))
-  budget = mud.settle(edit @coast, river)
+  came_down = rng.between(leanest_river, richest_river) + @site.extra_mud
+  var at_dam: Passage? = none
+  if edit @dam is some(dam) { at_dam = dam.pass_year(came_down) }
+  budget = mud.settle(edit @coast, at_dam?.went_on else came_down)
   spec silted = @coast
 
   var storm: Storm? = none
@@ -327,7 +336,7 @@ pub fn Game.advance(edit self) -> YearReport {
   }
 
   @purse.labor = yearly_labor(@coast)
-  YearReport { year, sea_rise, budget, storm, events }
+  YearReport { year, sea_rise, at_dam, budget, storm, events }
 }
 
 // `advance` as a value, for claims about several years. It's none once the game has ended.

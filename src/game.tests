@@ -301,6 +301,8 @@ test "each coast starts from what its seed gives the bay" (seed: u32) {
   bay = Game.new(seed)
   delta = Game.new(seed, :delta)
   ponds = Game.new(seed, :ponds)
+  dam = Game.new(seed, :dam)
+  expect dam.coast == bay.coast and dam.purse == bay.purse and dam.dam?.held == 0
   expect delta.purse == bay.purse and ponds.purse == bay.purse
   expect delta.coast.homes() == 60 and ponds.coast.homes() == 60
   for index, strip in bay.coast.strips {
@@ -326,5 +328,6 @@ test "a seed brings every coast the bay's sea and storms, and its own river" (se
     (a, b) = (report_of_rebuilt(edit bay), report_of_rebuilt(edit other))
     expect b.sea_rise == a.sea_rise and b.storm?.swell == a.storm?.swell
     expect b.budget.river == model.river(site, a.budget.river)
+    expect (b.at_dam is not none) == (site == :dam)
   }
 }

@@ -56,7 +56,7 @@ test "a coast is picked by name, with or without a seed, and the bay is the defa
     orders = "plant red C3-5\nnext 8\n"
     expect run_command("--seed 7 --coast bay", input: orders)
       == run_command("--seed 7", input: orders)
-    for name in ["delta", "ponds"] {
+    for name in ["delta", "ponds", "dam"] {
       first = run_command("--coast {name}", input: orders)
       (_, some(rest)) =
         first.stdout.lines()[0].cut_text("(seed ") else panic("no seed in the title")
@@ -71,7 +71,7 @@ test "any other coast is refused, and the error and --help list the coasts" with
     run = run_command(each("--coast reef", "--seed 1 --coast Delta", "--coast pond", "--coast="))
     expect run.exit_code == 2 and run.stdout == ""
     help = run_command("--help").stdout
-    for name in ["bay", "delta", "ponds"] {
+    for name in ["bay", "delta", "ponds", "dam"] {
       expect run.stderr.contains(name) and help.contains(name)
     }
   })

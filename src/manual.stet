@@ -19,6 +19,7 @@ fn advice(site: Site) -> Text {
       """
     :delta => "Storms have stripped this delta bare, but its river is thick with mud."
     :ponds => "The forest was cleared for fish ponds, and their bank holds in the tide."
+    :dam => "A dam holds back most of the river's mud. Type sluice to let some through."
   }
 
   "{story}\nThe village is on the left. Type help for the commands, and rules for the rest."

@@ -95,5 +95,6 @@ pub fn river(site: Site, on_bay: Int) -> Int {
     :bay => on_bay
     :delta => on_bay + 2400
     :ponds => on_bay - 700
+    :dam => on_bay - 1000
   }
 }

@@ -1,5 +1,6 @@
 // Puts a year's events, the village's means and the game's end into words.
 import ./commands { Place, name_places }
+import ./dams { Passage }
 import ./forest { Fate }
 import ./game { Ending, Game, Storm, YearReport }
 import ./mud
@@ -7,6 +8,10 @@ import ./profile { meters, wave_meters }
 import ./shore { strip_name }
 import ./storms
 import ./waves { Height }
+
+fn dam_line(passage: Passage) -> Text {
+  "Dam: {passage.came_down} came down, {passage.went_on} went on, and it now holds {passage.held}."
+}
 
 fn mud_line(budget: mud.Budget) -> Text {
   shares =
@@ -41,10 +46,9 @@ fn storm_lines(storm: Storm, year: Int) -> List<Text> {
 }
 
 pub fn of_year(report: YearReport) -> List<Text> {
-  var lines: List<Text> = [
-    "== Year {report.year}: the sea rose {report.sea_rise} mm ==",
-    mud_line(report.budget),
-  ]
+  var lines: List<Text> = ["== Year {report.year}: the sea rose {report.sea_rise} mm =="]
+  if report.at_dam is some(passage) { lines.push(dam_line(passage)) }
+  lines.push(mud_line(report.budget))
   if report.storm is some(storm) { lines.append(storm_lines(storm, report.year)) }
   for fate in Fate.all {
     var places = List<Place>()

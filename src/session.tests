@@ -629,6 +629,11 @@ test "the opening names its coast, and gives advice that suits it" {
       "(seed 1, ponds)",
       "The forest was cleared for fish ponds, and their bank holds in the tide.",
     ),
+    (
+      Site.dam,
+      "(seed 1, dam)",
+      "A dam holds back most of the river's mud. Type sluice to let some through.",
+    ),
   )
   lines = Session.new(1, site).opening().join("\n").lines().map(line => "{line}")
   expect lines[0] == "WALKING THE MANGROVES SEAWARD {title}"
@@ -695,5 +700,20 @@ test "the ponds can be planted once a creek drains them" {
     == Year 1: the sea rose 10 mm ==
     Mud: 508 river + 346 scoured = 161 on A + 189 on B + 192 on C + 312 to sea
     Seedlings took root: A1-2
+    """
+}
+
+test "the dam holds back 1,000 units a year, and says so before the mud line" {
+  expect story(:dam, ["next 3"], seed: 2) == """
+    == Year 1: the sea rose 10 mm ==
+    Dam: 1318 came down, 318 went on, and it now holds 1000.
+    Mud: 318 river + 399 scoured = 171 on A + 158 on B + 138 on C + 250 to sea
+    == Year 2: the sea rose 11 mm ==
+    Dam: 1127 came down, 127 went on, and it now holds 2000.
+    Mud: 127 river + 398 scoured = 129 on A + 122 on B + 106 on C + 168 to sea
+    The forest seeded itself: A7
+    == Year 3: the sea rose 11 mm ==
+    Dam: 1143 came down, 143 went on, and it now holds 3000.
+    Mud: 143 river + 401 scoured = 135 on A + 124 on B + 108 on C + 177 to sea
     """
 }

@@ -6,15 +6,16 @@ pub table Site | extra_mud: Int | keeps_old_trees: Bool {
   bay          | 0              | true
   delta        | 2400           | false
   ponds        | -700           | false
+  dam          | 0              | true
 }
 
 // How much higher a plot starts than it does on the bay.
 table lift(site: Site, at: PlotIndex) -> Int {
-  :bay   | _     => 0
-  :delta | _     => -300
-  :ponds | 0..=6 => -200
-  :ponds | 7     => 700
-  :ponds | _     => 0
+  :bay or :dam | _     => 0
+  :delta       | _     => -300
+  :ponds       | 0..=6 => -200
+  :ponds       | 7     => 700
+  :ponds       | _     => 0
 }
 
 // The shore that a game here starts with, from the one that its seed gives the bay.
