@@ -8,6 +8,7 @@ pub data Place { strip: StripIndex, at: PlotIndex }
 
 pub type Command =
   | work(Job, List<Place>)
+  | sluice
   | next(Int)
   | look(List<StripIndex>)
   | survey(List<StripIndex>)
@@ -18,14 +19,15 @@ pub type Command =
   | help
   | quit
 
-pub table Mistake | advice: Str {
-  unknown_command | "That isn't a command. Type help to list them."
-  no_species      | "Name apple, red or cedar, and then plots, as in: plant red A7-9."
-  bad_plots       | "Name plots by strip (A, B, C) and number (1 to 20), as in: A7, A7-9 or ABC7."
-  bad_strips      | "Name strips by their letters, as in: B or AC."
-  bad_years       | "Give a number of years from 1 to 30, as in: next 3."
-  undo_not_alone  | "Type undo by itself. It takes back all of this year's orders."
-  quit_not_alone  | "Type quit by itself. It ends the game, and nothing is saved."
+pub table Mistake  | advice: Str {
+  unknown_command  | "That isn't a command. Type help to list them."
+  no_species       | "Name apple, red or cedar, and then plots, as in: plant red A7-9."
+  bad_plots        | "Name plots by strip (A, B, C) and number (1 to 20), as in: A7, A7-9 or ABC7."
+  bad_strips       | "Name strips by their letters, as in: B or AC."
+  bad_years        | "Give a number of years from 1 to 30, as in: next 3."
+  undo_not_alone   | "Type undo by itself. It takes back all of this year's orders."
+  quit_not_alone   | "Type quit by itself. It ends the game, and nothing is saved."
+  sluice_not_alone | "Type sluice by itself. It lets 500 units through, for 4 days."
 }
 
 // Reads letters such as "ac".
@@ -112,6 +114,7 @@ pub fn parse(line: Str) -> Command? {
     "fence" | "f" => :work(:fence, parse_places(rest))
     "creek" => :work(:creek, innermost_first(parse_places(rest)))
     "cut" => :work(:cut, parse_places(rest))
+    "sluice" => if rest.is_empty() { :sluice } else { fail Mistake.sluice_not_alone }
     "next" | "n" => :next(parse_years(rest))
     "look" | "l" => :look(parse_strip_choice(rest))
     "survey" | "s" => :survey(parse_strip_choice(rest))

@@ -23,6 +23,7 @@ test "each command is known by its word, and by any short form" {
   expect parse("l b") == :look([1]) and parse("next 1") == :next(1)
   expect parse("storm") == :storm and parse("history") == :history and parse("undo") == :undo
   expect parse("rules") == :rules and parse(each("help", "?")) == :help and parse("quit") == :quit
+  expect parse(each("sluice", "Sluice,")) == :sluice
   expect parse(" Undo , ") == :undo and parse("quit\t") == :quit
 }
 
@@ -49,6 +50,7 @@ test "each mistake gets its own advice" {
   expect parse("next " + each("0", "31", "-1", "x", "1 2")) fails :bad_years
   expect parse(each("undo c5", "UNDO,2", "undo undo")) fails :undo_not_alone
   expect parse(each("quit b", "Quit the game")) fails :quit_not_alone
+  expect parse(each("sluice 2", "SLUICE,now", "sluice a1")) fails :sluice_not_alone
 }
 
 expect name_places([place(1, 3), place(0, 8), place(0, 7), place(0, 9), place(0, 20)])

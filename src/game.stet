@@ -68,7 +68,7 @@ pub spec fn least_river(state: Game) -> Size {
     :bay => 1100
     :delta => 3500
     :ponds => 400
-    :dam => 100
+    :dam => 100 + (state.dam?.sluiced else 0)
   }
 }
 
@@ -96,7 +96,18 @@ pub fn Game.ending(self) -> Ending? {
   }
 }
 
-// Does one job on one plot. It's paid for with the year's labor first, and then with wood.
+fn Purse.can_pay(self, cost: Size) -> Bool { cost <= @labor + @wood }
+
+// An order is paid for with the year's labor first, and then with wood.
+fn Purse.pay(edit self, cost: Size) {
+  require @can_pay(cost)
+
+  from_labor = min(cost, @labor)
+  @labor -= from_labor
+  @wood -= cost - from_labor
+}
+
+// Does one job on one plot.
 pub fn Game.order(edit self, job: Job, index: StripIndex, at: PlotIndex) -> Receipt {
   spec strip = (old @coast).strips[index]
   spec means = (old @purse).labor + (old @purse).wood
@@ -136,16 +147,23 @@ pub fn Game.order(edit self, job: Job, index: StripIndex, at: PlotIndex) -> Rece
 
   if works.refusal(job, @coast.strips[index], at, @coast.sea) is some(reason) { fail reason }
   cost = works.cost(job, @coast.strips[index], at)
-  if cost > @purse.labor + @purse.wood { fail Refusal.cannot_pay }
+  if not @purse.can_pay(cost) { fail Refusal.cannot_pay }
 
   wood_cut = works.carry_out(job, edit @coast.strips[index], at)
-  from_labor = min(cost, @purse.labor)
-  @purse = Purse {
-    labor: @purse.labor - from_labor,
-    wood: @purse.wood - (cost - from_labor) + wood_cut,
-  }
-
+  @purse.pay(cost)
+  @purse.wood += wood_cut
   Receipt { cost, wood_cut }
+}
+
+// Sends one load of the dam's mud on with this year's river, and returns what the dam still holds.
+pub fn Game.open_sluice(edit self) -> dams.Stored {
+  edit dam = @dam else fail dams.Refusal.no_dam
+  if dam.held == 0 { fail dams.Refusal.no_mud }
+  if not @purse.can_pay(dams.sluice_cost) { fail dams.Refusal.cannot_pay }
+
+  @purse.pay(dams.sluice_cost)
+  dam.sluice()
+  dam.held
 }
 
 // A strip as the year's storm finds it: what stood there when the year began, on the new ground.
@@ -365,5 +383,12 @@ pub proof fn years_add_up(state: Game, first: Int, then: Int) {
 pub fn after_order(state: Game, job: Job, index: StripIndex, at: PlotIndex) -> Game {
   var later = state
   _ = later.order(job, index, at) catch _ {}
+  later
+}
+
+// `open_sluice` as a value. A refusal leaves the game as it was.
+pub fn after_sluice(state: Game) -> Game {
+  var later = state
+  _ = later.open_sluice() catch _ {}
   later
 }

@@ -290,7 +290,7 @@ pub proof fn no_risk_tells_the_weather(
   at: PlotIndex,
 ) {
   require a.ending() is none, a.coast == b.coast, a.years_passed == b.years_passed
-  require a.site == b.site
+  require a.site == b.site, a.dam == b.dam
 
   claim sureness(danger, a, index, at) == sureness(danger, b, index, at)
 }

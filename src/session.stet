@@ -1,6 +1,7 @@
 // A sitting at the game: takes each line that the player types, and returns the lines to print.
 import ./chronicle
 import ./commands { Command, Place, name_places }
+import ./dams
 import ./game { Game }
 import ./manual
 import ./news
@@ -76,13 +77,15 @@ fn Session.run(edit self, command: Command) -> List<Text> {
 
   // A command's job is ordered on just the plots that it names.
   claim if command is :work(job, places) { @state == after_work(old @state, job, places) }
+  claim if command is :sluice { @state == game.after_sluice(old @state) }
 
   // Looking changes nothing, and only `quit` leaves the game.
   claim @has_quit == (command is :quit)
-  claim if command is not :work(_, _) | :next(_) | :undo { @state == old @state }
+  claim if command is not :work(_, _) | :sluice | :next(_) | :undo { @state == old @state }
 
   match command {
     :work(job, places) => @work(job, places)
+    :sluice => @sluice()
     :next(years) => @pass_years(years)
     :look(strips) => @profiles(strips)
     :survey(strips) => strips.flat_map(index => survey.of_strip(@state, index))
@@ -145,6 +148,14 @@ fn Session.work(edit self, job: Job, places: [Place]) -> List<Text> {
   }
 
   lines
+}
+
+fn Session.sluice(edit self) -> List<Text> {
+  before = @state
+  held = @state.open_sluice() catch refusal { return [refusal.reason] }
+  price = dams.sluice_cost.with_noun("day")
+  ["Opened the sluice for {dams.sluice_load} units, for {price}. The dam holds {held}."]
+    + warning_lines(outlook.warnings(before, @state))
 }
 
 fn warning_lines(warnings: [Warning]) -> List<Text> {
