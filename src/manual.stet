@@ -1,4 +1,5 @@
 // What the game tells the player about itself.
+import ./dams
 import ./game
 import ./shore
 import ./sites { Site }
@@ -41,6 +42,7 @@ pub fn help() -> Text {
     fence B12       Build a brush fence, which calms waves and traps mud: {works.fence_cost} days.
     creek B3        Open a creek from the sea to a plot: a day for {works.creek_plots_per_day} plots.
     cut A1          Cut trees. A load of wood pays for a day, once labor runs out.
+    sluice          Let {dams.sluice_load} units of mud through the dam, if there is one: {dams.sluice_cost} days.
     undo            Take back this year's orders.
     next, next 3    Let a year pass, or several.
     look, look B    Draw the shore.
@@ -66,6 +68,13 @@ fn species_row(kind: Species) -> Text {
   ]
 
   (kind.name.pad_end(8) + columns.map(column => column.pad_end(12)).join("")).trim_end()
+}
+
+// What comes down a coast's river in a year, before any dam.
+fn river_range(site: Site) -> Text {
+  lean = game.leanest_river + site.extra_mud
+  rich = game.richest_river + site.extra_mud
+  "{lean.with_commas()} to {rich.with_commas()}"
 }
 
 pub fn rules() -> Text {
@@ -94,5 +103,17 @@ pub fn rules() -> Text {
     A great storm comes every {storms.great_storm_interval} years, each worse than the last, and lesser ones
     come unannounced. They tear out exposed fences and young trees. Lost homes mean
     less labor, and unused labor is gone at the year's end.
+
+    COASTS  Start the game with --coast NAME to choose one. Only the ground, the old
+    trees and the river differ. A unit of mud is a millimeter on one plot.
+    bay    The default, with old forest. Its river brings {river_range(:bay)} a year.
+    delta  Bare, and 30 cm lower than the bay. Its river brings {river_range(:delta)}.
+    ponds  Bare, with plots 1-7 dug 20 cm lower, behind a bank 70 cm higher on plot
+           8. Its river brings {river_range(:ponds)}.
+    dam    The bay's shore and the bay's river, with a dam between them.
+
+    THE DAM  It starts empty, and holds back {dams.yearly_catch.with_commas()} units a year, so only {game.leanest_river - dams.yearly_catch} to {game.richest_river - dams.yearly_catch}
+    go on. Each sluice costs {dams.sluice_cost} days, and sends {dams.sluice_load} units that the dam holds from
+    earlier years on with this year's river only. You can sluice more than once.
     """
 }

@@ -11,3 +11,29 @@ test "the help gives each job's price" {
   expect help().lines()[..3].map(line => line.cut_last(':').1 else "")
     == [" 2 days of labor a plot.", " 3 days.", " a day for 3 plots."]
 }
+
+test "the help lists sluice" {
+  expect help().lines()[4]
+    == "sluice          Let 500 units of mud through the dam, if there is one: 4 days."
+}
+
+test "the rules explain each coast, its river, the dam and how to choose" {
+  for site in Site.all {
+    expect rules().lines().any(line => line.starts_with("{site.name}  "))
+  }
+
+  expect rules()
+    .words()
+    .list()
+    .join(" ")
+    .contains(
+      each(
+        "--coast NAME",
+        "old forest. Its river brings 1,100 to 1,500 a year.",
+        "30 cm lower than the bay. Its river brings 3,500 to 3,900.",
+        "on plot 8. Its river brings 400 to 800.",
+        "holds back 1,000 units a year, so only 100 to 500 go on.",
+        "costs 4 days, and sends 500 units",
+      )
+    )
+}
