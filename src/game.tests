@@ -9,7 +9,7 @@ test sea_after {
 }
 
 test "a village that does nothing is abandoned" (seed: u32) {
-  var game = Game.new(seed)
+  var game = Game.new(seed, each(Site.all))
   while game.ending() is none { _ = game.advance() }
   expect game.ending() == :abandoned
 }
@@ -77,6 +77,24 @@ test "a shore that beats the usual player can still be saved" {
   expect play(89_317, Style { creeks: false }).ending() == :saved
 }
 
+fn wins_in(seeds: Size, site: Site, style: Style) -> Int {
+  List.filled_by(seeds, seed => play(u32(seed), style, site)).count(end => end.ending() == :saved)
+}
+
+// Of the delta's first 100,000 seeds, the usual player wins 94,964, and this one wins 95,876.
+const wary = Style { last_cut: 6 }
+
+test "careful work saves each coast on over 95% of its first 300 seeds" {
+  set_time_limit(120s)
+  expect wins_in(300, each(Site.all), wary) > 285
+}
+
+test "the delta needs cedar, the ponds need creeks, and the dam mostly needs its sluice" {
+  expect wins_in(40, :delta, Style { ..wary, cedar: false }) == 0
+  expect wins_in(40, :ponds, Style { ..wary, creeks: false }) == 0
+  expect wins_in(40, :dam, Style { ..wary, sluices: false }) <= 10
+}
+
 fn homes_over_seeds(style: Style) -> Int {
   List.filled_by(8, seed => play(u32(seed), style).coast.homes()).sum()
 }
@@ -90,7 +108,7 @@ test "every kind of job earns its keep" {
 
 test "fences alone lose, and so does cutting every grown tree" {
   style = each(Style { plants: false }, Style { cutting: :grown_trees })
-  expect play(u32(each(0..4)), style).ending() == :abandoned
+  expect play(u32(each(0..4)), style, each(Site.all)).ending() == :abandoned
 }
 
 // The index just past a strip's outermost trees.

@@ -2,6 +2,7 @@
 import ./forest
 import ./game { Game }
 import ./shore { PlotIndex, StripIndex, plot_count, strip_count }
+import ./sites { Site }
 import ./species { Species }
 import ./waves
 import ./works { Job }
@@ -10,9 +11,12 @@ pub type Cutting = no_trees | ailing_trees | grown_trees
 
 pub data Style {
   plants: Bool = true,
+  cedar: Bool = true,
   fences: Bool = true,
   creeks: Bool = true,
+  sluices: Bool = true,
   cutting: Cutting = :ailing_trees,
+  last_cut: Int = 7,  // Ailing trees are spared after this year of each ten.
 }
 
 fn attempt(edit state: Game, job: Job, index: StripIndex, at: PlotIndex) {
@@ -29,7 +33,7 @@ fn cut(edit state: Game, style: Style, index: StripIndex, at: PlotIndex) {
   is_wanted = match style.cutting {
     :no_trees => false
     // Not just before a great storm.
-    :ailing_trees => stand.stress > 0 and 0 < state.year() % 10 < 8
+    :ailing_trees => stand.stress > 0 and 0 < state.year() % 10 <= style.last_cut
     :grown_trees => stand.is_grown()
   }
 
@@ -48,7 +52,7 @@ fn plant(edit state: Game, style: Style, index: StripIndex, at: PlotIndex) {
   if state.coast.strips[index].plots[at].stand is not none { return }
   flooding = state.coast.strips[index].flooding(at, state.coast.sea)
   kind = [Species.red, :cedar, :apple].first_where(
-    kind => kind.driest + 3 <= flooding < kind.wettest
+    kind => (style.cedar or kind != :cedar) and kind.driest + 3 <= flooding < kind.wettest
   ) else return
   if style.fences and not is_calm(state, index, at) { attempt(edit state, :fence, index, at) }
   if is_calm(state, index, at) { attempt(edit state, :plant(kind), index, at) }
@@ -68,6 +72,10 @@ fn each_plot(visit: fn(StripIndex, PlotIndex)) {
 }
 
 pub fn give_orders(edit state: Game, style: Style) {
+  if style.sluices {
+    _ = state.open_sluice() catch _ {}
+  }
+
   each_plot((index, at) => cut(edit state, style, index, at))
   if style.creeks { each_plot((index, at) => drain(edit state, index, at)) }
   if style.plants {
@@ -77,8 +85,8 @@ pub fn give_orders(edit state: Game, style: Style) {
   if style.fences { each_plot((index, at) => raise_flat(edit state, index, at)) }
 }
 
-pub fn play(seed: u32, style: Style) -> Game {
-  var state = Game.new(seed)
+pub fn play(seed: u32, style: Style, site: Site = :bay) -> Game {
+  var state = Game.new(seed, site)
   while state.ending() is none {
     give_orders(edit state, style)
     _ = state.advance()
