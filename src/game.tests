@@ -59,7 +59,8 @@ test "wood pays for what labor can't, and keeps for next year" {
 }
 
 test "orders don't change the weather" (seed: u32, orders: List<(Job, StripIndex, PlotIndex)>) {
-  var idle = Game.new(seed), busy = Game.new(seed)
+  site = each(Site.all)
+  var idle = Game.new(seed, site), busy = Game.new(seed, site)
   for (job, index, at) in orders {
     _ = busy.order(job, index, at) catch _ {}
   }
@@ -128,8 +129,12 @@ test "whatever is ordered, mud adds up and seedlings keep to their ranges" (
   seed: u32,
   years: List<List<(Job, StripIndex, PlotIndex)>>,
 ) {
-  var game = Game.new(seed), mud_ashore = total_ground(game.coast)
+  var game = Game.new(seed, each(Site.all)), mud_ashore = total_ground(game.coast)
   while game.ending() is none {
+    if game.year() % 2 == 0 {
+      _ = game.open_sluice() catch _ {}
+    }
+
     for (job, index, at) in years.get(game.years_passed) else [] {
       _ = game.order(job, index, at) catch _ {}
     }
@@ -206,7 +211,7 @@ test "each year's report tells what happened on each plot" (
   seed: u32,
   stray: List<(Job, StripIndex, PlotIndex)>,
 ) {
-  var game = Game.new(seed)
+  var game = Game.new(seed, each(Site.all))
   while game.ending() is none {
     if stray.get(game.years_passed) is some((job, index, at)) {
       _ = game.order(job, index, at) catch _ {}
@@ -214,9 +219,12 @@ test "each year's report tells what happened on each plot" (
 
     give_orders(edit game, Style {})
     start = game.coast
+    sluiced = game.dam?.sluiced else 0
     report = game.advance()
     expect report.sea_rise == game.coast.sea - start.sea
-    expect 1100 <= report.budget.river <= 1500
+    expect model.river(game.site, 1100)
+      <= report.budget.river - sluiced
+      <= model.river(game.site, 1500)
 
     for index, end in game.coast.strips {
       judged = as_judged(start.strips[index], end, report.storm?.swell)

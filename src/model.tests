@@ -89,7 +89,7 @@ pub fn scoured(strip: Strip, sea: Int) -> Int {
   lifted
 }
 
-// The mud that reaches a coast in a year when the bay gets this much.
+// The mud that reaches a coast in a year when the bay gets this much, and nothing is sluiced.
 pub fn river(site: Site, on_bay: Int) -> Int {
   match site {
     :bay => on_bay

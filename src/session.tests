@@ -119,6 +119,14 @@ test "no command changes the game unless all of its words are understood" (text:
   expect mistyped == sitting
 }
 
+test "a sluice with any word after it changes nothing" (text: Text) {
+  var sitting = Session.new(1, :dam)
+  _ = sitting.respond("next")
+  before = copy sitting
+  _ = sitting.respond("sluice{each(" ", ",", "\t")}x{text}")
+  expect sitting == before
+}
+
 test "a page is shown whatever follows its name" (text: Text) {
   page = each("storm", "history", "rules", "help")
   expect answer(["{page} {text}"]) == answer([page])
@@ -137,9 +145,10 @@ test "the opening's advice works on any shore" (seed: u32) {
 }
 
 test "the game's own pages fit in 80 columns" {
-  text = Session.new(1).opening().join("\n")
-    + "\n"
-    + answer([each("help", "rules", "survey", "storm", "history", "next", "x", "plant", "cut")])
+  site = each(Site.all)
+  typed =
+    each("help", "rules", "survey", "storm", "history", "next", "x", "plant", "cut", "sluice x")
+  text = Session.new(1, site).opening().join("\n") + "\n" + answer([typed], site: site)
   expect text.lines().all(line => line.char_count() <= 80)
 }
 
@@ -150,7 +159,7 @@ test "the survey fits in 80 columns when a plot has ailing trees, a fence and a 
 }
 
 test "in any year, the survey and the other views fit in 80 columns" (seed: u32) {
-  var sitting = Session.new(seed)
+  var sitting = Session.new(seed, each(Site.all))
   while not sitting.is_over() {
     // Ailing trees, fences and creeks make for the longest rows.
     give_orders(edit sitting.state, Style { cutting: :no_trees })
@@ -165,7 +174,7 @@ test "in any year, the survey and the other views fit in 80 columns" (seed: u32)
 }
 
 test "any commands can be played to the end" (seed: u32, played: List<Command>) {
-  var sitting = Session.new(seed)
+  var sitting = Session.new(seed, each(Site.all))
   for command in played + [:next(30)] {
     if sitting.is_over() { break }
     _ = sitting.run(command)
@@ -175,7 +184,7 @@ test "any commands can be played to the end" (seed: u32, played: List<Command>) 
 }
 
 test "the mud line gives each strip what settled on its own ground" (seed: u32) {
-  var sitting = Session.new(seed)
+  var sitting = Session.new(seed, each(Site.all))
   _ = sitting.respond("fence B9 C8 C11")
   for _ in 0..5 {
     before = sitting.state.coast
@@ -354,8 +363,9 @@ test "what's said of a planting comes true, unless a storm makes it worse" (seed
 }
 
 // An order for a few neighboring plots, on one strip or all three. Half are plantings, of a species
-// that suits one of them.
+// that suits one of them. At the dam, one in four is a sluice.
 fn likely_order(state: Game, edit rng: random.Rng) -> Text {
+  if state.site == :dam and rng.below(4) == 0 { return "sluice" }
   index = rng.below(3)
   strip = state.coast.strips[index]
   at = rng.below(17)
@@ -388,7 +398,7 @@ const wordings: [(Str, Str, Str)] = [
 ]
 
 test "with no storm, unwarned seedlings take root, and what will come does come" (seed: u32) {
-  var played = Session.new(seed), rng = random.new(seed)
+  var played = Session.new(seed, each(Site.all)), rng = random.new(seed)
   while not played.is_over() {
     var sitting = copy played, warned = Set<Place>()
     for _ in 0..8 {
@@ -424,7 +434,8 @@ test "with no storm, unwarned seedlings take root, and what will come does come"
 // For each danger and plot of seedlings, how many of the 401 rivers bring it.
 fn rivers_that_bring(state: Game) -> Map<(Int, Place), Int> {
   var counts = Map<(Int, Place), Int>()
-  for river in 1100..=1500 {
+  for on_bay in 1100..=1500 {
+    river = model.river(state.site, on_bay) + (state.dam?.sluiced else 0)
     var coast = shore.Shore { ..state.coast, sea: game.sea_after(state.years_passed + 1) }
     _ = mud.settle(edit coast, river)
     for index, strip in coast.strips {
@@ -441,10 +452,12 @@ fn rivers_that_bring(state: Game) -> Map<(Int, Place), Int> {
 }
 
 test "each order is warned of just where the model finds that it made a danger surer" (seed: u32) {
-  var sitting = Session.new(seed), rng = random.new(seed)
+  var sitting = Session.new(seed, each(Site.all)), rng = random.new(seed)
   for _ in 0..rng.below(20) {
-    give_orders(edit sitting.state, Style {})
-    _ = sitting.respond("next")
+    var later = copy sitting
+    give_orders(edit later.state, Style {})
+    _ = later.respond("next")
+    if not later.is_over() { sitting = later }
   }
 
   // Felling the forest pays for a shore full of seedlings, some at each end of their range.
@@ -503,6 +516,15 @@ test "orders that are undone leave no trace, in any year" (seed: u32, regretted:
   }
 }
 
+test "on every coast, undo takes back any mix of orders and sluices" (seed: u32) {
+  var sitting = Session.new(seed, each(Site.all)), rng = random.new(seed)
+  _ = sitting.respond("next {1 + rng.below(5)}")
+  before = copy sitting
+  for _ in 0..8 { _ = sitting.respond(likely_order(sitting.state, edit rng)) }
+  _ = sitting.respond("undo")
+  expect sitting == before
+}
+
 test "undo after several years at once goes back only to the last" {
   var sitting = Session.new(1)
   for line in ["fence A9", "next 3"] { _ = sitting.respond(line) }
@@ -559,11 +581,12 @@ test "several years at once are so many single years, in the game and in the new
   seed: u32,
   orders: List<Order>,
 ) {
-  var at_once = Session.new(seed)
+  var at_once = Session.new(seed, each(Site.all))
   give(edit at_once, orders)
   var one_by_one = copy at_once
   years = each(3, 7, 30)
   while not at_once.is_over() {
+    expect at_once.respond("sluice") == one_by_one.respond("sluice")
     lines = at_once.respond("next {years}")
     var stories = List<Text>()
     for _ in 0..years {

@@ -1,5 +1,6 @@
 import ./model
 import ./players { Style, give_orders }
+import ./sites { Site }
 import ./species { Species }
 
 test "a survey lists what's on each plot" {
@@ -28,9 +29,9 @@ test "a forecast tries the coming great storm on each ward" {
     """
 }
 
-// Looks at a well-played game in each of its years, after the orders are given.
+// Looks at a well-played game on each coast in each of its years, after the orders are given.
 fn each_year(seed: u32, check: fn(Game)) {
-  var state = Game.new(seed)
+  var state = Game.new(seed, each(Site.all))
   while state.ending() is none {
     give_orders(edit state, Style {})
     check(state)
