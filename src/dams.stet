@@ -9,6 +9,7 @@ pub type Stored = Int where 0 <= it <= 30 * yearly_catch
 
 // `held` is from earlier years, and `sluiced` will go on with this year's river.
 pub type Dam { pub readonly held: Stored = 0, pub readonly sluiced: Stored = 0 }
+  claim @held % sluice_load == 0
 
 pub table Refusal | reason: Str {
   no_dam          | "This coast has no dam."
@@ -18,6 +19,12 @@ pub table Refusal | reason: Str {
 
 // What a year's river did at the dam, and what the dam holds after it.
 pub data Passage { came_down: Size, went_on: Size, held: Stored }
+
+// The mud that has come down and hasn't gone on yet.
+pub spec fn mud_behind(dam: Dam?) -> Int {
+  some(present) = dam else return 0
+  present.held + present.sluiced
+}
 
 pub fn Dam.new() -> Dam { Dam {} }
 
@@ -30,7 +37,7 @@ pub fn Dam.outflow(self, came_down: Size) -> Size {
 
 // Mud comes and goes in whole loads, so a dam that holds any has enough.
 pub fn Dam.sluice(edit self) {
-  require @held > 0
+  proved require @held > 0
 
   @held -= sluice_load
   @sluiced += sluice_load

@@ -1,6 +1,6 @@
 // The state of one game, the player's orders, and the passing of a year.
 import random
-import ./dams { Dam, Passage }
+import ./dams { Dam, Passage, mud_behind }
 import ./forest
 import ./mud
 import ./shore { Plot, PlotIndex, SeaLevel, Shore, Strip, StripIndex, plot_count, strip_count }
@@ -52,6 +52,8 @@ pub fn sea_after(years: Years) -> SeaLevel { 10 * years + years * years / 4 }
 fn yearly_labor(coast: Shore) -> Size { 6 + coast.homes() / 10 }
 
 pub fn Game.new(seed: u32, site: Site = :bay) -> Game {
+  claim result.seed == seed and result.site == site and mud_behind(result.dam) == 0
+
   var rng = random.stream(seed, 0)
   coast = site.reshape(Shore.new(edit rng))
   dam: Dam? = if site == :dam { Dam.new() } else { none }
@@ -157,6 +159,19 @@ pub fn Game.order(edit self, job: Job, index: StripIndex, at: PlotIndex) -> Rece
 
 // Sends one load of the dam's mud on with this year's river, and returns what the dam still holds.
 pub fn Game.open_sluice(edit self) -> dams.Stored {
+  spec held = (old @dam)?.held else 0
+  spec means = (old @purse).labor + (old @purse).wood
+  claim succeeds == (@site == :dam and held > 0 and means >= 4)
+  claim if fails { identical(self, old self) }
+  claim if succeeds { result == held - 500 and @dam?.held == result }
+  claim if succeeds {
+    @purse.labor + @purse.wood == means - 4 and @purse.labor == max(old @purse.labor - 4, 0)
+  }
+
+  // The mud is only set aside for this year's river, and nothing else changes.
+  claim mud_behind(@dam) == mud_behind(old @dam)
+  claim identical(self, Game { ..old self, purse: @purse, dam: @dam })
+
   edit dam = @dam else fail dams.Refusal.no_dam
   if dam.held == 0 { fail dams.Refusal.no_mud }
   if not @purse.can_pay(dams.sluice_cost) { fail dams.Refusal.cannot_pay }
@@ -273,6 +288,14 @@ pub spec fn forest_has_grown(start: Strip, end: Strip, sea: SeaLevel, storm: Sto
   every at in 0..plot_count { forest.may_grow_into(judged, at, sea, end.plots[at].stand) }
 }
 
+// A year's weather, from nothing but the seed: what the bay's river brings, and any storm. Only
+// claims use this.
+fn weather(seed: u32, year: Years) -> (BayRiver, Swell?) {
+  var rng = random.stream(seed, year)
+  on_bay = rng.between(1100, 1500)
+  (on_bay, storms.storm_of(year, sea_after(year), edit rng))
+}
+
 pub fn Game.advance(edit self) -> YearReport {
   require @ending() is none
   spec start = old @coast
@@ -281,6 +304,22 @@ pub fn Game.advance(edit self) -> YearReport {
   claim mud.volume(@coast) == mud.volume(old @coast) + result.budget.river - result.budget.to_sea
   claim mud_is_shared(start, @coast, result.budget)
   claim least_river(old self) <= result.budget.river <= most_river(old self)
+
+  // Every coast gets the seed's storm, and its own river goes up and down with the bay's.
+  claim result.storm?.swell == weather(@seed, @years_passed).1
+  claim result.budget.river == least_river(old self) + weather(@seed, @years_passed).0 - 1100
+
+  // The dam makes and loses no mud, what goes on is the shore's river, and none stays sluiced.
+  claim (result.at_dam is not none) == (@site == :dam)
+  claim if result.at_dam is some(passage) {
+    passage.came_down == weather(@seed, @years_passed).0
+      and mud_behind(old @dam) + passage.came_down == result.budget.river + mud_behind(@dam)
+      and passage.went_on == result.budget.river
+      and passage.held == mud_behind(@dam)
+      and @dam?.held == passage.held
+      and passage.held == ((old @dam)?.held else 0) + 1000
+  }
+
   claim every index in 0..strip_count {
     if @coast.strips[index].homes != (old @coast).strips[index].homes {
       result.storm is some(storm) and storm.landfalls[index].wave > storms.safe_wave

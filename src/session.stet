@@ -17,6 +17,9 @@ pub type Session { state: Game, year_starts: List<Game>, has_quit: Bool = false 
   claim @year_starts.size == @state.years_passed + 1
   claim every year, start in @year_starts { start.years_passed == year }
 
+  // So `undo` makes and loses no mud at the dam.
+  claim dams.mud_behind(@year_starts[@state.years_passed].dam) == dams.mud_behind(@state.dam)
+
 // A session has no way to the clock or to fresh random numbers, so the same seed, coast and
 // orders always give the same game.
 pub fn Session.new(seed: u32, site: Site = :bay) -> Session uses nothing {

@@ -1,5 +1,5 @@
 // The coasts that can be played, each as it differs from the bay.
-import ./shore { PlotIndex, Shore }
+import ./shore { Plot, PlotIndex, Shore, Strip, plot_count, strip_count }
 
 // `extra_mud` is how much more comes down each year's river than the bay's.
 pub table Site | extra_mud: Int | keeps_old_trees: Bool {
@@ -18,15 +18,39 @@ table lift(site: Site, at: PlotIndex) -> Int {
   :ponds       | _     => 0
 }
 
+// README.md's table of coasts, for one plot.
+spec fn is_reshaped(site: Site, at: PlotIndex, on_bay: Plot, plot: Plot) -> Bool {
+  is_cleared = plot == Plot { ..on_bay, ground: plot.ground, stand: none }
+  rise = plot.ground - on_bay.ground
+  match site {
+    :bay | :dam => plot == on_bay
+    :delta => is_cleared and rise == -300
+    :ponds => is_cleared and rise == if at + 1 <= 7 { -200 } else if at + 1 == 8 { 700 } else { 0 }
+  }
+}
+
+fn Site.reshape_strip(self, edit strip: Strip) {
+  claim strip.homes == (old strip).homes
+  claim every at in 0..plot_count {
+    is_reshaped(self, at, (old strip).plots[at], strip.plots[at])
+  }
+
+  for at, edit plot in strip.plots {
+    plot.ground += lift(self, at)
+    if not @keeps_old_trees { plot.stand = none }
+  }
+}
+
 // The shore that a game here starts with, from the one that its seed gives the bay.
 pub fn Site.reshape(self, bay: Shore) -> Shore {
-  var coast = bay
-  for edit strip in coast.strips {
-    for at, edit plot in strip.plots {
-      plot.ground += lift(self, at)
-      if not @keeps_old_trees { plot.stand = none }
+  claim result.sea == bay.sea and result.homes() == bay.homes()
+  claim every index in 0..strip_count {
+    every at in 0..plot_count {
+      is_reshaped(self, at, bay.strips[index].plots[at], result.strips[index].plots[at])
     }
   }
 
+  var coast = bay
+  for edit strip in coast.strips { @reshape_strip(edit strip) }
   coast
 }
