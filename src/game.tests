@@ -96,6 +96,22 @@ test "the delta needs cedar, the ponds need creeks, and the dam mostly needs its
   expect wins_in(40, :dam, Style { ..wary, sluices: false }) <= 10
 }
 
+test "a dam can hold a whole game's mud, and let it all go in one year" {
+  var hoarded = Game.new(1, :dam)
+  for _ in 0..29 { _ = report_of_rebuilt(edit hoarded) }
+  for edit strip in hoarded.coast.strips { strip.homes = 20 }
+  var emptied = copy hoarded
+  expect hoarded.advance().at_dam?.held == 30_000
+
+  emptied.purse.wood = 1000
+  for left in reverse 0..58 { expect emptied.open_sluice() == 500 * left }
+  expect emptied.open_sluice() fails :no_mud
+  before = total_ground(emptied.coast)
+  report = emptied.advance()
+  expect 29_100 <= report.budget.river <= 29_500 and report.at_dam?.held == 1000
+  expect total_ground(emptied.coast) == before + report.budget.river - report.budget.to_sea
+}
+
 fn homes_over_seeds(style: Style) -> Int {
   List.filled_by(8, seed => play(u32(seed), style).coast.homes()).sum()
 }

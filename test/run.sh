@@ -27,3 +27,26 @@ for _ in $(seq 200); do
   printf 'cut ABC1-20\nplant apple ABC1-20\nplant red ABC1-20\nundo\n'
 done | "$PROGRAM" --seed 1 > crowded
 test "$(grep -cxF "Seedlings may be too dry on B4 by the year's end." crowded)" -eq 200
+
+# Each coast can be played to its end, and no other starts a game.
+for coast in delta ponds dam; do
+  echo 'next 30' | "$PROGRAM" --seed 1 --coast "$coast" > lost
+  head -n 1 lost | grep -qF "(seed 1, $coast)"
+  tail -n 1 lost | grep -q 'You lose'
+done
+code=0
+"$PROGRAM" --coast reef < /dev/null > reef 2> error || code=$?
+test "$code" -eq 2
+test ! -s reef
+grep -qF 'bay, delta, ponds, dam' error
+
+# Many sluices each look ahead for a shore full of seedlings, and undo puts all of their mud back.
+{
+  echo 'next 5'
+  for _ in $(seq 100); do
+    printf 'cut ABC1-20\nplant apple ABC1-20\nsluice\nsluice\nundo\n'
+  done
+  echo next
+} | "$PROGRAM" --seed 1 --coast dam > sluiced
+test "$(grep -cxF 'Opened the sluice for 500 units, for 4 days. The dam holds 4000.' sluiced)" -eq 100
+grep -qF 'and it now holds 6000.' sluiced
