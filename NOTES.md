@@ -77,5 +77,6 @@ The game's `help` and `rules` pages give the costs and the species' numbers.
 - With any word after it, `undo`, `quit` or `sluice` does nothing but say to type it by itself. A
   comma isn't a word. `storm`, `history`, `rules` and `help` ignore what follows them.
 - `next 3` prints each year's news but only the last year's profiles. It stops if the game ends.
-- Tables and drawings fit in 80 columns. A sentence that names many plots may be longer.
+- Tables and drawings fit in 80 columns. A sentence that names many plots may be longer, and so may
+  the mud line after dozens of sluices in one year.
 - The program exits with 0 whether you win, lose, quit or end the input.

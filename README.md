@@ -10,6 +10,22 @@ forest out to sea.
 
 Leave out `--seed` for a new shore and new weather. It needs 80 columns and UTF-8.
 
+## Coasts
+`--coast NAME` picks one of four, with or without `--seed`, as in `tmp/main --coast delta`. Each
+starts from what the same seed gives the bay, changed on all three strips. The sea, the storms, the
+prices, the species and winning are the same everywhere.
+
+| Name | Ground | Old trees | Units of mud from each year's river |
+|-|-|-|-|
+| `bay` | The default | Some | 1,100 to 1,500 |
+| `delta` | Every plot 300 mm lower | None | The bay's plus 2,400: 3,500 to 3,900 |
+| `ponds` | Plots 1-7 200 mm lower, and plot 8 700 mm higher | None | The bay's less 700: 400 to 800 |
+| `dam` | The bay's | The bay's | The bay's, through the dam: 100 to 500, plus what you sluice |
+
+The dam starts empty, and holds back 1,000 units of what comes down each year. `sluice` takes 500
+that it holds from earlier years, and sends them on with this year's river only. It costs 4 days,
+and you can repeat it.
+
 ## Playing
 The shore is three strips, A to C, each with 20 plots from the village out to the sea. Type one
 order on each line, such as:
@@ -37,6 +53,7 @@ Among what that prints is strip C, a year on:
 | `fence B12` | Builds a brush fence, which shelters seedlings and traps mud |
 | `creek B3` | Opens a creek from the sea, which drains ponded plots. Its water is muddier, but a drained plot can gain less mud |
 | `cut A1` | Cuts trees, whose wood pays for more work |
+| `sluice` | Lets 500 units of mud through the dam, on the coast that has one |
 | `undo` | Takes back this year's orders |
 | `next`, `next 3` | Lets years pass |
 | `look`, `survey B`, `storm`, `history` | Show the profiles, each plot's numbers, a storm forecast, and the forests year by year |
@@ -44,14 +61,15 @@ Among what that prints is strip C, a year on:
 
 After an order, the game warns of any seedlings that it has put in more danger of being washed
 out, too dry or too wet at the year's end. A danger "will" come whatever mud the river brings, or
-"may", if it depends on the river. Storms are left out. Type `undo` and `quit` by themselves.
+"may", if it depends on the river. Storms are left out. Type `sluice`, `undo` and `quit` by
+themselves.
 
-Nothing is saved, but the same seed and orders replay a game. This one is won:
+Nothing is saved, but the same seed, coast and orders replay a game. This one is won:
 
     tmp/main --seed 1 < test/winning-orders.txt
 
 ## What's proved
-These hold of the whole year that `next` runs, and of each order, on any shore.
+These hold of the whole year that `next` runs, and of each order, on any shore of all four coasts.
 
 - **Mud.** The ground gains exactly what the river brought, less what went out to sea, and no more
   settles than there was to share. Each strip is credited with just what settled on it. Orders,
@@ -60,8 +78,16 @@ These hold of the whole year that `next` runs, and of each order, on any shore.
   traps more, the other two and the sea together get less by just that much. If one strip pulls
   harder and loses no more to scour, no plot on another gains by it. How hard a plot pulls is only
   tested.
-- **Seedlings,** planted or self-sown, take root only within the ranges in the table above. A plot's
-  flooding, ponds included, is proved to follow the rule in NOTES.md. A planted seedling that
+- **The dam** starts empty, and makes and loses no mud, whether a year passes or you sluice, undo or
+  give any other order. It holds back 1,000 units a year. What goes on is the shore's river, and
+  includes all that was sluiced that year. A sluice opens exactly when there's a dam that holds mud
+  and you can pay. It takes 500 units and 4 days, from labor before wood, and changes nothing else.
+  A refused one changes nothing. Which reason it gives is only tested.
+- **Coasts.** A year's storm depends only on the seed and the year, so no coast or order changes it.
+  Each coast's river differs from the bay's as the table of coasts says, and so do its first ground
+  and trees. That it starts from the same seed's bay is only tested.
+- **Seedlings,** planted or self-sown, take root only within the ranges in the table of commands. A
+  plot's flooding, ponds included, is proved to follow the rule in NOTES.md. A planted seedling that
   survives any storm takes root exactly when it's in range and its water is calm. No order gives a
   plot roots. Trees out of range ail and then die, and those back in range recover.
 - **Waves.** On any path, a wave never grows, and drops only at roots, a fence or water shallow
@@ -71,11 +97,12 @@ These hold of the whole year that `next` runs, and of each order, on any shore.
   lower any wave of 0.10 m or more. Just how much each takes off is only tested, as are the height
   of the sea and of its waves.
 - **Warnings.** Rough water, too dry and too wet are each found certain for a plot's seedlings
-  exactly when every river brings that danger, and possible when only some do. An order's warnings
-  are just the dangers that it made surer, on any strip. With no storm and no more orders, seedlings
-  that are safe from all three take root, and a certain danger does come and kills them. A fence
-  there or farther out always calms the water. No warning depends on the year's weather, or changes
-  the game. Asking for them after each order and putting them into lines is only tested.
+  exactly when every river that could reach the shore this year brings that danger, and possible
+  when only some do. An order's warnings are just the dangers that it made surer, on any strip. With
+  no storm and no more orders, seedlings that are safe from all three take root, and a certain
+  danger does come and kills them. A fence there or farther out always calms the water. No warning
+  depends on the year's weather, or changes the game. Asking for them after each order and putting
+  them into lines is only tested.
 - **Homes** are lost only in a storm, one for each 6 cm or part of it that the wave at their ward is
   over 0.40 m. The first five years have no storm, and every tenth has a great one. The village is
   lost exactly when fewer than 40 stand, and saved exactly when 40 or more have lasted 30 years.
@@ -94,11 +121,16 @@ runs. The compiler also checks that a game in progress can't read the clock or f
 - **All that's printed.** The mud line, each plot's fate, the survey, the storm forecast and the
   warnings are compared over many years with a slow model of the rules, in src/model.tests. The
   warnings are also checked against what the year then does, and each wave's printed height against
-  its toll. The profiles, the history and the other pages have examples.
-- Reading commands, which includes putting a creek's plots in the cheapest order, and refusing
-  `undo` or `quit` with a word after it.
-- How fences rot and creeks silt up, how often trees seed and lesser storms come, that no order
-  changes the weather, and that a seed repeats a game.
-- **The balance,** by simple automatic players: doing nothing loses, as do fences alone and cutting
-  every grown tree, while careful work wins. That player does lose on seed 89317, alone of the
-  first 100,000, where it wins if it digs no creeks.
+  its toll. The dam's line is checked against books kept from what's printed. The profiles, the
+  history and the other pages have examples.
+- Reading options and commands, which includes putting a creek's plots in the cheapest order, and
+  refusing `sluice`, `undo` or `quit` with a word after it.
+- How fences rot and creeks silt up, how often trees seed and lesser storms come, and that a
+  seed repeats a game.
+- **The balance,** by simple automatic players. On every coast, doing nothing loses, as do fences
+  alone and nearly always cutting every grown tree. On the bay careful work wins. That player does
+  lose on seed 89317, alone of the first 100,000, where it wins if it digs no creeks.
+- **The other coasts' balance,** by that player with one sluice a year, and cutting that stops a year
+  earlier before each great storm. Of the first 100,000 seeds it wins 95.9% on the delta, all at the
+  ponds and 99.8% at the dam. Of the first 10,000, it wins none on the delta without cedar, none at
+  the ponds without creeks, and 7% at the dam without sluicing. The tests replay the first few.
