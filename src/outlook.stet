@@ -184,10 +184,6 @@ pub fn warnings(before: Game, after: Game) -> List<Warning> {
 
   var found = List<Warning>()
   for index in 0..strip_count {
-    invariant every warning: Warning {
-      found.has(warning) == (warning.place.strip < index and is_due(warning, before, after))
-    }
-
     for at in 0..plot_count {
       for turn, danger in Danger.all {
         invariant every warning: Warning {
