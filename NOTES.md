@@ -33,38 +33,42 @@ The game's `help` and `rules` pages give the costs and the species' numbers.
 - The sea rises 10 mm in the first year and 25 mm in the last. The bay's river brings 1,100 to 1,500
   units of mud a year, and a unit is a millimeter on one plot.
 - The other coasts start from what the same seed gives the bay. On the delta every plot is 300 mm
-  lower, and each year's river brings 2,400 more. At the ponds, plots 1-7 are 200 mm lower, plot 8 is
-  700 mm higher, and the river brings 700 less. Neither has old trees. The dam has the bay's shore.
+  lower, and each year's river brings 2,400 more. At the ponds, plots 1-7 are 200 mm lower, plot 8
+  is 700 mm higher, and the river brings 700 less. Neither has old trees. The dam has the bay's
+  shore.
 - A coast's name is typed in small letters. Any other name starts no game, and exits with 2.
 - Away from the bay, the title names the coast, and the opening describes it and suggests no plots.
 - The dam starts empty, and holds back 1,000 units of each year's river. The rest goes on, with
-  whatever was sluiced that year, and that is the mud line's "river". The dam's line comes before it.
-- `sluice` sends on 500 units that the dam holds from earlier years, for 4 days. It's refused for the
-  first of these: a word after it, no dam, no mud in the dam, and too little labor and wood.
-- A simple careful player wins over 95% of seeds on each coast, if it begins each year at the dam with
-  one sluice. It loses the delta without cedar, the ponds without creeks, and mostly the dam without
-  sluicing.
+  whatever was sluiced that year, and that is the mud line's "river". The dam's line comes before
+  it.
+- `sluice` sends on 500 units that the dam holds from earlier years, for 4 days. It's refused for
+  the first of these: a word after it, no dam, no mud in the dam, and too little labor and wood.
+- A simple careful player wins over 95% of seeds on each coast, if it begins each year at the dam
+  with one sluice. It loses the delta without cedar, the ponds without creeks, and mostly the dam
+  without sluicing.
 - Mud never builds above high tide, and scour stops 2 m below the first year's mean sea.
 - Everyday waves lift a millimeter for each 4 cm of their height from a plot with no roots or fence.
 - A plot gets a point of flooding for each 2 cm that it's below high tide. Higher ground to seaward
   adds a point for each centimeter, unless a creek drains the plot or the tide gives it none.
 - A fence's depth goes by the tide alone, and not by any pond.
-- A year's labor is 6 days, and one more for every 10 homes. Cutting takes none. Homes aren't rebuilt.
+- A year's labor is 6 days, and one more for every 10 homes. Cutting takes none. Homes aren't
+  rebuilt.
 - An order for several plots does each by itself, in the order named, and says which were refused.
   But a creek's plots on a strip go from the innermost out, so that it's dug and paid for in one go.
 - Planting outside a species' range today is refused. A warning refuses nothing and costs nothing.
 - This year's seedlings face three dangers at the year's end: rough water, too dry and too wet. Each
   is judged by itself, by the orders given so far and with no storm. It "will" come if it comes with
   every river that could reach the shore this year, and "may" if with only some. Those are 1,100 to
-  1,500 units on the bay, 3,500 to 3,900 on the delta, 400 to 800 at the ponds, and 100 to 500 at the
-  dam, plus what's been sluiced. Established trees get no warning. The survey's "calm" and "rough"
-  are today's.
-- After a `plant`, `fence`, `creek`, `cut` or `sluice`, each plot of seedlings on any strip is warned
-  of each danger that the whole order planted it into or made surer: from none to "may" or "will", or
-  from "may" to "will". Nothing is said of one that stayed the same or eased.
+  1,500 units on the bay, 3,500 to 3,900 on the delta, 400 to 800 at the ponds, and 100 to 500 at
+  the dam, plus what's been sluiced. Established trees get no warning. The survey's "calm" and
+  "rough" are today's.
+- After a `plant`, `fence`, `creek`, `cut` or `sluice`, each plot of seedlings on any strip is
+  warned of each danger that the whole order planted it into or made surer: from none to "may" or
+  "will", or from "may" to "will". Nothing is said of one that stayed the same or eased.
 - Warnings follow the order's other lines: waves, too dry and too wet, each "will" before its "may".
   A plot can be in several lines, but the year's news gives it one fate, and flooding comes first.
-- Seedlings need everyday waves of 0.25 m or less. A fence halves those, but takes only 5% off a storm's.
+- Seedlings need everyday waves of 0.25 m or less. A fence halves those, but takes only 5% off a
+  storm's.
 - A fence can be renewed at full price, and can share a plot with trees.
 - An ailing stand doesn't grow, and recovers by one year for each year back in its range.
 - A creek loses its innermost plot in every third year of the game.
@@ -72,8 +76,8 @@ The game's `help` and `rules` pages give the costs and the species' numbers.
 - A ward loses a home for each 6 cm, or part of it, that a storm wave is over 0.40 m. Waves over
   1.20 m tear out fences and trees under three years old. Waves are shown rounded up to the
   centimeter, so both rules hold of the heights as they're printed.
-- No order changes the weather or what comes down the river. `undo` puts sluiced mud back in the dam,
-  and can't go back past the start of the year.
+- No order changes the weather or what comes down the river. `undo` puts sluiced mud back in the
+  dam, and can't go back past the start of the year.
 - With any word after it, `undo`, `quit` or `sluice` does nothing but say to type it by itself. A
   comma isn't a word. `storm`, `history`, `rules` and `help` ignore what follows them.
 - `next 3` prints each year's news but only the last year's profiles. It stops if the game ends.
