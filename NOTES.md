@@ -1,5 +1,12 @@
 # Notes
 
+## Open questions
+- What should `undo A1` do when the wood cut on A1 has been spent on work that stands? The ticket
+  has the trees come back and the other work stay, which would leave less than no wood, against
+  rule 4. For now that plot is refused: "Not A1: the wood cut there is already spent."
+- Should `undo C8` warn of seedlings that it puts in danger, as by taking away their fence? The
+  ticket doesn't say. For now it does, since rule 8 needs it.
+
 ## Rules that must always hold
 1. Mud that settles in one place is taken from the supply for every other, unit for unit. None
    appears from nowhere, and none vanishes.
@@ -18,6 +25,8 @@
     for this year.
 12. Every rule that holds on the bay holds on every coast, and a seed brings the same storms to all
     four.
+13. Taking back a plot changes nothing on any other plot.
+14. Plain `undo` returns to the start of the year, whatever I've taken back since.
 
 ## Other rules
 The game's `help` and `rules` pages give the costs and the species' numbers.
@@ -62,9 +71,10 @@ The game's `help` and `rules` pages give the costs and the species' numbers.
   1,500 units on the bay, 3,500 to 3,900 on the delta, 400 to 800 at the ponds, and 100 to 500 at
   the dam, plus what's been sluiced. Established trees get no warning. The survey's "calm" and
   "rough" are today's.
-- After a `plant`, `fence`, `creek`, `cut` or `sluice`, each plot of seedlings on any strip is
-  warned of each danger that the whole order planted it into or made surer: from none to "may" or
-  "will", or from "may" to "will". Nothing is said of one that stayed the same or eased.
+- After a `plant`, `fence`, `creek`, `cut`, `sluice` or an `undo` of plots, each plot of seedlings
+  on any strip is warned of each danger that the whole order planted it into or made surer: from
+  none to "may" or "will", or from "may" to "will". Nothing is said of one that stayed the same or
+  eased.
 - Warnings follow the order's other lines: waves, too dry and too wet, each "will" before its "may".
   A plot can be in several lines, but the year's news gives it one fate, and flooding comes first.
 - Seedlings need everyday waves of 0.25 m or less. A fence halves those, but takes only 5% off a
@@ -78,8 +88,18 @@ The game's `help` and `rules` pages give the costs and the species' numbers.
   centimeter, so both rules hold of the heights as they're printed.
 - No order changes the weather or what comes down the river. `undo` puts sluiced mud back in the
   dam, and can't go back past the start of the year.
-- With any word after it, `undo`, `quit` or `sluice` does nothing but say to type it by itself. A
-  comma isn't a word. `storm`, `history`, `rules` and `help` ignore what follows them.
+- `undo` with plots takes back all of this year's planting, fencing and cutting on each. It gets
+  back the trees and fence that it began the year with. Creeks, sluices and other plots' work stand,
+  and refused orders stay refused.
+- A plot is refused if it has no such work. Work that was refused or taken back doesn't count, and
+  seedlings that were planted and then cut do.
+- Labor and wood become what the orders that stand would leave, paid from labor first. So a refund
+  goes to any wood that was spent this year, and then to labor.
+- A plot is also refused if that would leave less than no wood. Only the year's totals count, so
+  cutting other trees or taking back other work frees it, even earlier in the same `undo`.
+- If any word after `undo` doesn't name plots, it does nothing but give the advice on naming them.
+- With any word after it, `quit` or `sluice` does nothing but say to type it by itself. A comma
+  isn't a word. `storm`, `history`, `rules` and `help` ignore what follows them.
 - `next 3` prints each year's news but only the last year's profiles. It stops if the game ends.
 - Tables and drawings fit in 80 columns. A sentence that names many plots may be longer, and so may
   the mud line after dozens of sluices in one year.
