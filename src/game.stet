@@ -18,8 +18,14 @@ const silting_interval = 3
 pub type Years = Int where 0 <= it <= last_year
 pub type BayRiver = Int where leanest_river <= it <= richest_river
 
-// Labor lasts for the year. Wood keeps, and a load of it pays for one day of labor.
-pub data Purse { labor: Size, wood: Size }
+// Labor lasts for the year. Wood keeps, and a load of it pays for one day of labor. `wood_spent` is
+// this year's.
+pub data Purse { labor: Size, wood: Size, wood_spent: Size = 0 }
+
+// For each plot, the total of this year's planting, fencing and cutting there, if there's been any.
+pub type Ledger = [[Receipt?; plot_count]; strip_count]
+
+pub const blank_ledger: Ledger = [[none; plot_count]; strip_count]
 
 pub type Game {
   pub readonly seed: u32,
@@ -28,6 +34,7 @@ pub type Game {
   pub readonly coast: Shore,
   pub readonly purse: Purse,
   pub readonly dam: Dam?,
+  pub readonly ledger: Ledger = blank_ledger,
 }
   claim (@dam is not none) == (@site == :dam)
 
@@ -107,6 +114,15 @@ fn Purse.pay(edit self, cost: Size) {
   from_labor = min(cost, @labor)
   @labor -= from_labor
   @wood -= cost - from_labor
+  @wood_spent += cost - from_labor
+}
+
+// Wood is spent last, so it comes back first, whichever order it was spent on.
+fn Purse.refund(edit self, cost: Size) {
+  to_wood = min(cost, @wood_spent)
+  @wood_spent -= to_wood
+  @wood += to_wood
+  @labor += cost - to_wood
 }
 
 // Does one job on one plot.
@@ -154,7 +170,30 @@ pub fn Game.order(edit self, job: Job, index: StripIndex, at: PlotIndex) -> Rece
   wood_cut = works.carry_out(job, edit @coast.strips[index], at)
   @purse.pay(cost)
   @purse.wood += wood_cut
+  if job is not :creek {
+    so_far = @ledger[index][at] else Receipt { cost: 0, wood_cut: 0 }
+    @ledger[index][at] = Receipt { cost: so_far.cost + cost, wood_cut: so_far.wood_cut + wood_cut }
+  }
+
   Receipt { cost, wood_cut }
+}
+
+// Takes back this year's planting, fencing and cutting on one plot. `start` is the shore as the
+// year began.
+pub fn Game.take_back(edit self, start: Shore, index: StripIndex, at: PlotIndex) {
+  work = @ledger[index][at] else fail Refusal.no_work
+  var purse = @purse
+  purse.refund(work.cost)
+
+  // The trees can't stand again while their wood pays for other work.
+  if purse.wood < work.wood_cut { fail Refusal.wood_is_spent }
+  purse.wood -= work.wood_cut
+
+  @purse = purse
+  @ledger[index][at] = none
+  edit plot = @coast.strips[index].plots[at]
+  plot.stand = start.strips[index].plots[at].stand
+  plot.fence_years = start.strips[index].plots[at].fence_years
 }
 
 // Sends one load of the dam's mud on with this year's river, and returns what the dam still holds.
@@ -392,7 +431,8 @@ pub fn Game.advance(edit self) -> YearReport {
     shore.only_ground_and_creeks_set_flooding(silted.strips[index], struck.strips[index], sea)
   }
 
-  @purse.labor = yearly_labor(@coast)
+  @purse = Purse { labor: yearly_labor(@coast), wood: @purse.wood }
+  @ledger = blank_ledger
   YearReport { year, sea_rise, at_dam, budget, storm, events }
 }
 
