@@ -15,6 +15,7 @@ pub type Command =
   | storm
   | history
   | undo
+  | take_back(List<Place>)
   | rules
   | help
   | quit
@@ -25,7 +26,6 @@ pub table Mistake  | advice: Str {
   bad_plots        | "Name plots by strip (A, B, C) and number (1 to 20), as in: A7, A7-9 or ABC7."
   bad_strips       | "Name strips by their letters, as in: B or AC."
   bad_years        | "Give a number of years from 1 to 30, as in: next 3."
-  undo_not_alone   | "Type undo by itself. It takes back all of this year's orders."
   quit_not_alone   | "Type quit by itself. It ends the game, and nothing is saved."
   sluice_not_alone | "Type sluice by itself. It lets 500 units through, for 4 days."
 }
@@ -120,7 +120,7 @@ pub fn parse(line: Str) -> Command? {
     "survey" | "s" => :survey(parse_strip_choice(rest))
     "storm" => :storm
     "history" => :history
-    "undo" => if rest.is_empty() { :undo } else { fail Mistake.undo_not_alone }
+    "undo" => if rest.is_empty() { :undo } else { :take_back(parse_places(rest)) }
     "rules" => :rules
     "help" | "?" => :help
     "quit" => if rest.is_empty() { :quit } else { fail Mistake.quit_not_alone }

@@ -10,6 +10,9 @@ expect parse("fence AC19-20")
 expect parse("creek B9 A5 B3 C1 A7")
   == :work(:creek, [place(1, 3), place(0, 5), place(1, 9), place(2, 1), place(0, 7)])
 
+expect parse("undo c5") == :take_back([place(2, 5)])
+expect parse("Undo A8-7, b3 a7") == :take_back([place(0, 8), place(0, 7), place(1, 3)])
+
 expect parse("next") == :next(1)
 expect parse("n 30") == :next(30)
 expect parse("look") == :look([0, 1, 2])
@@ -48,7 +51,7 @@ test "each mistake gets its own advice" {
   ) fails :bad_plots
   expect parse(each("look d", "look a1")) fails :bad_strips
   expect parse("next " + each("0", "31", "-1", "x", "1 2")) fails :bad_years
-  expect parse(each("undo c5", "UNDO,2", "undo undo")) fails :undo_not_alone
+  expect parse(each("UNDO,2", "undo undo", "undo c5 please")) fails :bad_plots
   expect parse(each("quit b", "Quit the game")) fails :quit_not_alone
   expect parse(each("sluice 2", "SLUICE,now", "sluice a1")) fails :sluice_not_alone
 }
@@ -65,5 +68,5 @@ test "plots read back as they're written" (first: Place, others: List<Place>) {
 }
 
 test "no text makes the parser panic" (text: Text) {
-  _ = parse(each("", "plant ", "plant a ", "cut a", "next ", "look ") + text) catch _ {}
+  _ = parse(each("", "plant ", "plant a ", "cut a", "undo ", "next ", "look ") + text) catch _ {}
 }

@@ -84,7 +84,9 @@ fn Session.run(edit self, command: Command) -> List<Text> {
 
   // Looking changes nothing, and only `quit` leaves the game.
   claim @has_quit == (command is :quit)
-  claim if command is not :work(_, _) | :sluice | :next(_) | :undo { @state == old @state }
+  claim if command is not :work(_, _) | :sluice | :next(_) | :undo | :take_back(_) {
+    @state == old @state
+  }
 
   match command {
     :work(job, places) => @work(job, places)
@@ -98,6 +100,7 @@ fn Session.run(edit self, command: Command) -> List<Text> {
       @state = @year_starts[@state.years_passed]
       ["This year's orders are taken back."]
     }
+    :take_back(places) => @take_back(places)
     :rules => [manual.rules()]
     :help => [manual.help()]
     :quit => {
@@ -145,12 +148,33 @@ fn Session.work(edit self, job: Job, places: [Place]) -> List<Text> {
     })
   }
 
-  for refusal, plots in refused { lines.push("Not {name_places(plots)}: {refusal.reason}.") }
+  lines.append(refusal_lines(refused))
   if not done.is_empty() {
     lines.append(warning_lines(outlook.warnings(before, @state)))
   }
 
   lines
+}
+
+// Like a job, this goes plot by plot.
+fn Session.take_back(edit self, places: [Place]) -> List<Text> {
+  start = @year_starts[@state.years_passed].coast
+  var done = List<Place>(), refused = Map<Refusal, List<Place>>()
+  for place in places {
+    @state.take_back(start, place.strip, place.at) catch refusal {
+      refused.get_or_insert(refusal, []).push(place)
+      continue
+    }
+
+    done.push(place)
+  }
+
+  if done.is_empty() { return refusal_lines(refused) }
+  ["Took back this year's work on {name_places(done)}."] + refusal_lines(refused)
+}
+
+fn refusal_lines(refused: Map<Refusal, List<Place>>) -> List<Text> {
+  refused.map((refusal, plots) => "Not {name_places(plots)}: {refusal.reason}.")
 }
 
 fn Session.sluice(edit self) -> List<Text> {

@@ -90,13 +90,13 @@ test "undo takes back this year's orders, and no earlier ones" {
   expect sitting.state.coast.strips[0].plots[8].has_fence()
 }
 
-test "undo or quit with a word after it does nothing but say how it's typed" {
+test "undo or quit with a stray word after it does nothing but say how it's typed" {
   var sitting = Session.new(1)
   _ = sitting.respond("plant red C3-5")
   before = copy sitting
   status = "[Year 1 of 30 | labor 6 | wood 0 | homes 60 | great storm in 9 years]"
-  expect sitting.respond("undo C5")
-    == ["Type undo by itself. It takes back all of this year's orders.", status]
+  expect sitting.respond(each("undo C", "undo C5 C21", "undo all", "undo C5 please"))
+    == ["Name plots by strip (A, B, C) and number (1 to 20), as in: A7, A7-9 or ABC7.", status]
   expect sitting.respond("quit B")
     == ["Type quit by itself. It ends the game, and nothing is saved.", status]
   expect sitting == before
@@ -108,7 +108,17 @@ test "undo or quit with a word after it does nothing but say how it's typed" {
 test "no command changes the game unless all of its words are understood" (text: Text) {
   var sitting = Session.new(1)
   _ = sitting.respond("plant red C3-5")
-  command = each("plant red C6", "fence C8", "creek C9", "cut A1", "next", "next 2", "undo", "quit")
+  command = each(
+    "plant red C6",
+    "fence C8",
+    "creek C9",
+    "cut A1",
+    "next",
+    "next 2",
+    "undo",
+    "undo C5",
+    "quit",
+  )
   var meant = copy sitting
   _ = meant.respond(command)
   expect meant != sitting
@@ -553,6 +563,8 @@ test "looking, mistakes and refused orders change nothing" {
       "plant cedar C15",
       "cut C20",
       "creek A1 x",
+      "undo A8 A10",
+      "undo A9 x",
     )
   )
   expect sitting == before
@@ -860,4 +872,131 @@ test "all that has come down to the dam has gone on, or is held, or is sluiced" 
     dam = sitting.state.dam else panic("no dam")
     expect dam.sluiced == sluiced and came_down == went_on + dam.held + sluiced
   }
+}
+
+// Types a line, and returns its answer, and the labor and wood that the status line then shows.
+fn exchange(edit sitting: Session, line: Str) -> (Text, Int, Int) {
+  lines = sitting.respond(line)
+  status = lines[lines.size - 1].words().list()
+  labor = status[6].to_int() else panic("no labor is shown")
+  wood = status[9].to_int() else panic("no wood is shown")
+  (lines[..lines.size - 1].join("\n"), labor, wood)
+}
+
+fn after_typing(typed: [Str], site: Site = :bay) -> Session {
+  var sitting = Session.new(1, site)
+  for line in typed { _ = sitting.respond(line) }
+  sitting
+}
+
+test "undo takes back the plots that it can, lists the rest, and leaves them free for new orders" {
+  var sitting = after_typing(["plant red C3-5", "fence C8"])
+  expect exchange(edit sitting, "undo C4-6")
+    == (
+      """
+        Took back this year's work on C4-5.
+        Not C6: nothing planted, fenced or cut there this year.
+        """,
+      7,
+      0,
+    )
+  expect exchange(edit sitting, "plant red C5") == ("Planted red on C5, for 2 days.", 5, 0)
+  expect news_in(sitting.respond("next"))[1..3] == [
+    "Mud: 1208 river + 384 scoured = 379 on A + 348 on B + 397 on C + 468 to sea",
+    "Seedlings took root: C3 C5",
+  ]
+}
+
+test "all of a plot's work goes at once, and plain undo still takes back the rest" {
+  var sitting = after_typing(["cut A1-2", "plant cedar A1", "fence A1"])
+  expect exchange(edit sitting, "undo A1") == ("Took back this year's work on A1.", 12, 9)
+  expect sitting == after_typing(["cut A2"])
+  expect exchange(edit sitting, "undo A1")
+    == ("Not A1: nothing planted, fenced or cut there this year.", 12, 9)
+  expect exchange(edit sitting, "undo") == ("This year's orders are taken back.", 12, 0)
+  expect sitting == Session.new(1)
+  expect exchange(edit sitting, "undo A2")
+    == ("Not A2: nothing planted, fenced or cut there this year.", 12, 0)
+}
+
+test "last year's fence can't be taken back, but its renewal can" {
+  var sitting = after_typing(["fence BC9", "next"])
+  expect exchange(edit sitting, "undo C9")
+    == ("Not C9: nothing planted, fenced or cut there this year.", 12, 0)
+  _ = sitting.respond("fence BC9")
+  expect exchange(edit sitting, "undo C9") == ("Took back this year's work on C9.", 9, 0)
+  expect sitting == after_typing(["fence BC9", "next", "fence B9"])
+}
+
+test "taking back work that labor paid for frees the wood that later work took" {
+  var sitting = after_typing(["cut A1", "plant red C3-5", "fence C8 B9 A12"])
+  expect exchange(edit sitting, "undo C3") == ("Took back this year's work on C3.", 0, 8)
+  expect exchange(edit sitting, "undo C4") == ("Took back this year's work on C4.", 1, 9)
+  expect exchange(edit sitting, "undo C5") == ("Took back this year's work on C5.", 3, 9)
+}
+
+test "seedlings that were planted and cut count as work, but a refused order or a creek doesn't" {
+  var sitting = after_typing(["plant cedar C5", "plant red C4", "cut C4", "creek B3"])
+  expect exchange(edit sitting, "undo B3 C5 C4")
+    == (
+      """
+        Took back this year's work on C4.
+        Not B3 C5: nothing planted, fenced or cut there this year.
+        """,
+      6,
+      0,
+    )
+  _ = sitting.respond("plant red C4")
+  expect exchange(edit sitting, "undo C4") == ("Took back this year's work on C4.", 6, 0)
+  expect sitting == after_typing(["creek B3"])
+}
+
+test "undo takes plots on several strips" {
+  expect answer(["plant red C3-5", "undo ABC5"]) == """
+    Took back this year's work on C5.
+    Not A5 B5: nothing planted, fenced or cut there this year.
+    """
+}
+
+test "a sluice stands when plots are taken back" {
+  var sitting = after_typing(["next", "sluice", "fence A12", "plant red C3"], :dam)
+  expect exchange(edit sitting, "undo C3 A12") == ("Took back this year's work on A12 C3.", 8, 0)
+  expect sitting.respond("next").has("Dam: 1268 came down, 768 went on, and it now holds 1500.")
+}
+
+test "a creek stands when the plot that it was dug to is taken back" {
+  var sitting = after_typing(["creek A1", "plant red A1-2"], :ponds)
+  expect exchange(edit sitting, "undo A1") == ("Took back this year's work on A1.", 3, 0)
+  expect sitting == after_typing(["creek A1", "plant red A2"], :ponds)
+  expect sitting.respond("next").has("Seedlings took root: A2")
+}
+
+test "an order that was refused stays refused when its price comes back" {
+  expect answer(["fence A9-13"]).ends_with("Not A13: not enough labor or wood.")
+  expect after_typing(["fence A9-13", "undo A9"]) == after_typing(["fence A10-12"])
+}
+
+test "a cut whose wood is spent is refused, unless a plot that's named earlier frees it" {
+  var sitting = after_typing(["cut A1", "fence A9-13"])
+  expect exchange(edit sitting, "undo A1") == ("Not A1: the wood cut there is already spent.", 0, 6)
+
+  var cut_first = copy sitting
+  expect exchange(edit cut_first, "undo A1 A9 A4")
+    == (
+      """
+        Took back this year's work on A9.
+        Not A1: the wood cut there is already spent.
+        Not A4: nothing planted, fenced or cut there this year.
+        """,
+      0,
+      9,
+    )
+  expect exchange(edit sitting, "undo A9 A1") == ("Took back this year's work on A1 A9.", 0, 0)
+}
+
+test "other trees can pay for what a cut's wood bought" {
+  var sitting = after_typing(["cut A1", "fence A9-15", "cut A2"])
+  expect exchange(edit sitting, "undo A1-2")
+    == ("Took back this year's work on A1.\nNot A2: the wood cut there is already spent.", 0, 0)
+  expect sitting == after_typing(["cut A2", "fence A9-15"])
 }
