@@ -156,8 +156,9 @@ fn Session.work(edit self, job: Job, places: [Place]) -> List<Text> {
   lines
 }
 
-// Like a job, this goes plot by plot.
+// Like a job, this goes plot by plot, and can put other plots' seedlings in danger.
 fn Session.take_back(edit self, places: [Place]) -> List<Text> {
+  before = @state
   start = @year_starts[@state.years_passed].coast
   var done = List<Place>(), refused = Map<Refusal, List<Place>>()
   for place in places {
@@ -170,7 +171,9 @@ fn Session.take_back(edit self, places: [Place]) -> List<Text> {
   }
 
   if done.is_empty() { return refusal_lines(refused) }
-  ["Took back this year's work on {name_places(done)}."] + refusal_lines(refused)
+  ["Took back this year's work on {name_places(done)}."]
+    + refusal_lines(refused)
+    + warning_lines(outlook.warnings(before, @state))
 }
 
 fn refusal_lines(refused: Map<Refusal, List<Place>>) -> List<Text> {

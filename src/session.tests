@@ -387,6 +387,25 @@ fn likely_order(state: Game, edit rng: random.Rng) -> Text {
   "{["fence", "creek", "cut"][rng.below(3)]} {plots}"
 }
 
+// An undo of one plot that has been worked on this year, and of the same plot on any other strips.
+fn likely_regret(state: Game, edit rng: random.Rng) -> Text {
+  worked =
+    state.ledger.flat_map(row => List.filled_by(20, at => at).filter(at => row[at] is not none))
+  at = rng.choice(worked) else rng.below(20)
+  "undo {["A", "B", "C", "ABC"][rng.below(4)]}{at + 1}"
+}
+
+// Eight orders, and then orders and undos of plots by turns.
+const turns = 14
+
+fn likely_line(state: Game, turn: Int, edit rng: random.Rng) -> Text {
+  if turn >= 8 and turn % 2 == 1 {
+    likely_regret(state, edit rng)
+  } else {
+    likely_order(state, edit rng)
+  }
+}
+
 // The lines of an order's answer that follow what was done and refused.
 fn warnings_in(lines: [Text]) -> List<Text> {
   start = lines.find_where(line => line.starts_with("Waves") or line.starts_with("Seedlings"))
@@ -411,8 +430,8 @@ test "with no storm, unwarned seedlings take root, and what will come does come"
   var played = Session.new(seed, each(Site.all)), rng = random.new(seed)
   while not played.is_over() {
     var sitting = copy played, warned = Set<Place>()
-    for _ in 0..8 {
-      warnings = warnings_in(sitting.respond(likely_order(sitting.state, edit rng)))
+    for turn in 0..turns {
+      warnings = warnings_in(sitting.respond(likely_line(sitting.state, turn, edit rng)))
       for line in warnings { warned.extend(plots_in(line)) }
 
       var later = copy sitting.state
@@ -473,11 +492,11 @@ test "each order is warned of just where the model finds that it made a danger s
   // Felling the forest pays for a shore full of seedlings, some at each end of their range.
   _ = sitting.respond("cut ABC1-20")
   var before = Map<(Int, Place), Int>()
-  for turn in 0..8 {
+  for turn in 0..turns {
     order = if turn == 0 {
       "plant {Species.all[rng.below(3)].name} ABC1-20"
     } else {
-      likely_order(sitting.state, edit rng)
+      likely_line(sitting.state, turn, edit rng)
     }
 
     warnings = warnings_in(sitting.respond(order))
@@ -526,11 +545,14 @@ test "orders that are undone leave no trace, in any year" (seed: u32, regretted:
   }
 }
 
-test "on every coast, undo takes back any mix of orders and sluices" (seed: u32) {
+test "on every coast, undo takes back any mix of orders, sluices and plots taken back" (seed: u32) {
   var sitting = Session.new(seed, each(Site.all)), rng = random.new(seed)
   _ = sitting.respond("next {1 + rng.below(5)}")
   before = copy sitting
-  for _ in 0..8 { _ = sitting.respond(likely_order(sitting.state, edit rng)) }
+  for turn in 0..turns {
+    _ = sitting.respond(likely_line(sitting.state, turn, edit rng))
+  }
+
   _ = sitting.respond("undo")
   expect sitting == before
 }
@@ -999,4 +1021,19 @@ test "other trees can pay for what a cut's wood bought" {
   expect exchange(edit sitting, "undo A1-2")
     == ("Took back this year's work on A1.\nNot A2: the wood cut there is already spent.", 0, 0)
   expect sitting == after_typing(["cut A2", "fence A9-15"])
+}
+
+test "taking back a fence warns of the seedlings that it sheltered, after the refused plots" {
+  var sitting = after_typing(["fence A14", "plant apple A12"])
+  expect exchange(edit sitting, "undo A14-15").0 == """
+    Took back this year's work on A14.
+    Not A15: nothing planted, fenced or cut there this year.
+    Waves will wash out A12, unless you fence there or farther out.
+    """
+  expect sitting.respond("next").has("Seedlings washed out by everyday waves: A12")
+}
+
+test "seedlings that are taken back with their fence aren't warned of" {
+  expect answer(["fence A14", "plant apple A12", "undo A14 A12"])
+    == "Took back this year's work on A12 A14."
 }
