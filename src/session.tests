@@ -1037,3 +1037,91 @@ test "seedlings that are taken back with their fence aren't warned of" {
   expect answer(["fence A14", "plant apple A12", "undo A14 A12"])
     == "Took back this year's work on A12 A14."
 }
+
+// Something that was done this year, and not refused.
+type Deed = job(Job, Place) | sluice
+
+fn carry_out(edit state: Game, deed: Deed) -> Bool {
+  {
+    match deed {
+      :job(job, place) => _ = state.order(job, place.strip, place.at)
+      :sluice => _ = state.open_sluice()
+    }
+  } catch _ {
+    return false
+  }
+
+  true
+}
+
+// The year played again with only these deeds, or none if they can't all be paid for. Old trees are
+// cut first, so that their wood is there for the rest.
+fn replayed(start: Game, deeds: [Deed]) -> Game? {
+  var state = start, rest = List<Deed>()
+  for deed in deeds {
+    if deed is :job(:cut, place) and state.coast.strips[place.strip].plots[place.at].has_roots() {
+      _ = state.order(:cut, place.strip, place.at)
+    } else {
+      rest.push(deed)
+    }
+  }
+
+  for deed in rest {
+    if not carry_out(edit state, deed) { return none }
+  }
+
+  state
+}
+
+// The plots are few, so that each is worked on again and again.
+fn likely_place(edit rng: random.Rng) -> Place {
+  Place { strip: rng.below(3), at: [0, 1, 4, 5, 7][rng.below(5)] }
+}
+
+test "taking back plots leaves the game as if their orders had never been given" (seed: u32) {
+  var sitting = Session.new(seed, each(Site.all)), rng = random.new(seed)
+  jobs = [Job.cut, :cut, :fence, :fence, :creek, :plant(:apple), :plant(:red), :plant(:cedar)]
+  for _ in 0..4 {
+    start = copy sitting
+    var deeds = List<Deed>()
+    for _ in 0..6 {
+      for _ in 0..8 {
+        deed: Deed = if rng.below(8) == 0 {
+          :sluice
+        } else {
+          :job(jobs[rng.below(8)], likely_place(edit rng))
+        }
+
+        if carry_out(edit sitting.state, deed) { deeds.push(deed) }
+      }
+
+      var named = List<Place>(), done = List<Place>(), refused = Map<Text, List<Place>>()
+      for _ in 0..3 { named.push_unique(likely_place(edit rng)) }
+      for place in named {
+        kept = deeds.filter(deed => not (deed is :job(job, at) and at == place and job != :creek))
+        if kept == deeds {
+          refused.get_or_insert("nothing planted, fenced or cut there this year", []).push(place)
+        } else if replayed(start.state, kept) is none {
+          refused.get_or_insert("the wood cut there is already spent", []).push(place)
+        } else {
+          done.push(place)
+          deeds = kept
+        }
+      }
+
+      var expected = refused.map((reason, plots) => "Not {name_places(plots)}: {reason}.")
+      if not done.is_empty() {
+        expected.insert(0, "Took back this year's work on {name_places(done)}.")
+      }
+
+      lines = sitting.respond("undo " + named.map(place => name_places([place])).join(" "))
+      expect lines == expected + warnings_in(lines) + [news.status(sitting.state)]
+      expect sitting.state == replayed(start.state, deeds)
+    }
+
+    var undone = copy sitting
+    _ = undone.respond("undo")
+    expect undone == start
+    _ = sitting.respond("next")
+  }
+}

@@ -50,3 +50,18 @@ grep -qF 'bay, delta, ponds, dam' error
 } | "$PROGRAM" --seed 1 --coast dam > sluiced
 test "$(grep -cxF 'Opened the sluice for 500 units, for 4 days. The dam holds 4000.' sluiced)" -eq 100
 grep -qF 'and it now holds 6000.' sluiced
+
+# Many undos each look ahead for a shore full of seedlings. A very long one takes back every plot
+# but the cuts whose wood was spent, and a second one takes back those.
+{
+  printf 'cut ABC1-20\nfence C8\nplant apple ABC1-20\nplant red ABC1-20\n'
+  for _ in $(seq 200); do
+    printf 'undo C8\nfence C8\n'
+  done
+  printf 'undo '
+  yes 'abc1-20' | head -n 100000 | tr '\n' ' '
+  printf '\nundo ABC1-20\n'
+} | "$PROGRAM" --seed 1 > regretted
+test "$(grep -cxF "Took back this year's work on C8." regretted)" -eq 200
+grep -qF 'the wood cut there is already spent.' regretted
+tail -n 1 regretted | grep -qF 'labor 12 | wood 0 |'
