@@ -55,13 +55,18 @@ Among what that prints is strip C, a year on:
 | `cut A1` | Cuts trees, whose wood pays for more work |
 | `sluice` | Lets 500 units of mud through the dam, on the coast that has one |
 | `undo` | Takes back this year's orders |
+| `undo C5`, `undo A7-9 B3` | Takes back this year's planting, fencing and cutting on just those plots |
 | `next`, `next 3` | Lets years pass |
 | `look`, `survey B`, `storm`, `history` | Show the profiles, each plot's numbers, a storm forecast, and the forests year by year |
 | `help`, `rules`, `quit` | |
 
-After an order, the game warns of any seedlings that it has put in more danger of being washed
-out, too dry or too wet at the year's end. A danger "will" come whatever mud the river brings, or
-"may", if it depends on the river. Storms are left out. Type `sluice`, `undo` and `quit` by
+A plot that you take back has the trees and the fence that it began the year with, and your labor
+and wood are as if you had never given those orders. Creeks and sluices stand until a plain `undo`.
+You can't take back a cut while its wood pays for other work, so take back that work first.
+
+After an order or an undo of plots, the game warns of any seedlings that it has put in more danger
+of being washed out, too dry or too wet at the year's end. A danger "will" come whatever mud the
+river brings, or "may", if it depends on the river. Storms are left out. Type `sluice` and `quit` by
 themselves.
 
 Nothing is saved, but the same seed, coast and orders replay a game. This one is won:
@@ -124,7 +129,7 @@ runs. The compiler also checks that a game in progress can't read the clock or f
   its toll. The dam's line is checked against books kept from what's printed. The profiles, the
   history and the other pages have examples.
 - Reading options and commands, which includes putting a creek's plots in the cheapest order, and
-  refusing `sluice`, `undo` or `quit` with a word after it.
+  refusing `sluice` or `quit` with a word after it, or `undo` with one that names no plots.
 - How fences rot and creeks silt up, how often trees seed and lesser storms come, and that a
   seed repeats a game.
 - **The balance,** by simple automatic players. On every coast, doing nothing loses, as do fences

@@ -44,6 +44,7 @@ pub fn help() -> Text {
     cut A1          Cut trees. A load of wood pays for a day, once labor runs out.
     sluice          Let {dams.sluice_load} units of mud through the dam, if there is one: {dams.sluice_cost} days.
     undo            Take back this year's orders.
+    undo C5         Take back this year's planting, fencing and cutting on a plot.
     next, next 3    Let a year pass, or several.
     look, look B    Draw the shore.
     survey B        List each plot's height, shelter, trees and wood.

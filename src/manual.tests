@@ -17,6 +17,13 @@ test "the help lists sluice" {
     == "sluice          Let 500 units of mud through the dam, if there is one: 4 days."
 }
 
+test "the help lists both kinds of undo" {
+  expect help().lines()[5..7] == [
+    "undo            Take back this year's orders.",
+    "undo C5         Take back this year's planting, fencing and cutting on a plot.",
+  ]
+}
+
 test "the rules explain each coast, its river, the dam and how to choose" {
   for site in Site.all {
     expect rules().lines().any(line => line.starts_with("{site.name}  "))
