@@ -38,6 +38,14 @@ pub type Game {
 }
   claim (@dam is not none) == (@site == :dam)
 
+  // Wood is spent only once labor has run out, and all of this year's is in hand or spent.
+  claim @purse.wood_spent == 0 or @purse.labor == 0
+  claim @purse.wood + @purse.wood_spent >= wood_cut_in(@ledger)
+
+spec fn wood_cut_in(ledger: Ledger) -> Int {
+  ledger.sum(row => row.sum(work => work?.wood_cut else 0))
+}
+
 pub type Ending = saved | abandoned
 
 pub data Receipt { cost: Size, wood_cut: Size }
@@ -60,6 +68,7 @@ fn yearly_labor(coast: Shore) -> Size { 6 + coast.homes() / 10 }
 
 pub fn Game.new(seed: u32, site: Site = :bay) -> Game {
   claim result.seed == seed and result.site == site and mud_behind(result.dam) == 0
+  claim result.ledger == blank_ledger and result.purse.wood_spent == 0
 
   var rng = random.stream(seed, 0)
   coast = site.reshape(Shore.new(edit rng))
@@ -158,6 +167,26 @@ pub fn Game.order(edit self, job: Job, index: StripIndex, at: PlotIndex) -> Rece
   claim @seed == old @seed and @years_passed == old @years_passed and @coast.sea == old @coast.sea
   claim @site == old @site and @dam == old @dam
 
+  // All but a creek is added to its own plot's entry in the ledger, and to no other.
+  spec so_far = (old @ledger)[index][at]
+  claim if succeeds and job is not :creek {
+    @ledger[index][at] is some(work)
+      and work.cost == (so_far?.cost else 0) + result.cost
+      and work.wood_cut == (so_far?.wood_cut else 0) + result.wood_cut
+  }
+
+  claim every other in 0..strip_count {
+    every near in 0..plot_count {
+      if job is :creek or other != index or near != at {
+        @ledger[other][near] == (old @ledger)[other][near]
+      }
+    }
+  }
+
+  claim if succeeds {
+    @purse.wood + @purse.wood_spent == old @purse.wood + old @purse.wood_spent + result.wood_cut
+  }
+
   // No order gives a plot roots.
   claim every near, plot in @coast.strips[index].plots {
     if plot.has_roots() { plot.stand == strip.plots[near].stand }
@@ -181,6 +210,44 @@ pub fn Game.order(edit self, job: Job, index: StripIndex, at: PlotIndex) -> Rece
 // Takes back this year's planting, fencing and cutting on one plot. `start` is the shore as the
 // year began.
 pub fn Game.take_back(edit self, start: Shore, index: StripIndex, at: PlotIndex) {
+  spec cost = (old @ledger)[index][at]?.cost else 0
+  spec wood_cut = (old @ledger)[index][at]?.wood_cut else 0
+  spec means = (old @purse).labor + (old @purse).wood
+  spec first = start.strips[index].plots[at]
+  claim succeeds == ((old @ledger)[index][at] is not none and means + cost >= wood_cut)
+  claim if fails { identical(self, old self) }
+  claim if succeeds {
+    @ledger[index][at] is none
+      and @coast.strips[index].plots[at] == Plot {
+        ..(old @coast).strips[index].plots[at],
+        stand: first.stand,
+        fence_years: first.fence_years,
+      }
+  }
+
+  // The price comes back and the wood goes. Since labor is spent first, these two fix both.
+  claim if succeeds { @purse.labor + @purse.wood == means + cost - wood_cut }
+  claim if succeeds {
+    @purse.wood + @purse.wood_spent == old @purse.wood + old @purse.wood_spent - wood_cut
+  }
+
+  // Nothing else changes.
+  claim every other in 0..strip_count {
+    every near in 0..plot_count {
+      if other != index or near != at {
+        @coast.strips[other].plots[near] == (old @coast).strips[other].plots[near]
+          and @ledger[other][near] == (old @ledger)[other][near]
+      }
+    }
+  }
+
+  claim every other in 0..strip_count {
+    @coast.strips[other].homes == (old @coast).strips[other].homes
+  }
+
+  claim @coast.sea == old @coast.sea and mud.volume(@coast) == mud.volume(old @coast)
+  claim identical(self, Game { ..old self, coast: @coast, purse: @purse, ledger: @ledger })
+
   work = @ledger[index][at] else fail Refusal.no_work
   var purse = @purse
   purse.refund(work.cost)
@@ -206,6 +273,8 @@ pub fn Game.open_sluice(edit self) -> dams.Stored {
   claim if succeeds {
     @purse.labor + @purse.wood == means - 4 and @purse.labor == max(old @purse.labor - 4, 0)
   }
+
+  claim @purse.wood + @purse.wood_spent == old @purse.wood + old @purse.wood_spent
 
   // The mud is only set aside for this year's river, and nothing else changes.
   claim mud_behind(@dam) == mud_behind(old @dam)
@@ -386,6 +455,7 @@ pub fn Game.advance(edit self) -> YearReport {
   claim @years_passed == old @years_passed + 1 and result.year == @years_passed
   claim @seed == old @seed and @site == old @site and @coast.sea == sea_after(@years_passed)
   claim @purse.wood == old @purse.wood and @purse.labor == 6 + @coast.homes() / 10
+  claim @ledger == blank_ledger and @purse.wood_spent == 0
 
   @years_passed += 1
   year = @years_passed
@@ -463,6 +533,27 @@ pub fn after_order(state: Game, job: Job, index: StripIndex, at: PlotIndex) -> G
   var later = state
   _ = later.order(job, index, at) catch _ {}
   later
+}
+
+// `take_back` as a value. A refusal leaves the game as it was.
+pub fn after_take_back(state: Game, start: Shore, index: StripIndex, at: PlotIndex) -> Game {
+  var later = state
+  later.take_back(start, index, at) catch _ {}
+  later
+}
+
+// Nothing is gained or lost by giving an order and taking it back.
+pub proof fn a_job_taken_back_leaves_no_trace(
+  state: Game,
+  job: Job,
+  index: StripIndex,
+  at: PlotIndex,
+) {
+  require job is not :creek, state.ledger[index][at] is none
+
+  claim if after_order(state, job, index, at) returns ordered {
+    after_take_back(ordered, state.coast, index, at) == state
+  }
 }
 
 // `open_sluice` as a value. A refusal leaves the game as it was.

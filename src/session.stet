@@ -7,7 +7,7 @@ import ./manual
 import ./news
 import ./outlook { Danger, Risk, Warning }
 import ./profile
-import ./shore { StripIndex }
+import ./shore { Shore, StripIndex }
 import ./sites { Site }
 import ./survey
 import ./works { Job, Refusal }
@@ -16,6 +16,9 @@ import ./works { Job, Refusal }
 pub type Session { state: Game, year_starts: List<Game>, has_quit: Bool = false }
   claim @year_starts.size == @state.years_passed + 1
   claim every year, start in @year_starts { start.years_passed == year }
+
+  // So no work can be taken back after `undo` or `next`.
+  claim every start in @year_starts { start.ledger == game.blank_ledger }
 
   // So `undo` makes and loses no mud at the dam.
   claim dams.mud_behind(@year_starts[@state.years_passed].dam) == dams.mud_behind(@state.dam)
@@ -59,6 +62,13 @@ spec fn after_work(state: Game, job: Job, places: [Place]) -> Game {
   game.after_order(after_work(state, job, places[..places.size - 1]), job, last.strip, last.at)
 }
 
+// The game after each of these plots has been taken back in turn.
+spec fn after_taking_back(state: Game, start: Shore, places: [Place]) -> Game {
+  last = places.last() else return state
+  earlier = after_taking_back(state, start, places[..places.size - 1])
+  game.after_take_back(earlier, start, last.strip, last.at)
+}
+
 fn Session.run(edit self, command: Command) -> List<Text> {
   require not @is_over()
 
@@ -81,6 +91,11 @@ fn Session.run(edit self, command: Command) -> List<Text> {
   // A command's job is ordered on just the plots that it names.
   claim if command is :work(job, places) { @state == after_work(old @state, job, places) }
   claim if command is :sluice { @state == game.after_sluice(old @state) }
+
+  // Just the plots that are named are taken back, to how this year began.
+  claim if command is :take_back(places) {
+    @state == after_taking_back(old @state, @year_starts[@state.years_passed].coast, places)
+  }
 
   // Looking changes nothing, and only `quit` leaves the game.
   claim @has_quit == (command is :quit)
