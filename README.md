@@ -118,12 +118,13 @@ These hold of the whole year that `next` runs, and of each order, on any shore o
 - **Undo** returns to the start of the year, and looking changes nothing. Nor does a line that's
   refused as mistyped. `next 3` leaves the game and its history as three of `next` do.
 - **Taking back a plot** is done exactly when it has planting, fencing or cutting from this year
-  that still stands, and your labor and wood can do without what was cut there. The plot gets the
-  trees and fence that it began the year with. What the work cost comes back, to spent wood before
-  labor, and the wood that it yielded goes. No other plot changes, nor any creek, the ground or the
-  dam, and plain `undo` still returns to the start of the year. A refused one changes nothing. The
-  plots that you name are tried in turn, and no others. One job on an untouched plot, taken back at
-  once, leaves no trace. The same for any mix of orders is only tested, as is a refusal's reason.
+  that still stands, and your labor and wood, with the refund, cover the wood that was cut there.
+  The plot gets the trees and fence that it began the year with. What the work cost comes back, to
+  spent wood before labor, and the wood that it yielded goes. No other plot changes, nor any creek,
+  the ground or the dam, and plain `undo` still returns to the start of the year. A refused one
+  changes nothing. The plots that you name are tried in turn, and no others. One job on an untouched
+  plot, taken back at once, leaves no trace. The same for any mix of orders is only tested, as is a
+  refusal's reason.
 
 The proofs start from a command that's been read, and stop at the numbers, before they're printed.
 They cover calls that return: arithmetic and indexes that aren't proved safe are checked as the game
