@@ -79,52 +79,54 @@ These hold of the whole year that `next` runs, and of each order, on any shore o
 - **Mud.** The ground gains exactly what the river brought, less what went out to sea, and no more
   settles than there was to share. Each strip is credited with just what settled on it. Orders,
   storms and growth move none. Mud never builds above high tide.
-- **One supply.** Each plot gets a share in proportion to its pull, up to high tide. When one strip
-  traps more, the other two and the sea together get less by just that much. If one strip pulls
-  harder and loses no more to scour, no plot on another gains by it. How hard a plot pulls is only
-  tested.
+- **One supply.** Each plot gets a share in proportion to how hard it pulls at the mud, up to high
+  tide. When one strip traps more, the other two and the sea together get less by just that much. If
+  one strip pulls harder, and waves wear no more off it, no plot on another gains by it. How water,
+  roots, fences and creeks set a plot's pull is only tested.
 - **The dam** starts empty, and makes and loses no mud, whether a year passes or you sluice, undo or
-  give any other order. It holds back 1,000 units a year. What goes on is the shore's river, and
-  includes all that was sluiced that year. A sluice opens exactly when there's a dam that holds mud
-  and you can pay. It takes 500 units and 4 days, from labor before wood, and changes nothing else.
-  A refused one changes nothing. Which reason it gives is only tested.
+  give any other order. It holds back 1,000 units a year. The rest reaches the shore, with all that
+  was sluiced that year. A sluice opens exactly when there's a dam that holds mud and you can pay.
+  It takes 500 units and 4 days, from labor before wood, and changes nothing else.
 - **Coasts.** A year's storm depends only on the seed and the year, so no coast or order changes it.
-  Each coast's river differs from the bay's as the table of coasts says, and so do its first ground
-  and trees. That it starts from the same seed's bay is only tested.
+  Each coast's river differs from the bay's as the table of coasts says. Turning a bay into another
+  coast changes its ground and trees as that table says. That a new game starts with that shore,
+  made from the same seed's bay, is only tested.
 - **Seedlings,** planted or self-sown, take root only within the ranges in the table of commands. A
-  plot's flooding, ponds included, is proved to follow the rule in NOTES.md. A planted seedling that
-  survives any storm takes root exactly when it's in range and its water is calm. No order gives a
-  plot roots. Trees out of range ail and then die, and those back in range recover.
+  plot's flooding, ponds included, follows the rule in NOTES.md. Unless a storm tears it out, a
+  planted seedling takes root exactly when it's in range and its water is calm at the year's end. No
+  order makes it take root sooner. Trees out of range ail and then die, and those back in range
+  recover.
 - **Waves.** On any path, a wave never grows, and drops only at roots, a fence or water shallow
   enough to break it. Nothing behind a plot shelters it. The waves that scour a plot, judge its
   seedlings or tear out its young trees come up that plot's own path, and a ward's wave up its own
   strip. Behind a fence, everyday waves are at most half as high as at sea, and grown, healthy trees
   lower any wave of 0.10 m or more. Just how much each takes off is only tested, as are the height
   of the sea and of its waves.
-- **Warnings.** Rough water, too dry and too wet are each found certain for a plot's seedlings
-  exactly when every river that could reach the shore this year brings that danger, and possible
-  when only some do. An order's warnings are just the dangers that it made surer, on any strip. With
-  no storm and no more orders, seedlings that are safe from all three take root, and a certain
-  danger does come and kills them. A fence there or farther out always calms the water. No warning
-  depends on the year's weather, or changes the game. Asking for them after each order and putting
-  them into lines is only tested.
+- **Warnings.** The three dangers to seedlings are rough water, too dry and too wet. One is rated
+  "will" exactly when it comes with every amount of mud that this year's river could bring, and "may"
+  when it comes with only some. An order's warnings are just the dangers that it made surer, on any
+  strip. With no storm and no more orders, seedlings that are safe from all three take root, and a
+  danger rated "will" does come and kills them. A fence there or farther out calms their water,
+  unless a storm tears it out first. No warning depends on the year's weather, or changes the game.
+  That each order's warnings get printed is only tested.
 - **Homes** are lost only in a storm, one for each 6 cm or part of it that the wave at their ward is
   over 0.40 m. The first five years have no storm, and every tenth has a great one. The village is
   lost exactly when fewer than 40 stand, and saved exactly when 40 or more have lasted 30 years.
-- **Paying.** A job on a plot is done exactly when the plot suits it and you can pay. It takes just
-  its price, from labor before wood, and changes only what was ordered. A refused one changes
-  nothing. A command's job is tried on each of its plots in turn, and on no other. The prices, the
-  yield of a cut, and which plots suit a fence, a creek or a cut are only tested.
-- **Undo** returns to the start of the year, and looking changes nothing. Nor does a line that's
-  refused as mistyped. `next 3` leaves the game and its history as three of `next` do.
-- **Taking back a plot** is done exactly when it has planting, fencing or cutting from this year
-  that still stands, and your labor and wood, with the refund, cover the wood that was cut there.
+- **Paying.** Planting, a fence, a creek or a cut is done exactly when the plot suits it and you can
+  pay. It takes just its price, from labor before wood, and changes only what was ordered. The
+  prices, the yield of a cut, and which plots suit a fence, a creek or a cut are only tested.
+- **Undo** returns to the start of the year, whatever plots you've taken back since. Looking changes
+  nothing. `next 3` leaves the game and its history as three of `next` do.
+- **Taking back a plot** is done exactly when you've planted, fenced or cut there this year and not
+  yet taken it back, and your labor and wood, with the refund, cover the wood that was cut there.
   The plot gets the trees and fence that it began the year with. What the work cost comes back, to
   spent wood before labor, and the wood that it yielded goes. No other plot changes, nor any creek,
-  the ground or the dam, and plain `undo` still returns to the start of the year. A refused one
-  changes nothing. The plots that you name are tried in turn, and no others. One job on an untouched
-  plot, taken back at once, leaves no trace. The same for any mix of orders is only tested, as is a
-  refusal's reason.
+  the ground or the dam, though other plots may gain or lose shelter. One planting, fence or cut on
+  an untouched plot, taken back at once, leaves no trace. The same for any mix of orders is only
+  tested.
+- **Refusals.** An order or an undo tries each plot that you name in turn, and no other. A refused
+  plot, a refused sluice and a line that's refused as mistyped change nothing. The reason that's
+  given is only tested.
 
 The proofs start from a command that's been read, and stop at the numbers, before they're printed.
 They cover calls that return: arithmetic and indexes that aren't proved safe are checked as the game
