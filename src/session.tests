@@ -749,6 +749,16 @@ test "a delta that's left bare is lost to its first storm" {
   expect text.ends_with("Only 39 of 60 homes stand. In year 9 the village moves inland. You lose.")
 }
 
+test "fencing the delta's first four rows in rotation loses it" {
+  var sitting = Session.new(1, :delta), lines = List<Text>()
+  while not sitting.is_over() {
+    _ = sitting.respond("fence ABC{4 - sitting.state.years_passed % 4}")
+    lines = sitting.respond("next")
+  }
+
+  expect lines.last() == "Only 38 of 60 homes stand. In year 12 the village moves inland. You lose."
+}
+
 test "the ponds can be planted once a creek drains them" {
   expect story(:ponds, ["plant red A1", "creek A1", "plant red A1-2", "next"]) == """
     Not A1: too wet for that species.
