@@ -199,6 +199,26 @@ test "fences alone lose, and so does cutting every grown tree" {
   expect play(u32(each(0..4)), style, each(Site.all)).ending() == :abandoned
 }
 
+test "with no old forest, fences alone lose, whichever rows are kept fenced" (seed: u32) {
+  var game = Game.new(seed, each(Site.delta, :ponds)), rng = random.new(seed)
+
+  // The rows lie in one band, and take their turns in any order.
+  innermost = each(0, rng.below(12))
+  var rows = List.filled_by(1 + rng.below(8), row => innermost + row)
+  rng.shuffle(edit rows)
+  while game.ending() is none {
+    for index in 0..3 {
+      _ = game.order(:fence, index, rows[game.years_passed % rows.size]) catch _ {}
+    }
+
+    // Any labor that's left goes on one more fence in the band.
+    _ = game.order(:fence, rng.below(3), rows[rng.below(rows.size)]) catch _ {}
+    _ = game.advance()
+  }
+
+  expect game.ending() == :abandoned
+}
+
 // The index just past a strip's outermost trees.
 fn forest_edge(strip: Strip) -> Int {
   (strip.plots.find_last_where(plot => plot.has_roots()) else -1) + 1
