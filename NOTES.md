@@ -14,8 +14,8 @@
 3. A wave is weakened only by the ground, fences and trees that it crosses, and never grows.
 4. I never spend labor or wood that I don't have, and an order that's refused costs me nothing.
 5. I lose homes only to a storm wave that reaches them.
-6. Doing nothing loses the village, and careful work saves it, though a simple player needn't win
-   every seed.
+6. Doing nothing loses the village, as do fences alone on the delta and at the ponds. Careful work
+   saves it on over 95% of each coast's seeds.
 7. The same seed, coast and orders give the same game.
 8. In a year with no storm, seedlings that I was never warned about take root, and a danger that
    "will" come does come, unless I give another order.
@@ -60,6 +60,9 @@ The game's `help` and `rules` pages give the costs and the species' numbers.
 - A plot gets a point of flooding for each 2 cm that it's below high tide. Higher ground to seaward
   adds a point for each centimeter, unless a creek drains the plot or the tide gives it none.
 - A fence's depth goes by the tide alone, and not by any pond.
+- A fence on a plot with no trees or seedlings has no grip where the tide alone covers under 24% of
+  the time, judged after the year's sea has risen and before mud settles. It then neither traps mud
+  nor starves plots behind it, but can be built, calms waves and stops scour.
 - A year's labor is 6 days, and one more for every 10 homes. Cutting takes none. Homes aren't
   rebuilt.
 - An order for several plots does each by itself, in the order named, and says which were refused.

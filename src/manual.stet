@@ -1,6 +1,7 @@
 // What the game tells the player about itself.
 import ./dams
 import ./game
+import ./mud
 import ./shore
 import ./sites { Site }
 import ./species { Species }
@@ -94,6 +95,8 @@ pub fn rules() -> Text {
 
     FENCES  One lasts {shore.fence_life} years, and stands where the tide covers up to {works.deepest_fence}% of the
     time. Use it to raise a flat until apple can grow there. Surges go over it.
+    With no trees or seedlings on its plot, it has no grip on mud where the tide
+    alone covers under {mud.driest_lone_fence}% of the time. It still calms waves and stops scour.
 
     CREEKS  Higher ground to seaward ponds the water behind it. A creek drains those
     plots. It brings muddier water, but a drained plot is underwater for less time,

@@ -44,3 +44,7 @@ test "the rules explain each coast, its river, the dam and how to choose" {
       )
     )
 }
+
+fn rules_say(words: Str) -> Bool { rules().replace("\n", " ").contains(words) }
+
+expect rules_say("no grip on mud where the tide alone covers under 24% of the time")

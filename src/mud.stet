@@ -8,6 +8,9 @@ const ebb_pull = 15_000
 const bare_grip = 10
 const fence_grip = 70
 
+// A fence with no trees or seedlings has no grip where the tide covers the mud for less time.
+pub const driest_lone_fence = 24
+
 // Where a year's mud came from and where it went.
 pub data Budget { river: Size, scoured: Size, settled: [Size; strip_count], to_sea: Int }
 
@@ -65,9 +68,10 @@ fn scour(edit strip: Strip, sea: SeaLevel) -> Size {
 }
 
 // How well a plot's roots and fence hold mud.
-fn grip(plot: Plot) -> Size {
+fn grip(plot: Plot, sea: SeaLevel) -> Size {
   roots = if plot.stand is some(stand) { stand.species.grip * stand.vigor() / 100 } else { 0 }
-  roots + if plot.has_fence() { fence_grip } else { 0 }
+  is_idle = plot.stand is none and shore.tidal_flooding(plot.ground, sea) < driest_lone_fence
+  roots + if plot.has_fence() and not is_idle { fence_grip } else { 0 }
 }
 
 // A plot pulls harder the longer it's underwater, up to half the time, and the more grip it has.
@@ -76,8 +80,8 @@ fn pulls(strip: Strip, sea: SeaLevel) -> [Size; plot_count] {
   var pull: [Size; plot_count] = [0; plot_count], muddiness = 100
   for at, plot in reverse strip.plots {
     reach = if plot.has_creek { 100 } else { muddiness }
-    pull[at] = min(strip.flooding(at, sea), 50) * (bare_grip + grip(plot)) * reach / 100
-    muddiness -= muddiness * grip(plot) / 600
+    pull[at] = min(strip.flooding(at, sea), 50) * (bare_grip + grip(plot, sea)) * reach / 100
+    muddiness -= muddiness * grip(plot, sea) / 600
   }
 
   pull

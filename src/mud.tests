@@ -91,6 +91,37 @@ test "a plot's pull comes from its flooding, its grip and the mud that's left in
   ]
 }
 
+test "a lone fence traps mud and starves plots behind it just where the tide covers 24% or more" {
+  sea = each(0, 10, 525)
+  for below_high_tide in 0..=1000 {
+    // A bank ponds the plot, which makes no difference.
+    var bare = flat_shore(sea + 1000 - below_high_tide).strips[0]
+    bare.plots[12].ground += 300
+    var fenced = copy bare
+    fenced.plots[8].fence_years = 1
+    (without, with_fence) = (pulls(bare, sea), pulls(fenced, sea))
+    if below_high_tide < 24 * 20 {
+      expect with_fence == without
+    } else {
+      expect with_fence[8] > without[8] and with_fence[7] < without[7]
+    }
+  }
+}
+
+test "on dry ground, a fence keeps its grip among trees or seedlings" {
+  dry = Plot { ground: 700, stand: each(Stand { species: :cedar }, grown(:cedar)) }
+  expect grip(Plot { ..dry, fence_years: 1 }, 0) == grip(dry, 0) + 70
+}
+
+test "a fence with no grip still stops scour, and calms the waves behind it" {
+  var strip = flat_shore(0).strips[0]
+  strip.plots[8] = Plot { ground: 600, fence_years: 1 }
+  expect grip(strip.plots[8], 0) == 0
+  _ = scour(edit strip, 0)
+  expect strip.plots[8].ground == 600
+  expect waves.on_plot(strip, 7, waves.Swell { height: 1000, water: 2000, is_surge: true }) == 950
+}
+
 test "what a new forest traps, each other strip and the sea go without" (seed: u32) {
   var rng = random.new(seed)
   bare = Shore.new(edit rng)

@@ -759,6 +759,14 @@ test "fencing the delta's first four rows in rotation loses it" {
   expect lines.last() == "Only 38 of 60 homes stand. In year 12 the village moves inland. You lose."
 }
 
+test "a fence on high ground traps mud only with trees, or while the risen sea covers enough" {
+  typed: [Str] = ["fence B1 A1", "cut A2-3", "fence A2-3", "plant cedar A3", "next", "next"]
+  expect story(:bay, typed, seed: 3).lines().filter(line => line.starts_with("Mud:")) == [
+    "Mud: 1356 river + 396 scoured = 449 on A + 438 on B + 352 on C + 513 to sea",
+    "Mud: 1472 river + 395 scoured = 484 on A + 420 on B + 391 on C + 572 to sea",
+  ]
+}
+
 test "the ponds can be planted once a creek drains them" {
   expect story(:ponds, ["plant red A1", "creek A1", "plant red A1-2", "next"]) == """
     Not A1: too wet for that species.
