@@ -76,6 +76,17 @@ test "a creek can cost a pond mud, and the rules say so" {
   )
 }
 
+test "the forecast counts every home that this year's great storm takes" {
+  expect answer(["next 9", "storm"], seed: 64) == """
+    If year 10's great storm, with 1.65 m waves, came after the leanest river:
+      Ward A: 0.47 m waves, 2 of 20 homes at risk
+      Ward B: 0.77 m waves, 7 of 18 homes at risk
+      Ward C: 0.79 m waves, 7 of 17 homes at risk
+    Homes stand waves up to 0.40 m. This allows for the year's sea and mud.
+    """
+  expect answer(["next 9", "storm", "next"], seed: 64).contains("Only 39 of 60 homes stand.")
+}
+
 test "years stop passing when the village is lost" {
   text = answer(["next 30"])
   expect text.ends_with("You lose.") and not text.contains("== Year 30")
