@@ -4,7 +4,7 @@ import ./game { Game }
 import ./news
 import ./profile { meters, wave_meters }
 import ./shore { Plot, StripIndex }
-import ./storms
+import ./storms { Landfall }
 import ./waves
 import ./works
 
@@ -59,6 +59,23 @@ pub fn of_strip(state: Game, index: StripIndex) -> List<Text> {
   lines
 }
 
+// What the forecast says of one ward.
+fn trial_landfall(state: Game, index: StripIndex) -> Landfall {
+  var strip = copy state.coast.strips[index]
+  storms.strike(edit strip, trial_storm(state))
+}
+
+// This holds of the year that `next` really runs, whatever its river brings.
+pub fn no_great_storm_beats_its_forecast(state: Game, index: StripIndex) -> ProofOnly<Bool> {
+  require state.ending() is none, state.year() % 10 == 0
+  claim result
+
+  at_risk = trial_landfall(state, index).homes_lost
+  var later = state
+  _ = later.advance()
+  proof_only(state.coast.strips[index].homes - later.coast.strips[index].homes <= at_risk)
+}
+
 pub fn forecast(state: Game) -> List<Text> {
   swell = trial_storm(state)
   year = storms.next_great_year(state.year())
@@ -66,9 +83,9 @@ pub fn forecast(state: Game) -> List<Text> {
     "If year {year}'s great storm, with {wave_meters(swell.height)} m waves, met today's shore:",
   ]
   for index, strip in state.coast.strips {
-    wave = waves.across(strip.plots, swell)
-    lost = storms.homes_taken(wave, strip.homes)
-    lines.push(news.ward_line(index, wave, "{lost} of {strip.homes.with_noun("home")} at risk"))
+    landfall = trial_landfall(state, index)
+    harm = "{landfall.homes_lost} of {strip.homes.with_noun("home")} at risk"
+    lines.push(news.ward_line(index, landfall.wave, harm))
   }
 
   lines.push(

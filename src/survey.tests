@@ -67,6 +67,18 @@ test "each year's forecast is of the coming great storm, on that year's sea" {
   })
 }
 
+test "no great storm takes more homes from a ward than its year's forecast printed" (seed: u32) {
+  each_year(seed, state => {
+    if state.year() % 10 != 0 { return }
+    var later = copy state
+    _ = later.advance()
+    for index, line in forecast(state)[1..4] {
+      at_risk = line.words().get(5)?.to_int() else panic("no homes are counted")
+      expect state.coast.strips[index].homes - later.coast.strips[index].homes <= at_risk
+    }
+  })
+}
+
 // A survey's row as far as its last column, with single spaces.
 fn model_row(state: Game, index: StripIndex, at: Int) -> Text {
   strip = state.coast.strips[index]
