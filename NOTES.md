@@ -27,6 +27,8 @@
     four.
 13. Taking back a plot changes nothing on any other plot.
 14. Plain `undo` returns to the start of the year, whatever I've taken back since.
+15. A great storm takes no more homes from a ward than that year's forecast said, unless I give
+    another order.
 
 ## Other rules
 The game's `help` and `rules` pages give the costs and the species' numbers.
@@ -89,6 +91,9 @@ The game's `help` and `rules` pages give the costs and the species' numbers.
 - A ward loses a home for each 6 cm, or part of it, that a storm wave is over 0.40 m. Waves over
   1.20 m tear out fences and trees under three years old. Waves are shown rounded up to the
   centimeter, so both rules hold of the heights as they're printed.
+- In years 10, 20 and 30, `storm` uses that year's risen sea, and the ground that the orders so far
+  would leave with the leanest river, plus what's been sluiced. In other years it uses today's sea
+  and ground, as `survey` always does.
 - No order changes the weather or what comes down the river. `undo` puts sluiced mud back in the
   dam, and can't go back past the start of the year.
 - `undo` with plots takes back all of this year's planting, fencing and cutting on each. It gets

@@ -100,6 +100,22 @@ pub fn Game.river(self, on_bay: BayRiver) -> Size {
   if @dam is some(dam) { dam.outflow(came_down) } else { came_down }
 }
 
+// Today's ground under this year's sea.
+pub spec fn flooded(state: Game) -> Shore { Shore { ..state.coast, sea: sea_after(state.year()) } }
+
+// The shore that this year's sea and this much of the river's mud would leave.
+pub fn Game.after_tides(self, river: Size) -> Shore {
+  require @ending() is none
+  claim result.sea == sea_after(@year())
+  claim every index in 0..strip_count {
+    result.strips[index] == mud.silted_strip(flooded(self), river, index)
+  }
+
+  var coast = Shore { ..@coast, sea: sea_after(@year()) }
+  _ = mud.settle(edit coast, river)
+  coast
+}
+
 pub fn Game.ending(self) -> Ending? {
   spec homes = @coast.strips[0].homes + @coast.strips[1].homes + @coast.strips[2].homes
   claim (result == :abandoned) == (homes < 40)

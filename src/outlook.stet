@@ -2,7 +2,7 @@
 // It goes by all that the river can bring to this shore, so it gives away none of the weather.
 import ./commands { Place }
 import ./forest { seedling_wave_limit }
-import ./game { Game, least_river, most_river }
+import ./game { Game, flooded, least_river, most_river }
 import ./mud
 import ./shore { PlotIndex, Shore, Stand, StripIndex, plot_count, strip_count }
 import ./species { Percent }
@@ -15,8 +15,6 @@ pub type Danger = rough_water | too_dry | too_wet
 pub type Risk = safe | possible | certain
 
 pub data Warning { place: Place, danger: Danger, risk: Risk }
-
-spec fn flooded(state: Game) -> Shore { Shore { ..state.coast, sea: game.sea_after(state.year()) } }
 
 spec fn coming_wave(state: Game, river: Size, index: StripIndex, at: PlotIndex) -> Int {
   coast = flooded(state)
@@ -94,8 +92,7 @@ fn wave_after_tides(state: Game, river: Size, index: StripIndex, at: PlotIndex) 
   require state.ending() is none
   claim result == coming_wave(state, river, index, at)
 
-  var coast = Shore { ..state.coast, sea: game.sea_after(state.year()) }
-  _ = mud.settle(edit coast, river)
+  coast = state.after_tides(river)
   waves.on_plot(coast.strips[index], at, waves.everyday(coast.sea))
 }
 

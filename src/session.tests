@@ -87,6 +87,17 @@ test "the forecast counts every home that this year's great storm takes" {
   expect answer(["next 9", "storm", "next"], seed: 64).contains("Only 39 of 60 homes stand.")
 }
 
+test "the forecast allows for this year's orders at the dam" {
+  expect answer(["next 9", "fence A11", "plant apple A11", each("", "sluice"), "storm"], 2, :dam)
+    == """
+      If year 10's great storm, with 1.65 m waves, came after the leanest river:
+        Ward A: 0.39 m waves, 0 of 20 homes at risk
+        Ward B: 0.83 m waves, 8 of 18 homes at risk
+        Ward C: 0.69 m waves, 5 of 19 homes at risk
+      Homes stand waves up to 0.40 m. This allows for the year's sea and mud.
+      """
+}
+
 test "years stop passing when the village is lost" {
   text = answer(["next 30"])
   expect text.ends_with("You lose.") and not text.contains("== Year 30")

@@ -1,9 +1,10 @@
 // The numbers that a player plans by: each plot's state, and how the next great storm would go.
 import ./forest
 import ./game { Game }
+import ./mud
 import ./news
 import ./profile { meters, wave_meters }
-import ./shore { Plot, StripIndex }
+import ./shore { Plot, SeaLevel, StripIndex }
 import ./storms { Landfall }
 import ./waves
 import ./works
@@ -26,14 +27,14 @@ fn describe(plot: Plot) -> Text {
   parts.join(", ")
 }
 
-// The coming great storm, at today's sea level.
-fn trial_storm(state: Game) -> waves.Swell {
+// The coming great storm, on a sea this high.
+fn trial_storm(state: Game, sea: SeaLevel) -> waves.Swell {
   spec year = state.years_passed + 1
-  claim if year <= 10 { result == storms.great_storm(10, state.coast.sea) }
-  claim if 10 < year <= 20 { result == storms.great_storm(20, state.coast.sea) }
-  claim if 20 < year <= 30 { result == storms.great_storm(30, state.coast.sea) }
+  claim if year <= 10 { result == storms.great_storm(10, sea) }
+  claim if 10 < year <= 20 { result == storms.great_storm(20, sea) }
+  claim if 20 < year <= 30 { result == storms.great_storm(30, sea) }
 
-  storms.great_storm(storms.next_great_year(state.year()), state.coast.sea)
+  storms.great_storm(storms.next_great_year(state.year()), sea)
 }
 
 pub fn of_strip(state: Game, index: StripIndex) -> List<Text> {
@@ -49,7 +50,7 @@ pub fn of_strip(state: Game, index: StripIndex) -> List<Text> {
       if plot.has_creek { "= " } else if strip.is_ponded(at, sea) { "* " } else { "  " },
       profile.suited_letters(strip, at, sea).pad_end(7),
       (if daily > forest.seedling_wave_limit { "rough" } else { "calm" }).pad_end(7),
-      wave_meters(waves.on_plot(strip, at, trial_storm(state))).pad_end(7),
+      wave_meters(waves.on_plot(strip, at, trial_storm(state, sea))).pad_end(7),
       describe(plot),
     ]
 
@@ -59,10 +60,18 @@ pub fn of_strip(state: Game, index: StripIndex) -> List<Text> {
   lines
 }
 
-// What the forecast says of one ward.
+// What the forecast says of one ward. In the storm's own year it takes the worst that can come,
+// which is the leanest river, since more mud never makes a wave higher.
 fn trial_landfall(state: Game, index: StripIndex) -> Landfall {
-  var strip = copy state.coast.strips[index]
-  storms.strike(edit strip, trial_storm(state))
+  require state.ending() is none
+
+  var coast = if storms.is_great_year(state.year()) {
+    state.after_tides(state.river(game.leanest_river))
+  } else {
+    copy state.coast
+  }
+
+  storms.strike(edit coast.strips[index], trial_storm(state, coast.sea))
 }
 
 // This holds of the year that `next` really runs, whatever its river brings.
@@ -72,15 +81,27 @@ pub fn no_great_storm_beats_its_forecast(state: Game, index: StripIndex) -> Proo
 
   at_risk = trial_landfall(state, index).homes_lost
   var later = state
-  _ = later.advance()
+  report = later.advance()
+  spec lean = mud.silted_strip(game.flooded(state), game.least_river(state), index)
+  spec silted = mud.silted_strip(game.flooded(state), report.budget.river, index)
+  prove game.after_mud(state.coast.strips[index], later.coast.strips[index]) == silted
+  proof waves.raised_path_is_calmer(lean.plots, silted.plots, trial_storm(state, later.coast.sea))
   proof_only(state.coast.strips[index].homes - later.coast.strips[index].homes <= at_risk)
 }
 
 pub fn forecast(state: Game) -> List<Text> {
-  swell = trial_storm(state)
+  require state.ending() is none
+
+  swell = trial_storm(state, state.coast.sea)
   year = storms.next_great_year(state.year())
+  (supposing, caveat) = if year == state.year() {
+    ("came after the leanest river", "This allows for the year's sea and mud.")
+  } else {
+    ("met today's shore", "The sea will be higher by then.")
+  }
+
   var lines: List<Text> = [
-    "If year {year}'s great storm, with {wave_meters(swell.height)} m waves, met today's shore:",
+    "If year {year}'s great storm, with {wave_meters(swell.height)} m waves, {supposing}:",
   ]
   for index, strip in state.coast.strips {
     landfall = trial_landfall(state, index)
@@ -88,8 +109,6 @@ pub fn forecast(state: Game) -> List<Text> {
     lines.push(news.ward_line(index, landfall.wave, harm))
   }
 
-  lines.push(
-    "Homes stand waves up to {meters(storms.safe_wave)} m. The sea will be higher by then."
-  )
+  lines.push("Homes stand waves up to {meters(storms.safe_wave)} m. {caveat}")
   lines
 }

@@ -51,15 +51,25 @@ fn coming_swell(state: Game) -> waves.Swell {
   waves.Swell { height, water: state.coast.sea + surge, is_surge: true }
 }
 
-test "each year's forecast is of the coming great storm, on that year's sea" {
+test "a forecast is of today's shore, or in the storm's year of what the leanest river leaves" {
   each_year(u32(each(0..3)), state => {
-    (year, height, _) = coming_storm(state.years_passed)
+    (year, height, surge) = coming_storm(state.years_passed)
     lines = forecast(state)
-    expect lines[0]
-      == "If year {year}'s great storm, with {meters(height)} m waves, met today's shore:"
+    opening = "If year {year}'s great storm, with {meters(height)} m waves,"
+    var coast = copy state.coast
+    if year == state.years_passed + 1 {
+      expect lines[0] == "{opening} came after the leanest river:"
+      expect lines[4] == "Homes stand waves up to 0.40 m. This allows for the year's sea and mud."
+      coast.sea = [125, 300, 525][year / 10 - 1]
+      _ = mud.settle(edit coast, model.river(state.site, 1100) + (state.dam?.sluiced else 0))
+    } else {
+      expect lines[0] == "{opening} met today's shore:"
+      expect lines[4] == "Homes stand waves up to 0.40 m. The sea will be higher by then."
+    }
+
     for index, name in ["A", "B", "C"] {
-      strip = state.coast.strips[index]
-      wave = model.wave(strip, -1, coming_swell(state))
+      strip = coast.strips[index]
+      wave = model.wave(strip, -1, waves.Swell { height, water: coast.sea + surge, is_surge: true })
       lost = model.toll(wave, strip.homes)
       expect lines[index + 1]
         == "  Ward {name}: {meters(wave.round_up(10))} m waves, {lost} of {strip.homes} homes at risk"

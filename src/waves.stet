@@ -122,7 +122,7 @@ proof fn trees_keep_waves_in_order(plot: Plot, lesser: Height, greater: Height) 
   claim leaving(plot, lesser) <= leaving(plot, greater)
 }
 
-proof fn raised_path_is_calmer(low: [Plot], high: [Plot], swell: Swell) {
+pub proof fn raised_path_is_calmer(low: [Plot], high: [Plot], swell: Swell) {
   require low.size == high.size, every at in 0..low.size { is_raised(low[at], high[at]) }
 
   claim plot_by_plot(high, swell) <= plot_by_plot(low, swell)
