@@ -333,6 +333,17 @@ test "fences that take mud from another strip's seedlings are warned of" {
     == "Fenced C8-10, for 9 days.\nWaves will wash out A9, unless you fence there or farther out."
 }
 
+test "seedlings that this year's great storm will tear out, or leave unfenced, are warned of" {
+  typed: [Str] = ["next 9", "fence C14", "plant apple C6-9", "next"]
+  expect answer(typed).contains("Fences or young trees torn out: C8-9 C14")
+  expect answer(typed).contains("Seedlings washed out by everyday waves: C6-7")
+  expect answer(typed[..3]) == """
+    Planted apple on C6-9, for 8 days.
+    The great storm will tear out C8-9.
+    Waves will wash out C6-9, unless a fence there or beyond outlasts the storm.
+    """
+}
+
 test "with no seedlings, there is nothing to warn of" {
   expect answer([each("creek A12", "cut B8")]).lines().size == 1
 }
