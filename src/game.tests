@@ -278,16 +278,7 @@ fn total_ground(coast: Shore) -> Int {
 fn as_judged(start: Strip, end: Strip, swell: Swell?) -> Strip {
   var silted = copy start
   for at, edit plot in silted.plots { plot.ground = end.plots[at].ground }
-  storm = swell else return silted
-
-  var judged = copy silted
-  for at, edit plot in judged.plots {
-    if model.wave(silted, at, storm) <= 1200 { continue }
-    plot.fence_years = 0
-    if (plot.stand?.age else 0) < 3 { plot.stand = none }
-  }
-
-  judged
+  model.after_storm(silted, swell)
 }
 
 fn expected_fate(judged: Strip, end: Strip, at: Int, sea: Int) -> forest.Fate? {

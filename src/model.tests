@@ -60,12 +60,26 @@ pub fn everyday_wave(strip: Strip, at: Int, sea: Int) -> Int {
   wave(strip, at, Swell { height: 400, water: sea + 500, is_surge: false })
 }
 
+// The strip without the fences and young trees that a storm tears out.
+pub fn after_storm(strip: Strip, swell: Swell?) -> Strip {
+  storm = swell else return strip
+
+  var left = copy strip
+  for at, edit plot in left.plots {
+    if wave(strip, at, storm) <= 1200 { continue }
+    plot.fence_years = 0
+    if (plot.stand?.age else 0) < 3 { plot.stand = none }
+  }
+
+  left
+}
+
 // Whether the seedlings on a plot are in rough water, too dry, and too wet.
-pub fn dangers(strip: Strip, at: Int, sea: Int) -> [Bool; 3] {
+pub fn dangers(strip: Strip, at: Int, sea: Int, storm: Swell?) -> [Bool; 3] {
   kind = strip.plots[at].stand?.species else panic("no seedlings")
   percent = flooding(strip, at, sea)
   (driest, wettest) = range(kind)
-  [everyday_wave(strip, at, sea) > 250, percent < driest, percent > wettest]
+  [everyday_wave(after_storm(strip, storm), at, sea) > 250, percent < driest, percent > wettest]
 }
 
 // The homes that a wave takes from a ward.

@@ -2,7 +2,7 @@
 // It goes by all that the river can bring to this shore, so it gives away none of the weather.
 import ./commands { Place }
 import ./forest { seedling_wave_limit }
-import ./game { Game, flooded, least_river, most_river }
+import ./game { Game, Storm, flooded, least_river, most_river }
 import ./mud
 import ./shore { PlotIndex, Shore, Stand, StripIndex, plot_count, strip_count }
 import ./species { Percent }
@@ -216,17 +216,25 @@ pub proof fn the_year_brings_the_coming_wave(
     == coming_wave(state, budget.river, index, at)
 }
 
-// With no storm, seedlings that are safe from each danger take root, and one that's certain does
-// come, and kills them.
-spec fn bears_out_the_risks(state: Game, end: Shore, index: StripIndex, at: PlotIndex) -> Bool {
-  judged = game.after_mud(state.coast.strips[index], end.strips[index])
+// Seedlings that are safe from each danger take root, and one that's certain does come, and kills
+// them. Where the storm tore them out, a neighbor's seed may take their place.
+spec fn bears_out_the_risks(
+  state: Game,
+  end: Shore,
+  storm: Storm?,
+  index: StripIndex,
+  at: PlotIndex,
+) -> Bool {
+  silted = game.after_mud(state.coast.strips[index], end.strips[index])
+  judged = game.after_storm(silted, storm)
   wave = waves.on_plot(judged, at, waves.everyday(end.sea))
   flooding = shore.time_underwater(judged, at, end.sea)
   left = end.strips[index].plots[at]
   is_safe = every danger: Danger { sureness(danger, state, index, at) == :safe }
   (not is_safe or left.has_roots()) and every danger: Danger {
     if sureness(danger, state, index, at) == :certain {
-      meets(danger, judged.plots[at].stand, wave, flooding) and left.stand is none
+      meets(danger, silted.plots[at].stand, wave, flooding)
+        and (judged.plots[at].stand is none or left.stand is none)
     }
   }
 }
@@ -244,7 +252,7 @@ proof fn a_calm_year_bears_out_the_risks(
   require game.forest_has_grown(state.coast.strips[index], end.strips[index], end.sea, none)
   require state.coast.strips[index].plots[at].stand?.age == 0
 
-  claim bears_out_the_risks(state, end, index, at)
+  claim bears_out_the_risks(state, end, none, index, at)
 
   judged = game.after_mud(state.coast.strips[index], end.strips[index])
   prove judged == mud.silted_strip(flooded(state), budget.river, index)
@@ -262,16 +270,20 @@ proof fn a_calm_year_bears_out_the_risks(
   }
 }
 
-// This holds of the year that `next` really runs, for any of this year's seedlings.
+// This holds of the year that `next` really runs, for any of this year's seedlings, unless a lesser
+// storm comes.
 pub fn the_risks_come_true(state: Game, index: StripIndex, at: PlotIndex) -> ProofOnly<Bool> {
   require state.ending() is none, state.coast.strips[index].plots[at].stand?.age == 0
   claim result
 
   var later = state
   report = later.advance()
-  if report.storm is not none { return proof_only(true) }
-  proof a_calm_year_bears_out_the_risks(state, later.coast, report.budget, index, at)
-  proof_only(bears_out_the_risks(state, later.coast, index, at))
+  if report.storm is not none and report.year % 10 != 0 { return proof_only(true) }
+  if report.storm is none {
+    proof a_calm_year_bears_out_the_risks(state, later.coast, report.budget, index, at)
+  }
+
+  proof_only(bears_out_the_risks(state, later.coast, report.storm, index, at))
 }
 
 // The seed, which decides the weather, makes no difference to what's warned of.

@@ -459,7 +459,9 @@ const wordings: [(Str, Str, Str)] = [
   ("Seedlings", "be too wet on", " by the year's end."),
 ]
 
-test "with no storm, unwarned seedlings take root, and what will come does come" (seed: u32) {
+test "with no lesser storm, unwarned seedlings take root, and what will come does come" (
+  seed: u32,
+) {
   var played = Session.new(seed, each(Site.all)), rng = random.new(seed)
   while not played.is_over() {
     var sitting = copy played, warned = Set<Place>()
@@ -468,20 +470,23 @@ test "with no storm, unwarned seedlings take root, and what will come does come"
       for line in warnings { warned.extend(plots_in(line)) }
 
       var later = copy sitting.state
-      if later.advance().storm is not none { break }
+      storm = later.advance().storm?.swell
+      if storm is not none and later.years_passed % 10 != 0 { break }
       for index, start in sitting.state.coast.strips {
         end = later.coast.strips[index]
-        var judged = copy start
-        for at, edit plot in judged.plots { plot.ground = end.plots[at].ground }
+        var silted = copy start
+        for at, edit plot in silted.plots { plot.ground = end.plots[at].ground }
+        struck = model.after_storm(silted, storm)
 
         for at, plot in start.plots {
           if plot.stand?.age != 0 { continue }
           place = Place { strip: index, at }
           if not warned.has(place) { expect end.plots[at].has_roots() }
-          for danger, has_come in model.dangers(judged, at, later.coast.sea) {
+          for danger, has_come in model.dangers(silted, at, later.coast.sea, storm) {
             will = "will {wordings[danger].1}"
             if warnings.any(line => line.contains(will) and plots_in(line).has(place)) {
-              expect has_come and end.plots[at].stand is none
+              // A plot that the storm clears may be seeded in the same year.
+              expect has_come and (struck.plots[at].stand is none or end.plots[at].stand is none)
             }
           }
         }
@@ -503,7 +508,7 @@ fn rivers_that_bring(state: Game) -> Map<(Int, Place), Int> {
     for index, strip in coast.strips {
       for at, plot in strip.plots {
         if plot.stand?.age != 0 { continue }
-        for danger, has_come in model.dangers(strip, at, coast.sea) {
+        for danger, has_come in model.dangers(strip, at, coast.sea, none) {
           if has_come { counts.increment((danger, Place { strip: index, at })) }
         }
       }
