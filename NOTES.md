@@ -17,9 +17,9 @@
 6. Doing nothing loses the village, as do fences alone on the delta and at the ponds. Careful work
    saves it on over 95% of each coast's seeds.
 7. The same seed, coast and orders give the same game.
-8. In a year with no storm, seedlings that I was never warned about take root, and a danger that
-   "will" come does come, unless I give another order.
-9. No warning gives away the weather or changes the game.
+8. Unless a lesser storm comes, seedlings that I was never warned about take root, and a danger that
+   "will" come does come, if I give no further order.
+9. No warning gives away the river or a lesser storm, or changes the game.
 10. A refused command changes nothing.
 11. The dam makes and loses no mud: all that has come down has gone on, or is held, or is sluiced
     for this year.
@@ -71,17 +71,21 @@ The game's `help` and `rules` pages give the costs and the species' numbers.
   But a creek's plots on a strip go from the innermost out, so that it's dug and paid for in one go.
 - Planting outside a species' range today is refused. A warning refuses nothing and costs nothing.
 - This year's seedlings face three dangers at the year's end: rough water, too dry and too wet. Each
-  is judged by itself, by the orders given so far and with no storm. It "will" come if it comes with
-  every river that could reach the shore this year, and "may" if with only some. Those are 1,100 to
-  1,500 units on the bay, 3,500 to 3,900 on the delta, 400 to 800 at the ponds, and 100 to 500 at
-  the dam, plus what's been sluiced. Established trees get no warning. The survey's "calm" and
-  "rough" are today's.
+  is judged by itself, by the orders given so far and with no lesser storm. It "will" come if it
+  comes with every river that could reach the shore this year, and "may" if with only some. Those
+  are 1,100 to 1,500 units on the bay, 3,500 to 3,900 on the delta, 400 to 800 at the ponds, and 100
+  to 500 at the dam, plus what's been sluiced. Established trees get no warning. The survey's "calm"
+  and "rough" are today's.
+- In years 10, 20 and 30, being torn out by the great storm is a fourth danger. Rough water is then
+  judged without the fences and young trees that the storm would tear out, and its advice is a fence
+  that outlasts the storm. Seedlings that will be torn out are still warned of the other three.
 - After a `plant`, `fence`, `creek`, `cut`, `sluice` or an `undo` of plots, each plot of seedlings
   on any strip is warned of each danger that the whole order planted it into or made surer: from
   none to "may" or "will", or from "may" to "will". Nothing is said of one that stayed the same or
   eased.
-- Warnings follow the order's other lines: waves, too dry and too wet, each "will" before its "may".
-  A plot can be in several lines, but the year's news gives it one fate, and flooding comes first.
+- Warnings follow the order's other lines: torn out, waves, too dry and too wet, each "will" before
+  its "may". A plot can be in several lines, but the year's news gives its seedlings one fate: the
+  storm comes first, and then flooding.
 - Seedlings need everyday waves of 0.25 m or less. A fence halves those, but takes only 5% off a
   storm's.
 - A fence can be renewed at full price, and can share a plot with trees.

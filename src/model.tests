@@ -60,6 +60,13 @@ pub fn everyday_wave(strip: Strip, at: Int, sea: Int) -> Int {
   wave(strip, at, Swell { height: 400, water: sea + 500, is_surge: false })
 }
 
+pub table great_storm(year: Int) -> Swell? {
+  10   => Swell { height: 1650, water: 1675, is_surge: true }
+  20   => Swell { height: 2100, water: 2000, is_surge: true }
+  30   => Swell { height: 2550, water: 2375, is_surge: true }
+  else => none
+}
+
 // The strip without the fences and young trees that a storm tears out.
 pub fn after_storm(strip: Strip, swell: Swell?) -> Strip {
   storm = swell else return strip
@@ -74,12 +81,18 @@ pub fn after_storm(strip: Strip, swell: Swell?) -> Strip {
   left
 }
 
-// Whether the seedlings on a plot are in rough water, too dry, and too wet.
-pub fn dangers(strip: Strip, at: Int, sea: Int, storm: Swell?) -> [Bool; 3] {
+// Whether the seedlings on a plot are torn out, in rough water, too dry, and too wet.
+pub fn dangers(strip: Strip, at: Int, sea: Int, storm: Swell?) -> [Bool; 4] {
   kind = strip.plots[at].stand?.species else panic("no seedlings")
   percent = flooding(strip, at, sea)
   (driest, wettest) = range(kind)
-  [everyday_wave(after_storm(strip, storm), at, sea) > 250, percent < driest, percent > wettest]
+  left = after_storm(strip, storm)
+  [
+    left.plots[at].stand is none,
+    everyday_wave(left, at, sea) > 250,
+    percent < driest,
+    percent > wettest,
+  ]
 }
 
 // The homes that a wave takes from a ward.

@@ -1,14 +1,16 @@
 // The dangers that this year's seedlings will be judged by, once the sea and the mud have moved.
-// It goes by all that the river can bring to this shore, so it gives away none of the weather.
+// It goes by all that the river can bring to this shore, and by no storm but the great one that the
+// player knows of, so it gives away none of the weather.
 import ./commands { Place }
 import ./forest { seedling_wave_limit }
 import ./game { Game, Storm, flooded, least_river, most_river }
 import ./mud
-import ./shore { PlotIndex, Shore, Stand, StripIndex, plot_count, strip_count }
+import ./shore { PlotIndex, Shore, Stand, Strip, StripIndex, plot_count, strip_count }
 import ./species { Percent }
-import ./waves { Height }
+import ./storms
+import ./waves { Height, Swell }
 
-pub type Danger = rough_water | too_dry | too_wet
+pub type Danger = torn_out | rough_water | too_dry | too_wet
 
 // Whether a danger comes with no river, with only some, or with every one. Each is surer than the
 // last.
@@ -16,9 +18,24 @@ pub type Risk = safe | possible | certain
 
 pub data Warning { place: Place, danger: Danger, risk: Risk }
 
+spec fn coming_storm(state: Game) -> Swell? {
+  if state.year() % 10 == 0 { storms.great_storm(state.year(), flooded(state).sea) } else { none }
+}
+
+spec fn coming_storm_wave(state: Game, river: Size, index: StripIndex, at: PlotIndex) -> Int {
+  swell = coming_storm(state) else return 0
+  waves.on_plot(mud.silted_strip(flooded(state), river, index), at, swell)
+}
+
+// The strip after the year's mud, and without whatever a great storm tears out.
+spec fn coming_strip(state: Game, river: Size, index: StripIndex) -> Strip {
+  silted = mud.silted_strip(flooded(state), river, index)
+  swell = coming_storm(state) else return silted
+  storms.battered(silted, swell)
+}
+
 spec fn coming_wave(state: Game, river: Size, index: StripIndex, at: PlotIndex) -> Int {
-  coast = flooded(state)
-  waves.on_plot(mud.silted_strip(coast, river, index), at, waves.everyday(coast.sea))
+  waves.on_plot(coming_strip(state, river, index), at, waves.everyday(flooded(state).sea))
 }
 
 spec fn coming_flooding(state: Game, river: Size, index: StripIndex, at: PlotIndex) -> Int {
@@ -26,9 +43,9 @@ spec fn coming_flooding(state: Game, river: Size, index: StripIndex, at: PlotInd
   shore.time_underwater(mud.silted_strip(coast, river, index), at, coast.sea)
 }
 
-// Whether this year's seedlings stand on the plot and meet the danger there, if no storm comes. The
-// ranges are README.md's, and not those of the table of species.
-spec fn meets(danger: Danger, stand: Stand?, wave: Int, flooding: Int) -> Bool {
+// Whether this year's seedlings stand on the plot and meet the danger there. The ranges are
+// README.md's, and not those of the table of species.
+spec fn meets(danger: Danger, stand: Stand?, storm_wave: Int, wave: Int, flooding: Int) -> Bool {
   some(planted) = stand else return false
   (driest, wettest) = match planted.species {
     :apple => (40, 60)
@@ -37,6 +54,7 @@ spec fn meets(danger: Danger, stand: Stand?, wave: Int, flooding: Int) -> Bool {
   }
 
   planted.age == 0 and match danger {
+    :torn_out => storm_wave > 1200
     :rough_water => wave > 250
     :too_dry => flooding < driest
     :too_wet => flooding > wettest
@@ -47,6 +65,7 @@ spec fn comes(danger: Danger, state: Game, river: Size, index: StripIndex, at: P
   meets(
     danger,
     state.coast.strips[index].plots[at].stand,
+    coming_storm_wave(state, river, index, at),
     coming_wave(state, river, index, at),
     coming_flooding(state, river, index, at),
   )
@@ -77,26 +96,72 @@ proof fn a_richer_river_is_calmer(
 ) {
   require state.ending() is none, lean <= rich
 
+  claim coming_storm_wave(state, rich, index, at) <= coming_storm_wave(state, lean, index, at)
   claim coming_wave(state, rich, index, at) <= coming_wave(state, lean, index, at)
 
   coast = flooded(state)
-  waves.mud_never_worsens_a_wave(
-    mud.silted_strip(coast, lean, index),
-    mud.silted_strip(coast, rich, index),
+  if coming_storm(state) is some(swell) {
+    storms.shelter_outlasts_a_storm(
+      mud.silted_strip(coast, lean, index),
+      mud.silted_strip(coast, rich, index),
+      swell,
+    )
+  }
+
+  waves.shelter_never_worsens_a_wave(
+    coming_strip(state, lean, index),
+    coming_strip(state, rich, index),
     at,
     waves.everyday(coast.sea),
   )
 }
 
-fn wave_after_tides(state: Game, river: Size, index: StripIndex, at: PlotIndex) -> Height {
+fn known_storm(state: Game) -> Swell? {
   require state.ending() is none
-  claim result == coming_wave(state, river, index, at)
 
-  coast = state.after_tides(river)
-  waves.on_plot(coast.strips[index], at, waves.everyday(coast.sea))
+  year = state.year()
+  if storms.is_great_year(year) { storms.great_storm(year, game.sea_after(year)) } else { none }
 }
 
 // More mud never makes a wave worse, so the leanest and the richest river speak for the rest.
+fn storm_risk(state: Game, index: StripIndex, at: PlotIndex) -> Risk {
+  require state.ending() is none
+
+  claim (result == :safe) == every river in least_river(state)..=most_river(state) {
+    coming_storm_wave(state, river, index, at) <= 1200
+  }
+
+  claim (result == :certain) == every river in least_river(state)..=most_river(state) {
+    coming_storm_wave(state, river, index, at) > 1200
+  }
+
+  prove every river in least_river(state)..=most_river(state) {
+    coming_storm_wave(state, most_river(state), index, at)
+      <= coming_storm_wave(state, river, index, at)
+      <= coming_storm_wave(state, least_river(state), index, at)
+  } by {
+    a_richer_river_is_calmer(state, least_river(state), river, index, at)
+    a_richer_river_is_calmer(state, river, most_river(state), index, at)
+  }
+
+  swell = known_storm(state) else return :safe
+  lean = state.after_tides(state.river(game.leanest_river))
+  rich = state.after_tides(state.river(game.richest_river))
+  if waves.on_plot(lean.strips[index], at, swell) <= storms.wrecking_wave { return :safe }
+  if waves.on_plot(rich.strips[index], at, swell) > storms.wrecking_wave { return :certain }
+  :possible
+}
+
+fn wave_at_years_end(state: Game, river: Size, index: StripIndex, at: PlotIndex) -> Height {
+  require state.ending() is none
+  claim result == coming_wave(state, river, index, at)
+
+  var coast = state.after_tides(river)
+  if known_storm(state) is some(swell) { _ = storms.strike(edit coast.strips[index], swell) }
+  waves.on_plot(coast.strips[index], at, waves.everyday(coast.sea))
+}
+
+// Those two rivers speak for the rest here too, since with more mud a storm tears out no more.
 fn wave_risk(state: Game, index: StripIndex, at: PlotIndex) -> Risk {
   require state.ending() is none
 
@@ -108,8 +173,11 @@ fn wave_risk(state: Game, index: StripIndex, at: PlotIndex) -> Risk {
     coming_wave(state, river, index, at) > 250
   }
 
-  // The warning's advice works: a fence there or farther out always lifts it.
-  claim if any plot in state.coast.strips[index].plots[at..] { plot.fence_years > 0 } {
+  // The warning's advice works: a fence there or farther out lifts it, if no storm can take it.
+  claim if any near in at..plot_count {
+    state.coast.strips[index].plots[near].fence_years > 0
+      and coming_storm_wave(state, least_river(state), index, near) <= 1200
+  } {
     result == :safe
   }
 
@@ -124,8 +192,8 @@ fn wave_risk(state: Game, index: StripIndex, at: PlotIndex) -> Risk {
 
   lean = state.river(game.leanest_river)
   rich = state.river(game.richest_river)
-  if wave_after_tides(state, lean, index, at) <= seedling_wave_limit { return :safe }
-  if wave_after_tides(state, rich, index, at) > seedling_wave_limit { return :certain }
+  if wave_at_years_end(state, lean, index, at) <= seedling_wave_limit { return :safe }
+  if wave_at_years_end(state, rich, index, at) > seedling_wave_limit { return :certain }
   :possible
 }
 
@@ -154,13 +222,14 @@ fn risk_among(percents: [Percent], is_harmful: fn(Percent) -> Bool) -> Risk {
   if percents.all(is_harmful) { :certain } else { :possible }
 }
 
-// Goes by the orders given so far, and leaves out what a storm may tear away.
+// Goes by the orders given so far, and leaves out what a lesser storm may tear away.
 fn risk_of(danger: Danger, state: Game, index: StripIndex, at: PlotIndex) -> Risk {
   require state.ending() is none
   claim result == sureness(danger, state, index, at)
 
   kind = state.coast.strips[index].plots[at].seedlings() else return :safe
   match danger {
+    :torn_out => storm_risk(state, index, at)
     :rough_water => wave_risk(state, index, at)
     :too_dry => risk_among(floodings(state, index, at), percent => percent < kind.driest)
     :too_wet => risk_among(floodings(state, index, at), percent => percent > kind.wettest)
@@ -200,18 +269,21 @@ pub fn warnings(before: Game, after: Game) -> List<Warning> {
   found
 }
 
-// `Game.advance` claims all that this requires, so with no storm the seedlings meet just this wave.
+// With no lesser storm, `Game.advance` claims all that this requires, so the seedlings meet just
+// this wave.
 pub proof fn the_year_brings_the_coming_wave(
   state: Game,
   end: Shore,
   budget: mud.Budget,
+  storm: Storm?,
   index: StripIndex,
   at: PlotIndex,
 ) {
   require state.ending() is none, end.sea == game.sea_after(state.years_passed + 1)
-  require game.mud_is_shared(state.coast, end, budget)
+  require game.mud_is_shared(state.coast, end, budget), storm?.swell == coming_storm(state)
 
-  spec judged = game.after_mud(state.coast.strips[index], end.strips[index])
+  spec judged =
+    game.after_storm(game.after_mud(state.coast.strips[index], end.strips[index]), storm)
   claim waves.on_plot(judged, at, waves.everyday(end.sea))
     == coming_wave(state, budget.river, index, at)
 }
@@ -227,35 +299,42 @@ spec fn bears_out_the_risks(
 ) -> Bool {
   silted = game.after_mud(state.coast.strips[index], end.strips[index])
   judged = game.after_storm(silted, storm)
+  storm_wave = if storm is some(struck) { waves.on_plot(silted, at, struck.swell) } else { 0 }
   wave = waves.on_plot(judged, at, waves.everyday(end.sea))
   flooding = shore.time_underwater(judged, at, end.sea)
   left = end.strips[index].plots[at]
   is_safe = every danger: Danger { sureness(danger, state, index, at) == :safe }
   (not is_safe or left.has_roots()) and every danger: Danger {
     if sureness(danger, state, index, at) == :certain {
-      meets(danger, silted.plots[at].stand, wave, flooding)
+      meets(danger, silted.plots[at].stand, storm_wave, wave, flooding)
         and (judged.plots[at].stand is none or left.stand is none)
     }
   }
 }
 
-proof fn a_calm_year_bears_out_the_risks(
+proof fn the_year_bears_out_the_risks(
   state: Game,
   end: Shore,
   budget: mud.Budget,
+  storm: Storm?,
   index: StripIndex,
   at: PlotIndex,
 ) {
   require state.ending() is none, end.sea == game.sea_after(state.years_passed + 1)
-  require game.mud_is_shared(state.coast, end, budget)
+  require game.mud_is_shared(state.coast, end, budget), storm?.swell == coming_storm(state)
   require least_river(state) <= budget.river <= most_river(state)
-  require game.forest_has_grown(state.coast.strips[index], end.strips[index], end.sea, none)
+  require game.forest_has_grown(state.coast.strips[index], end.strips[index], end.sea, storm)
   require state.coast.strips[index].plots[at].stand?.age == 0
 
-  claim bears_out_the_risks(state, end, none, index, at)
+  claim bears_out_the_risks(state, end, storm, index, at)
 
-  judged = game.after_mud(state.coast.strips[index], end.strips[index])
-  prove judged == mud.silted_strip(flooded(state), budget.river, index)
+  silted = game.after_mud(state.coast.strips[index], end.strips[index])
+  prove silted == mud.silted_strip(flooded(state), budget.river, index)
+  shore.only_ground_and_creeks_set_flooding(silted, game.after_storm(silted, storm), end.sea)
+
+  prove if sureness(:torn_out, state, index, at) == :safe {
+    not comes(:torn_out, state, budget.river, index, at)
+  }
 
   prove if sureness(:rough_water, state, index, at) == :safe {
     not comes(:rough_water, state, budget.river, index, at)
@@ -279,10 +358,7 @@ pub fn the_risks_come_true(state: Game, index: StripIndex, at: PlotIndex) -> Pro
   var later = state
   report = later.advance()
   if report.storm is not none and report.year % 10 != 0 { return proof_only(true) }
-  if report.storm is none {
-    proof a_calm_year_bears_out_the_risks(state, later.coast, report.budget, index, at)
-  }
-
+  proof the_year_bears_out_the_risks(state, later.coast, report.budget, report.storm, index, at)
   proof_only(bears_out_the_risks(state, later.coast, report.storm, index, at))
 }
 

@@ -5,10 +5,11 @@ import ./dams
 import ./game { Game }
 import ./manual
 import ./news
-import ./outlook { Danger, Risk, Warning }
+import ./outlook { Danger, Risk }
 import ./profile
 import ./shore { Shore, StripIndex }
 import ./sites { Site }
+import ./storms
 import ./survey
 import ./works { Job, Refusal }
 
@@ -164,9 +165,7 @@ fn Session.work(edit self, job: Job, places: [Place]) -> List<Text> {
   }
 
   lines.append(refusal_lines(refused))
-  if not done.is_empty() {
-    lines.append(warning_lines(outlook.warnings(before, @state)))
-  }
+  if not done.is_empty() { lines.append(warning_lines(before, @state)) }
 
   lines
 }
@@ -188,7 +187,7 @@ fn Session.take_back(edit self, places: [Place]) -> List<Text> {
   if done.is_empty() { return refusal_lines(refused) }
   ["Took back this year's work on {name_places(done)}."]
     + refusal_lines(refused)
-    + warning_lines(outlook.warnings(before, @state))
+    + warning_lines(before, @state)
 }
 
 fn refusal_lines(refused: Map<Refusal, List<Place>>) -> List<Text> {
@@ -200,10 +199,17 @@ fn Session.sluice(edit self) -> List<Text> {
   held = @state.open_sluice() catch refusal { return [refusal.reason] }
   price = dams.sluice_cost.with_noun("day")
   ["Opened the sluice for {dams.sluice_load} units, for {price}. The dam holds {held}."]
-    + warning_lines(outlook.warnings(before, @state))
+    + warning_lines(before, @state)
 }
 
-fn warning_lines(warnings: [Warning]) -> List<Text> {
+fn warning_lines(before: Game, after: Game) -> List<Text> {
+  warnings = outlook.warnings(before, after)
+  remedy = if storms.is_great_year(after.year()) {
+    "a fence there or beyond outlasts the storm"
+  } else {
+    "you fence there or farther out"
+  }
+
   var lines = List<Text>()
   for danger in Danger.all {
     for (risk, verb) in [(Risk.certain, "will"), (Risk.possible, "may")] {
@@ -211,7 +217,8 @@ fn warning_lines(warnings: [Warning]) -> List<Text> {
       if alike.is_empty() { continue }
       plots = name_places(alike.map(warning => warning.place))
       lines.push(match danger {
-        :rough_water => "Waves {verb} wash out {plots}, unless you fence there or farther out."
+        :torn_out => "The great storm {verb} tear out {plots}."
+        :rough_water => "Waves {verb} wash out {plots}, unless {remedy}."
         :too_dry => "Seedlings {verb} be too dry on {plots} by the year's end."
         :too_wet => "Seedlings {verb} be too wet on {plots} by the year's end."
       })

@@ -344,6 +344,27 @@ test "seedlings that this year's great storm will tear out, or leave unfenced, a
     """
 }
 
+test "behind a fence that outlasts the great storm, there is no warning of waves" {
+  typed: [Str] = ["next 9", "fence C7", "plant apple C6-7", "next"]
+  expect answer(typed[..3])
+    == "Planted apple on C6-7, for 4 days.\nSeedlings may be too dry on C7 by the year's end."
+  expect answer(typed).contains("Seedlings took root: C6-7")
+}
+
+test "the great storm may tear out seedlings and their fence, if that depends on the river" {
+  expect answer(["next 9", "fence A11", "plant apple A11"], 2, :dam) == """
+    Planted apple on A11, for 2 days.
+    The great storm may tear out A11.
+    Waves may wash out A11, unless a fence there or beyond outlasts the storm.
+    """
+}
+
+test "a lesser storm stays secret" {
+  typed: [Str] = ["next 8", "fence C14", "plant apple C9", "next"]
+  expect answer(typed[..3]) == "Planted apple on C9, for 2 days."
+  expect answer(typed).contains("Seedlings washed out by everyday waves: C9")
+}
+
 test "with no seedlings, there is nothing to warn of" {
   expect answer([each("creek A12", "cut B8")]).lines().size == 1
 }
@@ -375,7 +396,8 @@ fn is_rough_after_tides(state: Game, river: Size, place: Place) -> Bool {
   var coast = copy state.coast
   coast.sea = game.sea_after(state.years_passed + 1)
   _ = mud.settle(edit coast, river)
-  model.everyday_wave(coast.strips[place.strip], place.at, coast.sea) > 250
+  left = model.after_storm(coast.strips[place.strip], model.great_storm(state.years_passed + 1))
+  model.everyday_wave(left, place.at, coast.sea) > 250
 }
 
 test "in any year, planting is warned of just where the model finds that water can be rough" {
@@ -383,22 +405,28 @@ test "in any year, planting is warned of just where the model finds that water c
     rivers = [1100, 1200, 1300, 1400, 1500]
     rough = rivers.count(river => is_rough_after_tides(sitting.state, river, place))
     verb = if rough == rivers.size { "will" } else { "may" }
-    warning = "Waves {verb} wash out {name_places([place])}, unless you fence there or farther out."
+    (_, _, advice) = wordings(sitting.state.year())[1]
+    warning = "Waves {verb} wash out {name_places([place])}{advice}"
     of_waves = warnings.filter(line => line.starts_with("Waves"))
     expect of_waves.join("\n") == if rough == 0 { "" } else { warning }
   })
 }
 
-test "what's said of a planting comes true, unless a storm makes it worse" (seed: u32) {
+test "what's said of a planting comes true, unless a lesser storm makes it worse" (seed: u32) {
   each_planting(seed, (sitting, place, warnings) => {
     var later = copy sitting.state
     report = later.advance()
     fate = report.events[place.strip].first_where(event => event.at == place.at)?.fate
-    if report.storm is none {
+    is_torn_out = report.storm is some(storm) and storm.landfalls[place.strip].wrecked.has(place.at)
+    if report.storm is none or report.year % 10 == 0 {
       if warnings.is_empty() { expect fate == :established }
+      if not warnings.any(line => line.contains("tear out")) { expect not is_torn_out }
       if not warnings.any(line => line.contains("wash out")) { expect fate != :washed_out }
-      if warnings.any(line => line.contains("will be too dry")) { expect fate == :too_dry }
-      if warnings.any(line => line.contains("will be too wet")) { expect fate == :too_wet }
+      if warnings.any(line => line.contains("will tear out")) { expect is_torn_out }
+      if not is_torn_out {
+        if warnings.any(line => line.contains("will be too dry")) { expect fate == :too_dry }
+        if warnings.any(line => line.contains("will be too wet")) { expect fate == :too_wet }
+      }
     }
 
     if warnings.any(line => line.contains(" will ")) { expect fate != :established }
@@ -441,23 +469,32 @@ fn likely_line(state: Game, turn: Int, edit rng: random.Rng) -> Text {
 
 // The lines of an order's answer that follow what was done and refused.
 fn warnings_in(lines: [Text]) -> List<Text> {
-  start = lines.find_where(line => line.starts_with("Waves") or line.starts_with("Seedlings"))
+  start = lines.find_where(line => line.contains(" will ") or line.contains(" may "))
   copy lines[(start else lines.size - 1)..lines.size - 1]
 }
 
 fn plots_in(warning: Str) -> List<Place> {
-  names = warning.words().filter(word => word.size > 1 and word[1].is_digit())
+  names = warning.trim_suffix(".").words().filter(word => word.size > 1 and word[1].is_digit())
   :work(_, plots) = commands.parse("cut {names.join(" ")}") else panic("no plots are named")
   plots
 }
 
 // How each of the model's dangers is warned of: the words before "will" or "may", and those before
 // and after the plots.
-const wordings: [(Str, Str, Str)] = [
-  ("Waves", "wash out", ", unless you fence there or farther out."),
-  ("Seedlings", "be too dry on", " by the year's end."),
-  ("Seedlings", "be too wet on", " by the year's end."),
-]
+fn wordings(year: Int) -> [(Str, Str, Str); 4] {
+  advice = if year % 10 == 0 {
+    ", unless a fence there or beyond outlasts the storm."
+  } else {
+    ", unless you fence there or farther out."
+  }
+
+  [
+    ("The great storm", "tear out", "."),
+    ("Waves", "wash out", advice),
+    ("Seedlings", "be too dry on", " by the year's end."),
+    ("Seedlings", "be too wet on", " by the year's end."),
+  ]
+}
 
 test "with no lesser storm, unwarned seedlings take root, and what will come does come" (
   seed: u32,
@@ -483,7 +520,7 @@ test "with no lesser storm, unwarned seedlings take root, and what will come doe
           place = Place { strip: index, at }
           if not warned.has(place) { expect end.plots[at].has_roots() }
           for danger, has_come in model.dangers(silted, at, later.coast.sea, storm) {
-            will = "will {wordings[danger].1}"
+            will = "will {wordings(later.years_passed)[danger].1}"
             if warnings.any(line => line.contains(will) and plots_in(line).has(place)) {
               // A plot that the storm clears may be seeded in the same year.
               expect has_come and (struck.plots[at].stand is none or end.plots[at].stand is none)
@@ -500,6 +537,7 @@ test "with no lesser storm, unwarned seedlings take root, and what will come doe
 
 // For each danger and plot of seedlings, how many of the 401 rivers bring it.
 fn rivers_that_bring(state: Game) -> Map<(Int, Place), Int> {
+  storm = model.great_storm(state.years_passed + 1)
   var counts = Map<(Int, Place), Int>()
   for on_bay in 1100..=1500 {
     river = model.river(state.site, on_bay) + (state.dam?.sluiced else 0)
@@ -508,7 +546,7 @@ fn rivers_that_bring(state: Game) -> Map<(Int, Place), Int> {
     for index, strip in coast.strips {
       for at, plot in strip.plots {
         if plot.stand?.age != 0 { continue }
-        for danger, has_come in model.dangers(strip, at, coast.sea, none) {
+        for danger, has_come in model.dangers(strip, at, coast.sea, storm) {
           if has_come { counts.increment((danger, Place { strip: index, at })) }
         }
       }
@@ -520,7 +558,7 @@ fn rivers_that_bring(state: Game) -> Map<(Int, Place), Int> {
 
 test "each order is warned of just where the model finds that it made a danger surer" (seed: u32) {
   var sitting = Session.new(seed, each(Site.all)), rng = random.new(seed)
-  for _ in 0..rng.below(20) {
+  for _ in 0..each(rng.below(20), 9 + 10 * rng.below(3)) {
     var later = copy sitting
     give_orders(edit later.state, Style {})
     _ = later.respond("next")
@@ -540,7 +578,7 @@ test "each order is warned of just where the model finds that it made a danger s
     warnings = warnings_in(sitting.respond(order))
     after = rivers_that_bring(sitting.state)
     var expected = List<Text>()
-    for danger, (subject, harm, ending) in wordings {
+    for danger, (subject, harm, ending) in wordings(sitting.state.year()) {
       var will = List<Place>(), may = List<Place>()
       for key, rivers in after {
         if key.0 != danger { continue }

@@ -6,7 +6,7 @@ import ./waves { Height, Swell }
 pub const great_storm_interval = 10
 pub const safe_wave = 400  // Homes stand waves up to this height.
 const wave_per_home = 60
-const wrecking_wave = 1200  // Higher waves smash fences and tear out young trees.
+pub const wrecking_wave = 1200  // Higher waves smash fences and tear out young trees.
 const anchored_age = 3
 const quiet_years = 5
 
@@ -68,6 +68,25 @@ pub spec fn battered(strip: Strip, swell: Swell) -> Strip {
   for at in 0..plot_count { after.plots[at] = battered_plot(strip, at, swell) }
   after.homes -= homes_taken(waves.across(strip.plots, swell), strip.homes)
   after
+}
+
+// A strip that gave more shelter meets lower waves, so it still gives more after the storm.
+pub proof fn shelter_outlasts_a_storm(low: Strip, high: Strip, swell: Swell) {
+  require every at in 0..plot_count { waves.shelters_no_more(low.plots[at], high.plots[at]) }
+
+  claim every at in 0..plot_count {
+    waves.on_plot(high, at, swell) <= waves.on_plot(low, at, swell)
+  }
+
+  claim every at in 0..plot_count {
+    waves.shelters_no_more(battered(low, swell).plots[at], battered(high, swell).plots[at])
+  }
+
+  prove every at in 0..plot_count {
+    waves.on_plot(high, at, swell) <= waves.on_plot(low, at, swell)
+  } by {
+    waves.shelter_never_worsens_a_wave(low, high, at, swell)
+  }
 }
 
 pub fn strike(edit strip: Strip, swell: Swell) -> Landfall {

@@ -85,7 +85,11 @@ pub fn no_great_storm_beats_its_forecast(state: Game, index: StripIndex) -> Proo
   spec lean = mud.silted_strip(game.flooded(state), game.least_river(state), index)
   spec silted = mud.silted_strip(game.flooded(state), report.budget.river, index)
   prove game.after_mud(state.coast.strips[index], later.coast.strips[index]) == silted
-  proof waves.raised_path_is_calmer(lean.plots, silted.plots, trial_storm(state, later.coast.sea))
+  proof waves.sheltered_path_is_calmer(
+    lean.plots,
+    silted.plots,
+    trial_storm(state, later.coast.sea),
+  )
   proof_only(state.coast.strips[index].homes - later.coast.strips[index].homes <= at_risk)
 }
 

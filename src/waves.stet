@@ -111,9 +111,13 @@ pub proof fn open_water_changes_nothing(path: [Plot], at: Size, swell: Swell) {
   if at > 0 { open_water_changes_nothing(path[1..], at - 1, swell) }
 }
 
-// The same plot, with its ground as high or higher.
-pub spec fn is_raised(low: Plot, high: Plot) -> Bool {
-  low.ground <= high.ground and high == Plot { ..low, ground: high.ground }
+// `high` has ground as high as `low`'s or higher, the same creek, and any fence or trees of
+// `low`'s.
+pub spec fn shelters_no_more(low: Plot, high: Plot) -> Bool {
+  low.ground <= high.ground
+    and low.has_creek == high.has_creek
+    and low.fence_years <= high.fence_years
+    and (low.stand is none or low.stand == high.stand)
 }
 
 proof fn trees_keep_waves_in_order(plot: Plot, lesser: Height, greater: Height) {
@@ -122,13 +126,13 @@ proof fn trees_keep_waves_in_order(plot: Plot, lesser: Height, greater: Height) 
   claim leaving(plot, lesser) <= leaving(plot, greater)
 }
 
-pub proof fn raised_path_is_calmer(low: [Plot], high: [Plot], swell: Swell) {
-  require low.size == high.size, every at in 0..low.size { is_raised(low[at], high[at]) }
+pub proof fn sheltered_path_is_calmer(low: [Plot], high: [Plot], swell: Swell) {
+  require low.size == high.size, every at in 0..low.size { shelters_no_more(low[at], high[at]) }
 
   claim plot_by_plot(high, swell) <= plot_by_plot(low, swell)
 
   if low.size > 0 {
-    raised_path_is_calmer(low[1..], high[1..], swell)
+    sheltered_path_is_calmer(low[1..], high[1..], swell)
     trees_keep_waves_in_order(
       low[0],
       entering(high[0], plot_by_plot(high[1..], swell), swell),
@@ -137,10 +141,10 @@ pub proof fn raised_path_is_calmer(low: [Plot], high: [Plot], swell: Swell) {
   }
 }
 
-pub proof fn mud_never_worsens_a_wave(low: Strip, high: Strip, at: PlotIndex, swell: Swell) {
-  require every near in 0..shore.plot_count { is_raised(low.plots[near], high.plots[near]) }
+pub proof fn shelter_never_worsens_a_wave(low: Strip, high: Strip, at: PlotIndex, swell: Swell) {
+  require every near in 0..shore.plot_count { shelters_no_more(low.plots[near], high.plots[near]) }
 
   claim on_plot(high, at, swell) <= on_plot(low, at, swell)
 
-  raised_path_is_calmer(low.plots[at + 1..], high.plots[at + 1..], swell)
+  sheltered_path_is_calmer(low.plots[at + 1..], high.plots[at + 1..], swell)
 }
