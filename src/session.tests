@@ -854,6 +854,13 @@ test "the ponds can be planted once a creek drains them" {
     """
 }
 
+test "the news ends with the creeks that silted up, even those dug this year" {
+  typed: [Str] = ["next 2", "creek B3", "plant red B3", "creek C20", "next", "creek B3", "next 3"]
+  expect story(:ponds, typed[..5]).lines().last_items(2)
+    == ["Seedlings took root: B3", "Creeks silted up: B3 C20"]
+  expect story(:ponds, typed).lines().last() == "Creeks silted up: B3"
+}
+
 test "the dam holds back 1,000 units a year, and says so before the mud line" {
   expect story(:dam, ["next 3"], seed: 2) == """
     == Year 1: the sea rose 10 mm ==
