@@ -861,6 +861,35 @@ test "the news ends with the creeks that silted up, even those dug this year" {
   expect story(:ponds, typed).lines().last() == "Creeks silted up: B3"
 }
 
+test "each year's news ends by naming just the plots that lost their creek" (
+  seed: u32,
+  dug: [Place?; 8],
+) {
+  var sitting = Session.new(seed, each(Site.all))
+  while not sitting.is_over() {
+    if dug[sitting.state.years_passed % 8] is some(place) { _ = sitting.work(:creek, [place]) }
+    give_orders(edit sitting.state, Style {})
+    start = sitting.state.coast
+    lines = news_in(sitting.respond("next"))
+
+    var lost = List<Place>()
+    for strip, end in sitting.state.coast.strips {
+      for at, plot in end.plots {
+        if start.strips[strip].plots[at].has_creek and not plot.has_creek {
+          lost.push(Place { strip, at })
+        }
+      }
+    }
+
+    // In a game's last year, a blank line parts the news from the history.
+    told = lines[..lines.find_where(line => line.is_empty()) else lines.size]
+    expect told.count(line => line.starts_with("Creeks")) == min(lost.size, 1)
+    if not lost.is_empty() {
+      expect told.last() == "Creeks silted up: {name_places(lost)}"
+    }
+  }
+}
+
 test "the dam holds back 1,000 units a year, and says so before the mud line" {
   expect story(:dam, ["next 3"], seed: 2) == """
     == Year 1: the sea rose 10 mm ==
