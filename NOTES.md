@@ -90,7 +90,8 @@ The game's `help` and `rules` pages give the costs and the species' numbers.
   storm's.
 - A fence can be renewed at full price, and can share a plot with trees.
 - An ailing stand doesn't grow, and recovers by one year for each year back in its range.
-- A creek loses its innermost plot in every third year of the game.
+- A creek loses its innermost plot in every third year of the game, even if it was dug that year.
+  The year's news ends by naming any plots that lost their creek.
 - The first five years have no storms. After that, three years in ten have a lesser one.
 - A ward loses a home for each 6 cm, or part of it, that a storm wave is over 0.40 m. Waves over
   1.20 m tear out fences and trees under three years old. Waves are shown rounded up to the

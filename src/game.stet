@@ -59,6 +59,7 @@ pub data YearReport {
   budget: mud.Budget,
   storm: Storm?,
   events: [List<forest.Event>; strip_count],
+  silted_up: [PlotIndex?; strip_count],  // The plot on each strip that lost its creek.
 }
 
 // The rise quickens, from one centimeter in the first year to two and a half in the last.
@@ -368,8 +369,13 @@ fn strike_all(edit coast: Shore, swell: Swell) -> Storm {
   Storm { swell, landfalls }
 }
 
-// Fences rot, and every few years a creek silts up by one plot from its inland end.
-fn wear(edit strip: Strip, year: Years) {
+// Fences rot, and every few years a creek silts up by one plot from its inland end. Returns that
+// plot.
+fn wear(edit strip: Strip, year: Years) -> PlotIndex? {
+  claim every at in 0..plot_count {
+    (result == at) == ((old strip).plots[at].has_creek and not strip.plots[at].has_creek)
+  }
+
   claim mud.strip_volume(strip) == mud.strip_volume(old strip)
   claim strip.homes == (old strip).homes
   claim every at in 0..plot_count {
@@ -378,9 +384,10 @@ fn wear(edit strip: Strip, year: Years) {
   }
 
   for edit plot in strip.plots { plot.fence_years = max(plot.fence_years - 1, 0) }
-  if year % silting_interval == 0 and strip.plots.find_where(plot => plot.has_creek) is some(head) {
-    strip.plots[head].has_creek = false
-  }
+  if year % silting_interval != 0 { return none }
+  head = try strip.plots.find_where(plot => plot.has_creek)
+  strip.plots[head].has_creek = false
+  head
 }
 
 // No more settles than there was. Each plot gets its share, and each strip is credited with its
@@ -493,6 +500,7 @@ pub fn Game.advance(edit self) -> YearReport {
   spec struck = @coast
 
   var events = [List<forest.Event>(); strip_count]
+  var silted_up: [PlotIndex?; strip_count] = [none; strip_count]
   for index in 0..strip_count {
     invariant every done in 0..index {
       every at in 0..plot_count {
@@ -501,7 +509,7 @@ pub fn Game.advance(edit self) -> YearReport {
     }
 
     events[index] = forest.grow(edit @coast.strips[index], sea, edit rng)
-    wear(edit @coast.strips[index], year)
+    silted_up[index] = wear(edit @coast.strips[index], year)
   }
 
   prove every index in 0..strip_count {
@@ -519,7 +527,7 @@ pub fn Game.advance(edit self) -> YearReport {
 
   @purse = Purse { labor: yearly_labor(@coast), wood: @purse.wood }
   @ledger = blank_ledger
-  YearReport { year, sea_rise, at_dam, budget, storm, events }
+  YearReport { year, sea_rise, at_dam, budget, storm, events, silted_up }
 }
 
 // `advance` as a value, for claims about several years. It's none once the game has ended.

@@ -38,9 +38,10 @@ test "a fence lasts four years, and a creek silts up from its head" {
   var strip = flat_strip(0)
   strip.plots[9].fence_years = shore.fence_life
   for edit plot in strip.plots[15..] { plot.has_creek = true }
-  for year in 1..=3 { wear(edit strip, year) }
+  for year in 1..=2 { expect wear(edit strip, year) is none }
+  expect wear(edit strip, 3) == 15
   expect strip.plots[9].has_fence()
-  wear(edit strip, 4)
+  expect wear(edit strip, 4) is none
   expect not strip.plots[9].has_fence()
   expect not strip.plots[15].has_creek and strip.plots[16..].all(plot => plot.has_creek)
 }

@@ -102,7 +102,7 @@ pub fn rules() -> Text {
     CREEKS  Higher ground to seaward ponds the water behind it. A creek drains those
     plots. It brings muddier water, but a drained plot is underwater for less time,
     and can gain less mud. The trees along a creek lose a tenth of their drag, and
-    it silts up from its inland end.
+    creeks silt up every third year, by one plot from the inland end.
 
     STORMS  Waves run straight up a strip, so each ward has only its own forest.
     A great storm comes every {storms.great_storm_interval} years, each worse than the last, and lesser ones

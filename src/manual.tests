@@ -49,3 +49,4 @@ fn rules_say(words: Str) -> Bool { rules().replace("\n", " ").contains(words) }
 
 expect rules_say("no grip on mud where the tide alone covers under 24% of the time")
 expect rules_say("Storm waves over 1.20 m tear out fences and trees under three years old.")
+expect rules_say("creeks silt up every third year")

@@ -61,6 +61,12 @@ pub fn of_year(report: YearReport) -> List<Text> {
     if not places.is_empty() { lines.push("{fate.headline}: {name_places(places)}") }
   }
 
+  var silted_up = List<Place>()
+  for strip, head in report.silted_up {
+    if head is some(at) { silted_up.push(Place { strip, at }) }
+  }
+
+  if not silted_up.is_empty() { lines.push("Creeks silted up: {name_places(silted_up)}") }
   lines
 }
 

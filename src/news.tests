@@ -4,7 +4,7 @@ import ./players { Style, give_orders, play }
 import ./storms { Landfall }
 import ./waves { Swell }
 
-test "a year's news has the mud, the storm and the forest" {
+test "a year's news has the mud, the storm, the forest and the creeks" {
   calm = Landfall { wave: 200, homes_lost: 0, wrecked: [] }
   report = YearReport {
     year: 10,
@@ -19,6 +19,7 @@ test "a year's news has the mud, the storm and the forest" {
       [],
       [Event { at: 2, fate: :drowned }],
     ],
+    silted_up: [none, 2, 19],
   }
 
   expect of_year(report).join("\n") == """
@@ -31,6 +32,7 @@ test "a year's news has the mud, the storm and the forest" {
       Fences or young trees torn out: B11-12
     Seedlings took root: A5
     Trees drowned: A1 C3
+    Creeks silted up: B3 C20
     """
 }
 
