@@ -1146,6 +1146,13 @@ test "a cut whose wood is spent is refused, unless a plot that's named earlier f
   expect exchange(edit sitting, "undo A9 A1") == ("Took back this year's work on A1 A9.", 0, 0)
 }
 
+test "an undo that refunds a cut's wood takes back the cut too, though it's named first" {
+  var sitting = after_typing(["cut A1", "fence A9-15"])
+  expect exchange(edit sitting, "undo A1 A9-15")
+    == ("Took back this year's work on A1 A9-15.", 12, 0)
+  expect sitting == Session.new(1)
+}
+
 test "other trees can pay for what a cut's wood bought" {
   var sitting = after_typing(["cut A1", "fence A9-15", "cut A2"])
   expect exchange(edit sitting, "undo A1-2")
