@@ -170,8 +170,18 @@ fn Session.work(edit self, job: Job, places: [Place]) -> List<Text> {
   lines
 }
 
+// The plot has work from this year, and with its refund the village has the wood that was cut
+// there.
+spec fn can_take_back(state: Game, place: Place) -> Bool {
+  state.ledger[place.strip][place.at] is some(work)
+    and state.purse.labor + state.purse.wood + work.cost >= work.wood_cut
+}
+
 // Like a job, this goes plot by plot, and can put other plots' seedlings in danger.
 fn Session.take_back(edit self, places: [Place]) -> List<Text> {
+  // Whatever is refused, the status line that follows bears it out.
+  claim every place in places { not can_take_back(@state, place) }
+
   before = @state
   start = @year_starts[@state.years_passed].coast
   var done = List<Place>(), refused = Map<Refusal, List<Place>>()
