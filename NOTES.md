@@ -1,11 +1,9 @@
 # Notes
 
 ## Open questions
-- What should `undo A1` do when the wood cut on A1 has been spent on work that stands? The ticket
-  has the trees come back and the other work stay, which would leave less than no wood, against
-  rule 4. For now that plot is refused: "Not A1: the wood cut there is already spent."
-- Should `undo C8` warn of seedlings that it puts in danger, as by taking away their fence? The
-  ticket doesn't say. For now it does, since rule 8 needs it.
+- Should a plot that `undo` takes back on its second try still count toward the order of the
+  refusals? The ticket has the lines "ordered as today". For now it doesn't, so if
+  `undo A2 C1 A1 B9-12` frees only A2, C1's line comes before A1's.
 
 ## Rules that must always hold
 1. Mud that settles in one place is taken from the supply for every other, unit for unit. None
@@ -109,7 +107,9 @@ The game's `help` and `rules` pages give the costs and the species' numbers.
 - Labor and wood become what the orders that stand would leave, paid from labor first. So a refund
   goes to any wood that was spent this year, and then to labor.
 - A plot is also refused if that would leave less than no wood. Only the year's totals count, so
-  cutting other trees or taking back other work frees it, even earlier in the same `undo`.
+  cutting other trees or taking back other work frees it. Plots that are refused for this get one
+  more try, after the others, in the order named. Only those still refused are reported, with a line
+  for each reason, in the order that each line's first plot was named.
 - If any word after `undo` doesn't name plots, it does nothing but give the advice on naming them.
 - With any word after it, `quit` or `sluice` does nothing but say to type it by itself. A comma
   isn't a word. `storm`, `history`, `rules` and `help` ignore what follows them.

@@ -93,9 +93,10 @@ fn Session.run(edit self, command: Command) -> List<Text> {
   claim if command is :work(job, places) { @state == after_work(old @state, job, places) }
   claim if command is :sluice { @state == game.after_sluice(old @state) }
 
-  // Just the plots that are named are taken back, to how this year began.
+  // Just the plots that are named are taken back, to how this year began. Each has two tries.
   claim if command is :take_back(places) {
-    @state == after_taking_back(old @state, @year_starts[@state.years_passed].coast, places)
+    start = @year_starts[@state.years_passed].coast
+    @state == after_taking_back(after_taking_back(old @state, start, places), start, places)
   }
 
   // Looking changes nothing, and only `quit` leaves the game.
@@ -177,6 +178,11 @@ spec fn can_take_back(state: Game, place: Place) -> Bool {
     and state.purse.labor + state.purse.wood + work.cost >= work.wood_cut
 }
 
+// Taking the plot back would leave the village as much labor and wood, or more.
+spec fn frees_means(state: Game, place: Place) -> Bool {
+  state.ledger[place.strip][place.at] is some(work) and work.cost >= work.wood_cut
+}
+
 // Like a job, this goes plot by plot, and can put other plots' seedlings in danger.
 fn Session.take_back(edit self, places: [Place]) -> List<Text> {
   // Whatever is refused, the status line that follows bears it out.
@@ -185,9 +191,21 @@ fn Session.take_back(edit self, places: [Place]) -> List<Text> {
   before = @state
   start = @year_starts[@state.years_passed].coast
   var done = List<Place>(), refused = Map<Refusal, List<Place>>()
-  for place in places {
+  for turn, place in places {
+    invariant every tried in places[..turn] { not frees_means(@state, tried) }
+
+    @state.take_back(start, place.strip, place.at) catch _ { continue }
+    done.push(place)
+  }
+
+  // Those refunds may have freed a cut's wood. The plots that are left free none, so one more try
+  // is enough.
+  for turn, place in places {
+    invariant every named in places { not frees_means(@state, named) }
+    invariant every tried in places[..turn] { not can_take_back(@state, tried) }
+
     @state.take_back(start, place.strip, place.at) catch refusal {
-      refused.get_or_insert(refusal, []).push(place)
+      if not done.has(place) { refused.get_or_insert(refusal, []).push(place) }
       continue
     }
 

@@ -1128,7 +1128,7 @@ test "an order that was refused stays refused when its price comes back" {
   expect after_typing(["fence A9-13", "undo A9"]) == after_typing(["fence A10-12"])
 }
 
-test "a cut whose wood is spent is refused, unless a plot that's named earlier frees it" {
+test "a cut whose wood is spent is refused, unless another plot that's named frees it" {
   var sitting = after_typing(["cut A1", "fence A9-13"])
   expect exchange(edit sitting, "undo A1") == ("Not A1: the wood cut there is already spent.", 0, 6)
 
@@ -1136,12 +1136,11 @@ test "a cut whose wood is spent is refused, unless a plot that's named earlier f
   expect exchange(edit cut_first, "undo A1 A9 A4")
     == (
       """
-        Took back this year's work on A9.
-        Not A1: the wood cut there is already spent.
+        Took back this year's work on A1 A9.
         Not A4: nothing planted, fenced or cut there this year.
         """,
       0,
-      9,
+      0,
     )
   expect exchange(edit sitting, "undo A9 A1") == ("Took back this year's work on A1 A9.", 0, 0)
 }
@@ -1151,6 +1150,16 @@ test "an undo that refunds a cut's wood takes back the cut too, though it's name
   expect exchange(edit sitting, "undo A1 A9-15")
     == ("Took back this year's work on A1 A9-15.", 12, 0)
   expect sitting == Session.new(1)
+}
+
+test "cuts are tried again in the order named, and each refusal comes where its first plot does" {
+  var sitting = after_typing(["cut A1-2", "fence A9-14 B9-12"])
+  var other = copy sitting
+  done = "Took back this year's work on A2 B9-12."
+  spent = "Not A1: the wood cut there is already spent."
+  idle = "Not C1: nothing planted, fenced or cut there this year."
+  expect exchange(edit sitting, "undo A2 A1 C1 B9-12") == ("{done}\n{spent}\n{idle}", 0, 3)
+  expect exchange(edit other, "undo A2 C1 A1 B9-12") == ("{done}\n{idle}\n{spent}", 0, 3)
 }
 
 test "other trees can pay for what a cut's wood bought" {
@@ -1232,18 +1241,26 @@ test "taking back plots leaves the game as if their orders had never been given"
         if carry_out(edit sitting.state, deed) { deeds.push(deed) }
       }
 
-      var named = List<Place>(), done = List<Place>(), refused = Map<Text, List<Place>>()
-      for _ in 0..3 { named.push_unique(likely_place(edit rng)) }
-      for place in named {
+      var named = List<Place>(), done = List<Place>(), reasons = Map<Place, Text>()
+      for _ in 0..3 + rng.below(6) { named.push_unique(likely_place(edit rng)) }
+      var tries = copy named
+      while not tries.is_empty() {
+        place = tries.remove(0)
         kept = deeds.filter(deed => not (deed is :job(job, at) and at == place and job != :creek))
         if kept == deeds {
-          refused.get_or_insert("nothing planted, fenced or cut there this year", []).push(place)
+          reasons[place] = "nothing planted, fenced or cut there this year"
         } else if replayed(start.state, kept) is none {
-          refused.get_or_insert("the wood cut there is already spent", []).push(place)
+          if not reasons.has(place) { tries.push(place) }
+          reasons[place] = "the wood cut there is already spent"
         } else {
           done.push(place)
           deeds = kept
         }
+      }
+
+      var refused = Map<Text, List<Place>>()
+      for place, reason in reasons {
+        if not done.has(place) { refused.get_or_insert(reason, []).push(place) }
       }
 
       var expected = refused.map((reason, plots) => "Not {name_places(plots)}: {reason}.")

@@ -51,8 +51,8 @@ grep -qF 'bay, delta, ponds, dam' error
 test "$(grep -cxF 'Opened the sluice for 500 units, for 4 days. The dam holds 4000.' sluiced)" -eq 100
 grep -qF 'and it now holds 6000.' sluiced
 
-# Many undos each look ahead for a shore full of seedlings. A very long one takes back every plot
-# but the cuts whose wood was spent, and a second one takes back those.
+# Many undos each look ahead for a shore full of seedlings. A very long one takes back every plot,
+# even the cuts whose wood was spent, and leaves nothing for a second one.
 {
   printf 'cut ABC1-20\nfence C8\nplant apple ABC1-20\nplant red ABC1-20\n'
   for _ in $(seq 200); do
@@ -63,5 +63,6 @@ grep -qF 'and it now holds 6000.' sluiced
   printf '\nundo ABC1-20\n'
 } | "$PROGRAM" --seed 1 > regretted
 test "$(grep -cxF "Took back this year's work on C8." regretted)" -eq 200
-grep -qF 'the wood cut there is already spent.' regretted
+test "$(grep -cF 'the wood cut there is already spent.' regretted)" -eq 0
+tail -n 2 regretted | grep -qF 'Not A1-20 B1-20 C1-20: nothing planted, fenced or cut there'
 tail -n 1 regretted | grep -qF 'labor 12 | wood 0 |'
