@@ -64,6 +64,13 @@ pub fn of_strip(state: Game, index: StripIndex) -> List<Text> {
 // which is the leanest river, since more mud never makes a wave higher.
 fn trial_landfall(state: Game, index: StripIndex) -> Landfall {
   require state.ending() is none
+  spec risen = game.flooded(state)
+  spec lean = mud.silted_strip(risen, game.least_river(state), index)
+  claim if state.year() % 10 == 0 {
+    result.wave == waves.across(lean.plots, storms.great_storm(state.year(), risen.sea))
+  }
+
+  claim storms.is_toll(result.homes_lost, result.wave, state.coast.strips[index].homes)
 
   var coast = if storms.is_great_year(state.year()) {
     state.after_tides(state.river(game.leanest_river))

@@ -28,6 +28,16 @@ for _ in $(seq 200); do
 done | "$PROGRAM" --seed 1 > crowded
 test "$(grep -cxF "Seedlings may be too dry on B4 by the year's end." crowded)" -eq 200
 
+# In a great storm's year, each order and each forecast looks ahead to the storm too.
+{
+  echo 'next 9'
+  for _ in $(seq 200); do
+    printf 'cut ABC1-20\nplant apple ABC20-1\nstorm\nundo\n'
+  done
+} | "$PROGRAM" --seed 1 > stormy
+test "$(grep -cF 'The great storm will tear out' stormy)" -eq 200
+test "$(grep -cF 'came after the leanest river:' stormy)" -eq 200
+
 # Each coast can be played to its end, and no other starts a game.
 for coast in delta ponds dam; do
   echo 'next 30' | "$PROGRAM" --seed 1 --coast "$coast" > lost
