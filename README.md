@@ -62,12 +62,14 @@ Among what that prints is strip C, a year on:
 
 A plot that you take back has the trees and the fence that it began the year with, and your labor
 and wood are as if you had never given those orders. Creeks and sluices stand until a plain `undo`.
-You can't take back a cut while its wood pays for other work, so take back that work first.
+You can't take back a cut while its wood pays for other work, so take back that work too. One `undo`
+can name both, in either order.
 
 After an order or an undo of plots, the game warns of any seedlings that it has put in more danger
-of being washed out, too dry or too wet at the year's end. A danger "will" come whatever mud the
-river brings, or "may", if it depends on the river. Storms are left out. Type `sluice` and `quit` by
-themselves.
+of being washed out, too dry or too wet at the year's end, or of being torn out by that year's great
+storm. A danger "will" come whatever mud the river brings, or "may", if it depends on the river.
+Lesser storms are left out. In a great storm's year, `storm` allows for that year's sea and the
+leanest river. Type `sluice` and `quit` by themselves.
 
 Nothing is saved, but the same seed, coast and orders replay a game. This one is won:
 
@@ -102,13 +104,18 @@ These hold of the whole year that `next` runs, and of each order, on any shore o
   strip. Behind a fence, everyday waves are at most half as high as at sea, and grown, healthy trees
   lower any wave of 0.10 m or more. Just how much each takes off is only tested, as are the height
   of the sea and of its waves.
-- **Warnings.** The three dangers to seedlings are rough water, too dry and too wet. One is rated
-  "will" exactly when it comes with every amount of mud that this year's river could bring, and "may"
-  when it comes with only some. An order's warnings are just the dangers that it made surer, on any
-  strip. With no storm and no more orders, seedlings that are safe from all three take root, and a
-  danger rated "will" does come and kills them. A fence there or farther out calms their water,
-  unless a storm tears it out first. No warning depends on the year's weather, or changes the game.
-  That each order's warnings get printed is only tested.
+- **Warnings.** The dangers to seedlings are rough water, too dry, too wet and, in years 10, 20 and
+  30, being torn out. In those years, rough water is judged without what the storm tears out. One is
+  rated "will" exactly when it comes with every amount of mud that this year's river could bring,
+  and "may" when it comes with only some. An order's warnings are just the dangers that it made
+  surer, on any strip. With no lesser storm and no more orders, seedlings that are safe from all
+  four take root. A danger rated "will" does come to their plot, and they die, though another danger
+  may get them first. A fence there or farther out calms their water, unless a storm tears it out
+  first. No warning depends on the year's river or a lesser storm, or changes the game. That each
+  order's warnings get printed is only tested.
+- **The forecast.** With no more orders, a great storm takes no more homes from a ward than that
+  year's forecast put at risk, which is just what it would take after the leanest river. Other
+  years' forecasts are only tested, and the storm can take more than they say.
 - **Homes** are lost only in a storm, one for each 6 cm or part of it that the wave at their ward is
   over 0.40 m. The first five years have no storm, and every tenth has a great one. The village is
   lost exactly when fewer than 40 stand, and saved exactly when 40 or more have lasted 30 years.
@@ -124,9 +131,10 @@ These hold of the whole year that `next` runs, and of each order, on any shore o
   the ground or the dam, though other plots may gain or lose shelter. One planting, fence or cut on
   an untouched plot, taken back at once, leaves no trace. The same for any mix of orders is only
   tested.
-- **Refusals.** An order or an undo tries each plot that you name in turn, and no other. A refused
-  plot, a refused sluice and a line that's refused as mistyped change nothing. The reason that's
-  given is only tested.
+- **Refusals.** An order or an undo tries each plot that you name in turn, and no other. An undo
+  then tries them once more, and leaves none of them that could still be taken back. A refused plot,
+  a refused sluice and a line that's refused as mistyped change nothing. The reason that's given is
+  only tested.
 
 The proofs start from a command that's been read, and stop at the numbers, before they're printed.
 They cover calls that return: arithmetic and indexes that aren't proved safe are checked as the game
@@ -142,12 +150,19 @@ runs. The compiler also checks that a game in progress can't read the clock or f
   the year played again without them, on every coast.
 - Reading options and commands, which includes putting a creek's plots in the cheapest order, and
   refusing `sluice` or `quit` with a word after it, or `undo` with one that names no plots.
-- How fences rot and creeks silt up, how often trees seed and lesser storms come, and that a
-  seed repeats a game.
-- **The balance,** by simple automatic players. On every coast, doing nothing loses, as do fences
-  alone and nearly always cutting every grown tree. On the bay careful work wins. That player does
-  lose on seed 89317, alone of the first 100,000, where it wins if it digs no creeks.
-- **The other coasts' balance,** by that player with one sluice a year, and cutting that stops a year
-  earlier before each great storm. Of the first 100,000 seeds it wins 95.9% on the delta, all at the
-  ponds and 99.8% at the dam. Of the first 10,000, it wins none on the delta without cedar, none at
-  the ponds without creeks, and 7% at the dam without sluicing. The tests replay the first few.
+- How fences rot and creeks silt up, that the news names just the plots that lost their creek, how
+  often trees seed and lesser storms come, and that a seed repeats a game.
+- **The balance,** by simple automatic players. On every coast, doing nothing loses, and so nearly
+  always does cutting every grown tree. On the bay careful work wins. That player does lose on seed
+  89317, alone of the first 100,000, where it wins if it digs no creeks.
+- **The other coasts' balance,** by that player with one sluice a year, and cutting that stops a
+  year earlier before each great storm. Of the first 100,000 seeds it wins 95.8% on the delta, all
+  at the ponds and 99.8% at the dam. Of the first 10,000, it wins none on the delta without cedar,
+  none at the ponds without creeks, and 7% at the dam without sluicing. The tests replay the first
+  few.
+- **Fences alone** lose on the delta and at the ponds, in every rotation that the tests draw. A
+  fence with no trees or seedlings has no grip on mud where the tide alone covers under 24% of the
+  time. Where old forest stands, fences can occasionally win. Fencing ABC5 down to ABC1 in rotation,
+  one row a year, wins 51 of the dam's first 1,000 seeds.
+- **Blind planting** usually wins the dam without sluicing. Planting red, cedar and then apple on
+  ABC1-20 every year wins 919 of its first 1,000 seeds.

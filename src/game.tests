@@ -1,6 +1,7 @@
 import ./model
 import ./players { Style, give_orders, play }
 import ./samples { flat_strip }
+import ./species { Species }
 
 test sea_after {
   0  => 0
@@ -154,7 +155,7 @@ fn wins_in(seeds: Size, site: Site, style: Style) -> Int {
   List.filled_by(seeds, seed => play(u32(seed), style, site)).count(end => end.ending() == :saved)
 }
 
-// Of the delta's first 100,000 seeds, the usual player wins 94,964, and this one wins 95,876.
+// Of the delta's first 100,000 seeds, the usual player wins 94,903, and this one wins 95,752.
 const wary = Style { last_cut: 6 }
 
 test "careful work saves each coast on over 95% of its first 300 seeds" {
@@ -195,7 +196,7 @@ test "every kind of job earns its keep" {
   expect homes_over_seeds(Style { cutting: :no_trees }) < best
 }
 
-test "fences alone lose, and so does cutting every grown tree" {
+test "only fencing the flats loses, and so does cutting every grown tree" {
   style = each(Style { plants: false }, Style { cutting: :grown_trees })
   expect play(u32(each(0..4)), style, each(Site.all)).ending() == :abandoned
 }
@@ -218,6 +219,35 @@ test "with no old forest, fences alone lose, whichever rows are kept fenced" (se
   }
 
   expect game.ending() == :abandoned
+}
+
+test "where old forest stands, fences alone can win" {
+  var game = Game.new(24, :dam)
+  while game.ending() is none {
+    for index in 0..3 { _ = game.order(:fence, index, 4 - game.years_passed % 5) }
+    _ = game.advance()
+  }
+
+  expect game.ending() == :saved
+}
+
+fn plant_blindly(take game: Game) -> Ending? {
+  while game.ending() is none {
+    for kind in [Species.red, :cedar, :apple] {
+      for plot in 0..60 {
+        _ = game.order(:plant(kind), plot % 3, plot / 3) catch _ {}
+      }
+    }
+
+    _ = game.advance()
+  }
+
+  game.ending()
+}
+
+test "blind planting usually wins the dam without sluicing" {
+  endings = List.filled_by(40, seed => plant_blindly(Game.new(u32(seed), :dam)))
+  expect endings.count(ending => ending == :saved) == 35
 }
 
 // The index just past a strip's outermost trees.
