@@ -107,8 +107,8 @@ pub fn rules() -> Text {
     STORMS  Waves run straight up a strip, so each ward has only its own forest.
     A great storm comes every {storms.great_storm_interval} years, each worse than the last, and lesser ones
     come unannounced. Storm waves over {meters(storms.wrecking_wave)} m tear out fences and trees under three
-    years old. Warnings of seedlings count the great storm, but no lesser one. Lost
-    homes mean less labor, and unused labor is gone at the year's end.
+    years old. Warnings count the great storm, but no lesser one. Lost homes mean
+    less labor, and unused labor is gone at the year's end.
 
     COASTS  Start the game with --coast NAME to choose one. Only the ground, the old
     trees and the river differ. A unit of mud is a millimeter on one plot.

@@ -185,7 +185,7 @@ spec fn frees_means(state: Game, place: Place) -> Bool {
 
 // Like a job, this goes plot by plot, and can put other plots' seedlings in danger.
 fn Session.take_back(edit self, places: [Place]) -> List<Text> {
-  // Whatever is refused, the status line that follows bears it out.
+  // No plot is refused that a second undo would take back.
   claim every place in places { not can_take_back(@state, place) }
 
   before = @state
@@ -198,8 +198,8 @@ fn Session.take_back(edit self, places: [Place]) -> List<Text> {
     done.push(place)
   }
 
-  // Those refunds may have freed a cut's wood. The plots that are left free none, so one more try
-  // is enough.
+  // Those refunds may have freed a cut's wood. Each plot that's left yielded more than it cost, so
+  // it can't free another, and one more try is enough.
   for turn, place in places {
     invariant every named in places { not frees_means(@state, named) }
     invariant every tried in places[..turn] { not can_take_back(@state, tried) }
