@@ -4,11 +4,58 @@ import ./mud
 import ./players { Style, give_orders }
 import ./species { Species }
 
-// Types these lines into a new game, and returns the answer to the last without its status line.
+// Types these lines, and returns the answer to each.
+fn type_in(edit sitting: Session, typed: [Str]) -> List<List<Text>> {
+  typed.map(line => sitting.respond(line))
+}
+
+fn after_typing(typed: [Str], seed: u32 = 1, site: Site = :bay) -> Session {
+  var sitting = Session.new(seed, site)
+  _ = type_in(edit sitting, typed)
+  sitting
+}
+
+fn without_status(lines: [Text]) -> List<Text> {
+  lines.filter(line => not line.starts_with("[Year"))
+}
+
+// An answer to `next`, without the profiles and the status line.
+fn news_in(lines: [Text]) -> List<Text> {
+  start = lines.find_where(line => line.starts_with("== Year")) else panic("no news")
+  without_status(lines[start..])
+}
+
+// A new game's answer to the last of these lines, without its status line.
 fn answer(typed: [Str], seed: u32 = 1, site: Site = :bay) -> Text {
-  var sitting = Session.new(seed, site), lines = List<Text>()
-  for line in typed { lines = sitting.respond(line) }
-  lines.filter(line => not line.starts_with("[Year")).join("\n")
+  var sitting = after_typing(typed[..typed.size - 1], seed, site)
+  without_status(sitting.respond(typed[typed.size - 1])).join("\n")
+}
+
+// A new game's answers to all of these lines, without the profiles and the status lines.
+fn story(typed: [Str], seed: u32 = 1, site: Site = :bay) -> Text {
+  var sitting = Session.new(seed, site), told = List<Text>()
+  for turn, lines in type_in(edit sitting, typed) {
+    told.append(
+      if typed[turn].starts_with("next") { news_in(lines) } else { without_status(lines) }
+    )
+  }
+
+  told.join("\n")
+}
+
+// Types a line, and returns its answer, and the labor and wood that the status line then shows.
+fn exchange(edit sitting: Session, line: Str) -> (Text, Int, Int) {
+  lines = sitting.respond(line)
+  status = lines[lines.size - 1].words().list()
+  labor = status[6].to_int() else panic("no labor is shown")
+  wood = status[9].to_int() else panic("no wood is shown")
+  (lines[..lines.size - 1].join("\n"), labor, wood)
+}
+
+// Gives a careful player's orders, and returns the answer to `next`.
+fn play_a_year(edit sitting: Session) -> List<Text> {
+  give_orders(edit sitting.state, Style {})
+  sitting.respond("next")
 }
 
 expect answer(["fence A9-10"]) == "Fenced A9-10, for 6 days."
@@ -43,8 +90,7 @@ test "however its plots are named, a creek costs a day for three of those dug" (
   first: Place,
   others: List<Place>,
 ) {
-  var sitting = Session.new(1)
-  _ = sitting.respond("cut ABC1-20")  // This wood pays for any creek.
+  var sitting = after_typing(["cut ABC1-20"])  // This wood pays for any creek.
   before = sitting.state.purse
   named = [first] + others
   _ = sitting.respond("creek " + named.map(place => name_places([place])).join(" "))
@@ -88,14 +134,17 @@ test "the forecast counts every home that this year's great storm takes" {
 }
 
 test "the forecast allows for this year's orders at the dam" {
-  expect answer(["next 9", "fence A11", "plant apple A11", each("", "sluice"), "storm"], 2, :dam)
-    == """
-      If year 10's great storm, with 1.65 m waves, came after the leanest river:
-        Ward A: 0.39 m waves, 0 of 20 homes at risk
-        Ward B: 0.83 m waves, 8 of 18 homes at risk
-        Ward C: 0.69 m waves, 5 of 19 homes at risk
-      Homes stand waves up to 0.40 m. This allows for the year's sea and mud.
-      """
+  expect answer(
+    ["next 9", "fence A11", "plant apple A11", each("", "sluice"), "storm"],
+    seed: 2,
+    site: :dam,
+  ) == """
+    If year 10's great storm, with 1.65 m waves, came after the leanest river:
+      Ward A: 0.39 m waves, 0 of 20 homes at risk
+      Ward B: 0.83 m waves, 8 of 18 homes at risk
+      Ward C: 0.69 m waves, 5 of 19 homes at risk
+    Homes stand waves up to 0.40 m. This allows for the year's sea and mud.
+    """
 }
 
 test "years stop passing when the village is lost" {
@@ -104,17 +153,15 @@ test "years stop passing when the village is lost" {
 }
 
 test "undo takes back this year's orders, and no earlier ones" {
-  var sitting = Session.new(1)
-  for line in ["fence A9", "next"] { _ = sitting.respond(line) }
+  var sitting = after_typing(["fence A9", "next"])
   before = sitting.state
-  for line in ["cut A1-3", "creek B1", "undo", "undo"] { _ = sitting.respond(line) }
+  _ = type_in(edit sitting, ["cut A1-3", "creek B1", "undo", "undo"])
   expect sitting.state.coast == before.coast and sitting.state.purse == before.purse
   expect sitting.state.coast.strips[0].plots[8].has_fence()
 }
 
 test "undo or quit with a stray word after it does nothing but say how it's typed" {
-  var sitting = Session.new(1)
-  _ = sitting.respond("plant red C3-5")
+  var sitting = after_typing(["plant red C3-5"])
   before = copy sitting
   status = "[Year 1 of 30 | labor 6 | wood 0 | homes 60 | great storm in 9 years]"
   expect sitting.respond(each("undo C", "undo C5 C21", "undo all", "undo C5 please"))
@@ -128,8 +175,7 @@ test "undo or quit with a stray word after it does nothing but say how it's type
 }
 
 test "no command changes the game unless all of its words are understood" (text: Text) {
-  var sitting = Session.new(1)
-  _ = sitting.respond("plant red C3-5")
+  var sitting = after_typing(["plant red C3-5"])
   command = each(
     "plant red C6",
     "fence C8",
@@ -152,8 +198,7 @@ test "no command changes the game unless all of its words are understood" (text:
 }
 
 test "a sluice with any word after it changes nothing" (text: Text) {
-  var sitting = Session.new(1, :dam)
-  _ = sitting.respond("next")
+  var sitting = after_typing(["next"], site: :dam)
   before = copy sitting
   _ = sitting.respond("sluice{each(" ", ",", "\t")}x{text}")
   expect sitting == before
@@ -196,7 +241,7 @@ test "in any year, the survey and the other views fit in 80 columns" (seed: u32)
     // Ailing trees, fences and creeks make for the longest rows.
     give_orders(edit sitting.state, Style { cutting: :no_trees })
     var cluttered = copy sitting
-    for line in ["cut A1-20", "creek BC1", "fence BC1-20"] { _ = cluttered.respond(line) }
+    _ = type_in(edit cluttered, ["cut A1-20", "creek BC1", "fence BC1-20"])
     for view in ["survey", "look", "storm", "history"] {
       expect cluttered.respond(view).all(line => line.char_count() <= 80)
     }
@@ -216,8 +261,7 @@ test "any commands can be played to the end" (seed: u32, played: List<Command>) 
 }
 
 test "the mud line gives each strip what settled on its own ground" (seed: u32) {
-  var sitting = Session.new(seed, each(Site.all))
-  _ = sitting.respond("fence B9 C8 C11")
+  var sitting = after_typing(["fence B9 C8 C11"], seed, each(Site.all))
   for _ in 0..5 {
     before = sitting.state.coast
     line = sitting.respond("next").first_where(line => line.starts_with("Mud:")) else ""
@@ -238,8 +282,7 @@ test "the mud line gives each strip what settled on its own ground" (seed: u32) 
 
 test "the warning follows the strip that was planted, and comes true" {
   fenced = each("A", "B", "C")
-  var sitting = Session.new(1)
-  _ = sitting.respond("fence {fenced}14")
+  var sitting = after_typing(["fence {fenced}14"])
   plots: [Str] = ["A12", "B12", "C11"]
   rough = plots.filter(plot => not plot.starts_with(fenced)).join(" ")
   expect sitting.respond("plant apple {plots.join(" ")}")[1]
@@ -352,7 +395,7 @@ test "behind a fence that outlasts the great storm, there is no warning of waves
 }
 
 test "the great storm may tear out seedlings and their fence, if that depends on the river" {
-  expect answer(["next 9", "fence A11", "plant apple A11"], 2, :dam) == """
+  expect answer(["next 9", "fence A11", "plant apple A11"], seed: 2, site: :dam) == """
     Planted apple on A11, for 2 days.
     The great storm may tear out A11.
     Waves may wash out A11, unless a fence there or beyond outlasts the storm.
@@ -387,8 +430,7 @@ fn each_planting(seed: u32, check: fn(Session, Place, [Text])) {
       }
     }
 
-    give_orders(edit played.state, Style {})
-    _ = played.respond("next")
+    _ = play_a_year(edit played)
   }
 }
 
@@ -530,8 +572,7 @@ test "with no lesser storm, unwarned seedlings take root, and what will come doe
       }
     }
 
-    give_orders(edit played.state, Style {})
-    _ = played.respond("next")
+    _ = play_a_year(edit played)
   }
 }
 
@@ -560,8 +601,7 @@ test "each order is warned of just where the model finds that it made a danger s
   var sitting = Session.new(seed, each(Site.all)), rng = random.new(seed)
   for _ in 0..each(rng.below(20), 9 + 10 * rng.below(3)) {
     var later = copy sitting
-    give_orders(edit later.state, Style {})
-    _ = later.respond("next")
+    _ = play_a_year(edit later)
     if not later.is_over() { sitting = later }
   }
 
@@ -610,14 +650,12 @@ test "orders that are undone leave no trace, in any year" (seed: u32, regretted:
   set_time_limit(120s)  // Each of up to thousands of orders tries every river on every seedling.
   var steady = Session.new(seed), fickle = Session.new(seed)
   while not steady.is_over() {
-    for line in ["cut ABC1-20", "creek B1", "fence ABC6"] { _ = fickle.respond(line) }
+    _ = type_in(edit fickle, ["cut ABC1-20", "creek B1", "fence ABC6"])
     give(edit fickle, regretted)
     _ = fickle.respond("undo")
     expect fickle == steady
 
-    give_orders(edit steady.state, Style {})
-    give_orders(edit fickle.state, Style {})
-    expect fickle.respond("next") == steady.respond("next")
+    expect play_a_year(edit fickle) == play_a_year(edit steady)
   }
 }
 
@@ -634,16 +672,14 @@ test "on every coast, undo takes back any mix of orders, sluices and plots taken
 }
 
 test "undo after several years at once goes back only to the last" {
-  var sitting = Session.new(1)
-  for line in ["fence A9", "next 3"] { _ = sitting.respond(line) }
+  var sitting = after_typing(["fence A9", "next 3"])
   before = copy sitting
-  for line in ["cut A1-3", "undo"] { _ = sitting.respond(line) }
+  _ = type_in(edit sitting, ["cut A1-3", "undo"])
   expect sitting == before and sitting.state.year() == 4
 }
 
 test "looking, mistakes and refused orders change nothing" {
-  var sitting = Session.new(1)
-  for line in ["next 2", "fence A9"] { _ = sitting.respond(line) }
+  var sitting = after_typing(["next 2", "fence A9"])
   before = copy sitting
   _ = sitting.respond(
     each(
@@ -682,11 +718,6 @@ test "an order for several plots is each plot's order in turn" (
   expect together.state == in_turn
 }
 
-fn news_in(lines: [Text]) -> List<Text> {
-  start = lines.find_where(line => line.starts_with("== Year")) else panic("no news")
-  lines[start..].filter(line => not line.starts_with("[Year"))
-}
-
 test "several years at once are so many single years, in the game and in the news" (
   seed: u32,
   orders: List<Order>,
@@ -712,12 +743,9 @@ test "several years at once are so many single years, in the game and in the new
 
 test "each view shows the strips asked for, as they stand after this year's orders" {
   var sitting = Session.new(1)
-  for _ in 0..12 {
-    give_orders(edit sitting.state, Style {})
-    _ = sitting.respond("next")
-  }
+  for _ in 0..12 { _ = play_a_year(edit sitting) }
 
-  for line in ["cut ABC1-6", "fence ABC13"] { _ = sitting.respond(line) }
+  _ = type_in(edit sitting, ["cut ABC1-6", "fence ABC13"])
   state = sitting.state
   prompt: List<Text> = [news.status(state)]
   for index, name in ["A", "B", "C"] {
@@ -789,19 +817,8 @@ test "the bay's opening doesn't name it, and suggests the first orders" {
   ]
 }
 
-// All that's said in answer to these lines, without the profiles and the status lines.
-fn story(site: Site, typed: [Str], seed: u32 = 1) -> Text {
-  var sitting = Session.new(seed, site), told = List<Text>()
-  for line in typed {
-    lines = sitting.respond(line)
-    told.append(if line.starts_with("next") { news_in(lines) } else { lines })
-  }
-
-  told.filter(line => not line.starts_with("[Year")).join("\n")
-}
-
 test "the delta's river lifts a fenced plot fast, and seedlings are warned of it" {
-  expect story(:delta, ["fence A6", "plant apple A4-6", "plant red A3", "next"]) == """
+  expect story(["fence A6", "plant apple A4-6", "plant red A3", "next"], site: :delta) == """
     Fenced A6, for 3 days.
     Planted apple on A4-6, for 6 days.
     Seedlings will be too dry on A6 by the year's end.
@@ -837,14 +854,14 @@ test "fencing the delta's first four rows in rotation loses it" {
 
 test "a fence on high ground traps mud only with trees, or while the risen sea covers enough" {
   typed: [Str] = ["fence B1 A1", "cut A2-3", "fence A2-3", "plant cedar A3", "next", "next"]
-  expect story(:bay, typed, seed: 3).lines().filter(line => line.starts_with("Mud:")) == [
+  expect story(typed, seed: 3).lines().filter(line => line.starts_with("Mud:")) == [
     "Mud: 1356 river + 396 scoured = 449 on A + 438 on B + 352 on C + 513 to sea",
     "Mud: 1472 river + 395 scoured = 484 on A + 420 on B + 391 on C + 572 to sea",
   ]
 }
 
 test "the ponds can be planted once a creek drains them" {
-  expect story(:ponds, ["plant red A1", "creek A1", "plant red A1-2", "next"]) == """
+  expect story(["plant red A1", "creek A1", "plant red A1-2", "next"], site: :ponds) == """
     Not A1: too wet for that species.
     Opened a creek to A1, for 7 days.
     Planted red on A1-2, for 4 days.
@@ -856,9 +873,9 @@ test "the ponds can be planted once a creek drains them" {
 
 test "the news ends with the creeks that silted up, even those dug this year" {
   typed: [Str] = ["next 2", "creek B3", "plant red B3", "creek C20", "next", "creek B3", "next 3"]
-  expect story(:ponds, typed[..5]).lines().last_items(2)
+  expect story(typed[..5], site: :ponds).lines().last_items(2)
     == ["Seedlings took root: B3", "Creeks silted up: B3 C20"]
-  expect story(:ponds, typed).lines().last() == "Creeks silted up: B3"
+  expect story(typed, site: :ponds).lines().last() == "Creeks silted up: B3"
 }
 
 test "each year's news ends by naming just the plots that lost their creek" (
@@ -891,7 +908,7 @@ test "each year's news ends by naming just the plots that lost their creek" (
 }
 
 test "the dam holds back 1,000 units a year, and says so before the mud line" {
-  expect story(:dam, ["next 3"], seed: 2) == """
+  expect story(["next 3"], seed: 2, site: :dam) == """
     == Year 1: the sea rose 10 mm ==
     Dam: 1318 came down, 318 went on, and it now holds 1000.
     Mud: 318 river + 399 scoured = 171 on A + 158 on B + 138 on C + 250 to sea
@@ -906,7 +923,7 @@ test "the dam holds back 1,000 units a year, and says so before the mud line" {
 }
 
 test "a sluice sends on mud from earlier years, with this year's river only" {
-  expect story(:dam, ["sluice", "next", "sluice", "sluice", "sluice", "next 2"]) == """
+  expect story(["sluice", "next", "sluice", "sluice", "sluice", "next 2"], site: :dam) == """
     The dam holds no mud.
     == Year 1: the sea rose 10 mm ==
     Dam: 1208 came down, 208 went on, and it now holds 1000.
@@ -929,7 +946,7 @@ test "a sluice sends on mud from earlier years, with this year's river only" {
 
 test "a sluice warns of the dangers that it makes surer, and undo takes it back, mud and all" {
   typed: [Str] = ["next", "plant red B7", "sluice", "sluice", "undo", "sluice", "next"]
-  expect story(:dam, typed).lines()[3..].join("\n") == """
+  expect story(typed, site: :dam).lines()[3..].join("\n") == """
     Planted red on B7, for 2 days.
     Opened the sluice for 500 units, for 4 days. The dam holds 500.
     Seedlings may be too wet on B7 by the year's end.
@@ -946,8 +963,7 @@ test "a sluice warns of the dangers that it makes surer, and undo takes it back,
 }
 
 test "a sluice is paid for from labor and then wood" {
-  var sitting = Session.new(2, :dam)
-  _ = sitting.respond("next 3")
+  var sitting = after_typing(["next 3"], seed: 2, site: :dam)
   steps: [(Str, Str, Int, Int)] = [
     ("sluice 2", "Type sluice by itself. It lets 500 units through, for 4 days.", 12, 0),
     ("sluice", "Opened the sluice for 500 units, for 4 days. The dam holds 2500.", 8, 0),
@@ -1026,21 +1042,6 @@ test "all that has come down to the dam has gone on, or is held, or is sluiced" 
   }
 }
 
-// Types a line, and returns its answer, and the labor and wood that the status line then shows.
-fn exchange(edit sitting: Session, line: Str) -> (Text, Int, Int) {
-  lines = sitting.respond(line)
-  status = lines[lines.size - 1].words().list()
-  labor = status[6].to_int() else panic("no labor is shown")
-  wood = status[9].to_int() else panic("no wood is shown")
-  (lines[..lines.size - 1].join("\n"), labor, wood)
-}
-
-fn after_typing(typed: [Str], site: Site = :bay) -> Session {
-  var sitting = Session.new(1, site)
-  for line in typed { _ = sitting.respond(line) }
-  sitting
-}
-
 test "undo takes back the plots that it can, lists the rest, and leaves them free for new orders" {
   var sitting = after_typing(["plant red C3-5", "fence C8"])
   expect exchange(edit sitting, "undo C4-6")
@@ -1111,15 +1112,15 @@ test "undo takes plots on several strips" {
 }
 
 test "a sluice stands when plots are taken back" {
-  var sitting = after_typing(["next", "sluice", "fence A12", "plant red C3"], :dam)
+  var sitting = after_typing(["next", "sluice", "fence A12", "plant red C3"], site: :dam)
   expect exchange(edit sitting, "undo C3 A12") == ("Took back this year's work on A12 C3.", 8, 0)
   expect sitting.respond("next").has("Dam: 1268 came down, 768 went on, and it now holds 1500.")
 }
 
 test "a creek stands when the plot that it was dug to is taken back" {
-  var sitting = after_typing(["creek A1", "plant red A1-2"], :ponds)
+  var sitting = after_typing(["creek A1", "plant red A1-2"], site: :ponds)
   expect exchange(edit sitting, "undo A1") == ("Took back this year's work on A1.", 3, 0)
-  expect sitting == after_typing(["creek A1", "plant red A2"], :ponds)
+  expect sitting == after_typing(["creek A1", "plant red A2"], site: :ponds)
   expect sitting.respond("next").has("Seedlings took root: A2")
 }
 
