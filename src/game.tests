@@ -283,12 +283,7 @@ test "whatever is ordered, mud adds up and seedlings keep to their ranges" (
     expect total_ground(game.coast) == mud_ashore
 
     for index, strip in game.coast.strips {
-      // Seedlings are judged before the creek silts up.
-      var judged = copy strip
-      for at, edit plot in judged.plots {
-        plot.has_creek = before.strips[index].plots[at].has_creek
-      }
-
+      judged = model.as_judged(before.strips[index], strip, report.storm?.swell)
       for at, plot in strip.plots {
         some(stand) = plot.stand else continue
 
@@ -303,13 +298,6 @@ test "whatever is ordered, mud adds up and seedlings keep to their ranges" (
 
 fn total_ground(coast: Shore) -> Int {
   coast.strips.sum(strip => strip.plots.sum(plot => plot.ground))
-}
-
-// The strip on which the year's trees were judged, from how it began and ended.
-fn as_judged(start: Strip, end: Strip, swell: Swell?) -> Strip {
-  var silted = copy start
-  for at, edit plot in silted.plots { plot.ground = end.plots[at].ground }
-  model.after_storm(silted, swell)
 }
 
 fn expected_fate(judged: Strip, end: Strip, at: Int, sea: Int) -> forest.Fate? {
@@ -356,7 +344,7 @@ test "each year's report tells what happened on each plot" (
       <= model.river(game.site, 1500)
 
     for index, end in game.coast.strips {
-      judged = as_judged(start.strips[index], end, report.storm?.swell)
+      judged = model.as_judged(start.strips[index], end, report.storm?.swell)
       var events = List<forest.Event>()
       for at in 0..20 {
         if expected_fate(judged, end, at, game.coast.sea) is some(fate) {

@@ -5,6 +5,9 @@ import ./sites { Site }
 import ./species { Species }
 import ./waves { Swell }
 
+// The sea once it has risen in this year.
+pub fn sea_in(year: Int) -> Int { year * (40 + year) / 4 }
+
 pub fn flooding(strip: Strip, at: Int, sea: Int) -> Int {
   ground = strip.plots[at].ground
   tidal = max(sea + 1000 - ground, 0) / 20
@@ -81,18 +84,33 @@ pub fn after_storm(strip: Strip, swell: Swell?) -> Strip {
   left
 }
 
-// Whether the seedlings on a plot are torn out, in rough water, too dry, and too wet.
-pub fn dangers(strip: Strip, at: Int, sea: Int, storm: Swell?) -> [Bool; 4] {
+// What stood on a strip when a year began, on the ground that the year left.
+pub fn after_mud(start: Strip, end: Strip) -> Strip {
+  var settled = copy start
+  for at, edit plot in settled.plots { plot.ground = end.plots[at].ground }
+  settled
+}
+
+// The strip on which the year's trees were judged, from how it began and ended.
+pub fn as_judged(start: Strip, end: Strip, storm: Swell?) -> Strip {
+  after_storm(after_mud(start, end), storm)
+}
+
+// These are in the order that they're warned of.
+pub type Danger = torn_out | rough_water | too_dry | too_wet
+
+// The dangers that the seedlings on a plot meet, once the year's mud has settled.
+pub fn dangers(strip: Strip, at: Int, sea: Int, storm: Swell?) -> List<Danger> {
   kind = strip.plots[at].stand?.species else panic("no seedlings")
   percent = flooding(strip, at, sea)
   (driest, wettest) = range(kind)
   left = after_storm(strip, storm)
-  [
-    left.plots[at].stand is none,
-    everyday_wave(left, at, sea) > 250,
-    percent < driest,
-    percent > wettest,
-  ]
+  Danger.all.filter(danger => match danger {
+    :torn_out => left.plots[at].stand is none
+    :rough_water => everyday_wave(left, at, sea) > 250
+    :too_dry => percent < driest
+    :too_wet => percent > wettest
+  })
 }
 
 // The homes that a wave takes from a ward.

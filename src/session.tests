@@ -1,7 +1,7 @@
 import random
 import ./model
-import ./mud
 import ./players { Style, give_orders }
+import ./samples { shore_after_tides }
 import ./species { Species }
 
 // Types these lines, and returns the answer to each.
@@ -434,12 +434,10 @@ fn each_planting(seed: u32, check: fn(Session, Place, [Text])) {
   }
 }
 
-fn is_rough_after_tides(state: Game, river: Size, place: Place) -> Bool {
-  var coast = copy state.coast
-  coast.sea = game.sea_after(state.years_passed + 1)
-  _ = mud.settle(edit coast, river)
-  left = model.after_storm(coast.strips[place.strip], model.great_storm(state.years_passed + 1))
-  model.everyday_wave(left, place.at, coast.sea) > 250
+fn is_rough_after_tides(state: Game, on_bay: Int, place: Place) -> Bool {
+  coast = shore_after_tides(state, on_bay)
+  storm = model.great_storm(state.years_passed + 1)
+  model.dangers(coast.strips[place.strip], place.at, coast.sea, storm).has(:rough_water)
 }
 
 test "in any year, planting is warned of just where the model finds that water can be rough" {
@@ -447,8 +445,7 @@ test "in any year, planting is warned of just where the model finds that water c
     rivers = [1100, 1200, 1300, 1400, 1500]
     rough = rivers.count(river => is_rough_after_tides(sitting.state, river, place))
     verb = if rough == rivers.size { "will" } else { "may" }
-    (_, _, advice) = wordings(sitting.state.year())[1]
-    warning = "Waves {verb} wash out {name_places([place])}{advice}"
+    warning = expected_warning(:rough_water, verb, [place], sitting.state.year())
     of_waves = warnings.filter(line => line.starts_with("Waves"))
     expect of_waves.join("\n") == if rough == 0 { "" } else { warning }
   })
@@ -521,21 +518,26 @@ fn plots_in(warning: Str) -> List<Place> {
   plots
 }
 
-// How each of the model's dangers is warned of: the words before "will" or "may", and those before
-// and after the plots.
-fn wordings(year: Int) -> [(Str, Str, Str); 4] {
-  advice = if year % 10 == 0 {
-    ", unless a fence there or beyond outlasts the storm."
-  } else {
-    ", unless you fence there or farther out."
+// The line that should warn of a danger. The verb is "will" or "may".
+fn expected_warning(danger: model.Danger, verb: Str, places: [Place], year: Int) -> Text {
+  plots = name_places(places)
+  match danger {
+    :torn_out => "The great storm {verb} tear out {plots}."
+    :rough_water if year % 10 == 0 =>
+      "Waves {verb} wash out {plots}, unless a fence there or beyond outlasts the storm."
+    :rough_water => "Waves {verb} wash out {plots}, unless you fence there or farther out."
+    :too_dry => "Seedlings {verb} be too dry on {plots} by the year's end."
+    :too_wet => "Seedlings {verb} be too wet on {plots} by the year's end."
   }
+}
 
-  [
-    ("The great storm", "tear out", "."),
-    ("Waves", "wash out", advice),
-    ("Seedlings", "be too dry on", " by the year's end."),
-    ("Seedlings", "be too wet on", " by the year's end."),
-  ]
+// The dangers that these warnings say will come to a plot.
+fn certain_dangers(warnings: [Text], place: Place, year: Int) -> List<model.Danger> {
+  warnings.filter_map(line => {
+    plots = plots_in(line)
+    if not plots.has(place) { return none }
+    model.Danger.all.first_where(danger => line == expected_warning(danger, "will", plots, year))
+  })
 }
 
 test "with no lesser storm, unwarned seedlings take root, and what will come does come" (
@@ -553,20 +555,18 @@ test "with no lesser storm, unwarned seedlings take root, and what will come doe
       if storm is not none and later.years_passed % 10 != 0 { break }
       for index, start in sitting.state.coast.strips {
         end = later.coast.strips[index]
-        var silted = copy start
-        for at, edit plot in silted.plots { plot.ground = end.plots[at].ground }
-        struck = model.after_storm(silted, storm)
-
+        settled = model.after_mud(start, end)
+        judged = model.as_judged(start, end, storm)
         for at, plot in start.plots {
           if plot.stand?.age != 0 { continue }
           place = Place { strip: index, at }
           if not warned.has(place) { expect end.plots[at].has_roots() }
-          for danger, has_come in model.dangers(silted, at, later.coast.sea, storm) {
-            will = "will {wordings(later.years_passed)[danger].1}"
-            if warnings.any(line => line.contains(will) and plots_in(line).has(place)) {
-              // A plot that the storm clears may be seeded in the same year.
-              expect has_come and (struck.plots[at].stand is none or end.plots[at].stand is none)
-            }
+          met = model.dangers(settled, at, later.coast.sea, storm)
+          for danger in certain_dangers(warnings, place, later.years_passed) {
+            expect met.has(danger)
+
+            // A plot that the storm clears may be seeded in the same year.
+            expect judged.plots[at].stand is none or end.plots[at].stand is none
           }
         }
       }
@@ -577,18 +577,16 @@ test "with no lesser storm, unwarned seedlings take root, and what will come doe
 }
 
 // For each danger and plot of seedlings, how many of the 401 rivers bring it.
-fn rivers_that_bring(state: Game) -> Map<(Int, Place), Int> {
+fn rivers_that_bring(state: Game) -> Map<(model.Danger, Place), Int> {
   storm = model.great_storm(state.years_passed + 1)
-  var counts = Map<(Int, Place), Int>()
+  var counts = Map<(model.Danger, Place), Int>()
   for on_bay in 1100..=1500 {
-    river = model.river(state.site, on_bay) + (state.dam?.sluiced else 0)
-    var coast = shore.Shore { ..state.coast, sea: game.sea_after(state.years_passed + 1) }
-    _ = mud.settle(edit coast, river)
+    coast = shore_after_tides(state, on_bay)
     for index, strip in coast.strips {
       for at, plot in strip.plots {
         if plot.stand?.age != 0 { continue }
-        for danger, has_come in model.dangers(strip, at, coast.sea, storm) {
-          if has_come { counts.increment((danger, Place { strip: index, at })) }
+        for danger in model.dangers(strip, at, coast.sea, storm) {
+          counts.increment((danger, Place { strip: index, at }))
         }
       }
     }
@@ -607,7 +605,7 @@ test "each order is warned of just where the model finds that it made a danger s
 
   // Felling the forest pays for a shore full of seedlings, some at each end of their range.
   _ = sitting.respond("cut ABC1-20")
-  var before = Map<(Int, Place), Int>()
+  var before = Map<(model.Danger, Place), Int>()
   for turn in 0..turns {
     order = if turn == 0 {
       "plant {Species.all[rng.below(3)].name} ABC1-20"
@@ -618,7 +616,7 @@ test "each order is warned of just where the model finds that it made a danger s
     warnings = warnings_in(sitting.respond(order))
     after = rivers_that_bring(sitting.state)
     var expected = List<Text>()
-    for danger, (subject, harm, ending) in wordings(sitting.state.year()) {
+    for danger in model.Danger.all {
       var will = List<Place>(), may = List<Place>()
       for key, rivers in after {
         if key.0 != danger { continue }
@@ -627,11 +625,11 @@ test "each order is warned of just where the model finds that it made a danger s
       }
 
       if not will.is_empty() {
-        expected.push("{subject} will {harm} {name_places(will)}{ending}")
+        expected.push(expected_warning(danger, "will", will, sitting.state.year()))
       }
 
       if not may.is_empty() {
-        expected.push("{subject} may {harm} {name_places(may)}{ending}")
+        expected.push(expected_warning(danger, "may", may, sitting.state.year()))
       }
     }
 

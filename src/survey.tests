@@ -1,5 +1,6 @@
 import ./model
 import ./players { Style, give_orders }
+import ./samples { shore_after_tides }
 import ./sites { Site }
 import ./species { Species }
 
@@ -60,8 +61,7 @@ test "a forecast is of today's shore, or in the storm's year of what the leanest
     if year == state.years_passed + 1 {
       expect lines[0] == "{opening} came after the leanest river:"
       expect lines[4] == "Homes stand waves up to 0.40 m. This allows for the year's sea and mud."
-      coast.sea = [125, 300, 525][year / 10 - 1]
-      _ = mud.settle(edit coast, model.river(state.site, 1100) + (state.dam?.sluiced else 0))
+      coast = shore_after_tides(state, 1100)
     } else {
       expect lines[0] == "{opening} met today's shore:"
       expect lines[4] == "Homes stand waves up to 0.40 m. The sea will be higher by then."
