@@ -1,18 +1,11 @@
 import ./model
-import ./players { Style, give_orders, play }
+import ./players { Style, give_orders }
 import ./samples { flat_strip }
-import ./species { Species }
 
 test sea_after {
   0  => 0
   1  => 10
   30 => 525
-}
-
-test "a village that does nothing is abandoned" (seed: u32) {
-  var game = Game.new(seed, each(Site.all))
-  while game.ending() is none { _ = game.advance() }
-  expect game.ending() == :abandoned
 }
 
 test "fewer homes give less labor, and it doesn't pile up" {
@@ -144,31 +137,6 @@ test "orders don't change the weather" (seed: u32, orders: List<(Job, StripIndex
   }
 }
 
-test "careful work saves the village" (seed: u32) { expect play(seed, Style {}).ending() == :saved }
-
-// This is the one seed of the first 100,000 on which the usual player loses, by one home.
-test "a shore that beats the usual player can still be saved" {
-  expect play(89_317, Style { creeks: false }).ending() == :saved
-}
-
-fn wins_in(seeds: Size, site: Site, style: Style) -> Int {
-  List.filled_by(seeds, seed => play(u32(seed), style, site)).count(end => end.ending() == :saved)
-}
-
-// Of the delta's first 100,000 seeds, the usual player wins 94,903, and this one wins 95,752.
-const wary = Style { last_cut: 6 }
-
-test "careful work saves each coast on over 95% of its first 300 seeds" {
-  set_time_limit(120s)
-  expect wins_in(300, each(Site.all), wary) > 285
-}
-
-test "the delta needs cedar, the ponds need creeks, and the dam mostly needs its sluice" {
-  expect wins_in(40, :delta, Style { ..wary, cedar: false }) == 0
-  expect wins_in(40, :ponds, Style { ..wary, creeks: false }) == 0
-  expect wins_in(40, :dam, Style { ..wary, sluices: false }) <= 10
-}
-
 test "a dam can hold a whole game's mud, and let it all go in one year" {
   var hoarded = Game.new(1, :dam)
   for _ in 0..29 { _ = report_of_rebuilt(edit hoarded) }
@@ -183,83 +151,6 @@ test "a dam can hold a whole game's mud, and let it all go in one year" {
   report = emptied.advance()
   expect 29_100 <= report.budget.river <= 29_500 and report.at_dam?.held == 1000
   expect total_ground(emptied.coast) == before + report.budget.river - report.budget.to_sea
-}
-
-fn homes_over_seeds(style: Style) -> Int {
-  List.filled_by(8, seed => play(u32(seed), style).coast.homes()).sum()
-}
-
-test "every kind of job earns its keep" {
-  best = homes_over_seeds(Style {})
-  expect homes_over_seeds(Style { creeks: false }) < best
-  expect homes_over_seeds(Style { fences: false }) < best
-  expect homes_over_seeds(Style { cutting: :no_trees }) < best
-}
-
-test "only fencing the flats loses, and so does cutting every grown tree" {
-  style = each(Style { plants: false }, Style { cutting: :grown_trees })
-  expect play(u32(each(0..4)), style, each(Site.all)).ending() == :abandoned
-}
-
-test "with no old forest, fences alone lose, whichever rows are kept fenced" (seed: u32) {
-  var game = Game.new(seed, each(Site.delta, :ponds)), rng = random.new(seed)
-
-  // The rows lie in one band, and take their turns in any order.
-  innermost = each(0, rng.below(12))
-  var rows = List.filled_by(1 + rng.below(8), row => innermost + row)
-  rng.shuffle(edit rows)
-  while game.ending() is none {
-    for index in 0..3 {
-      _ = game.order(:fence, index, rows[game.years_passed % rows.size]) catch _ {}
-    }
-
-    // Any labor that's left goes on one more fence in the band.
-    _ = game.order(:fence, rng.below(3), rows[rng.below(rows.size)]) catch _ {}
-    _ = game.advance()
-  }
-
-  expect game.ending() == :abandoned
-}
-
-test "where old forest stands, fences alone can win" {
-  var game = Game.new(24, :dam)
-  while game.ending() is none {
-    for index in 0..3 { _ = game.order(:fence, index, 4 - game.years_passed % 5) }
-    _ = game.advance()
-  }
-
-  expect game.ending() == :saved
-}
-
-fn plant_blindly(take game: Game) -> Ending? {
-  while game.ending() is none {
-    for kind in [Species.red, :cedar, :apple] {
-      for plot in 0..60 {
-        _ = game.order(:plant(kind), plot % 3, plot / 3) catch _ {}
-      }
-    }
-
-    _ = game.advance()
-  }
-
-  game.ending()
-}
-
-test "blind planting usually wins the dam without sluicing" {
-  endings = List.filled_by(40, seed => plant_blindly(Game.new(u32(seed), :dam)))
-  expect endings.count(ending => ending == :saved) == 35
-}
-
-// The index just past a strip's outermost trees.
-fn forest_edge(strip: Strip) -> Int {
-  (strip.plots.find_last_where(plot => plot.has_roots()) else -1) + 1
-}
-
-test "a tended forest walks seaward, though the sea has risen" {
-  seed = u32(each(0..4))
-  for index, strip in play(seed, Style {}).coast.strips {
-    expect forest_edge(strip) >= forest_edge(Game.new(seed).coast.strips[index]) + 4
-  }
 }
 
 // This follows the rules through whole games, by the model's ranges and its figure for flooding.

@@ -1,4 +1,5 @@
 // Simple ways to play a whole game, to test that the choices in it matter.
+import random
 import ./forest
 import ./game { Game }
 import ./shore { PlotIndex, StripIndex, plot_count, strip_count }
@@ -85,12 +86,50 @@ pub fn give_orders(edit state: Game, style: Style) {
   if style.fences { each_plot((index, at) => raise_flat(edit state, index, at)) }
 }
 
-pub fn play(seed: u32, style: Style, site: Site = :bay) -> Game {
+fn play_to_the_end(seed: u32, site: Site, order_a_year: fn(edit Game)) -> Game {
   var state = Game.new(seed, site)
   while state.ending() is none {
-    give_orders(edit state, style)
+    order_a_year(edit state)
     _ = state.advance()
   }
 
   state
+}
+
+pub fn play(seed: u32, style: Style, site: Site = :bay) -> Game {
+  play_to_the_end(seed, site, (edit state) => give_orders(edit state, style))
+}
+
+pub fn do_nothing(seed: u32, site: Site) -> Game {
+  play_to_the_end(seed, site, _ => {})
+}
+
+// Fences one row of all three strips each year, from row `outermost` in to row 1, and then again.
+pub fn fence_in_rotation(seed: u32, site: Site, outermost: Int) -> Game {
+  play_to_the_end(seed, site, (edit state) => {
+    at = outermost - 1 - state.years_passed % outermost
+    for index in 0..strip_count { _ = state.order(:fence, index, at) }
+  })
+}
+
+// Fences one row each year. The rows lie in one band, and take their turns in any order.
+pub fn fence_one_band(seed: u32, site: Site, innermost: PlotIndex, edit rng: random.Rng) -> Game {
+  var rows = List.filled_by(1 + rng.below(8), row => innermost + row)
+  rng.shuffle(edit rows)
+  play_to_the_end(seed, site, (edit state) => {
+    at = rows[state.years_passed % rows.size]
+    for index in 0..strip_count { attempt(edit state, :fence, index, at) }
+
+    // Any labor that's left goes on one more fence in the band.
+    attempt(edit state, :fence, rng.below(strip_count), rows[rng.below(rows.size)])
+  })
+}
+
+// Orders each species on every plot each year, and never looks at the shore.
+pub fn plant_blindly(seed: u32, site: Site) -> Game {
+  play_to_the_end(seed, site, (edit state) => {
+    for kind in [Species.red, :cedar, :apple] {
+      each_plot((index, at) => attempt(edit state, :plant(kind), index, at))
+    }
+  })
 }

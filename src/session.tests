@@ -855,16 +855,6 @@ test "a delta that's left bare is lost to its first storm" {
   expect text.ends_with("Only 39 of 60 homes stand. In year 9 the village moves inland. You lose.")
 }
 
-test "fencing the delta's first four rows in rotation loses it" {
-  var sitting = Session.new(1, :delta), lines = List<Text>()
-  while not sitting.is_over() {
-    _ = sitting.respond("fence ABC{4 - sitting.state.years_passed % 4}")
-    lines = sitting.respond("next")
-  }
-
-  expect lines.last() == "Only 38 of 60 homes stand. In year 12 the village moves inland. You lose."
-}
-
 test "a fence on high ground traps mud only with trees, or while the risen sea covers enough" {
   typed: [Str] = ["fence B1 A1", "cut A2-3", "fence A2-3", "plant cedar A3", "next", "next"]
   expect story(typed, seed: 3).lines().filter(line => line.starts_with("Mud:")) == [
