@@ -2,6 +2,7 @@
 import random
 import ./forest
 import ./game { Game }
+import ./model
 import ./shore { PlotIndex, StripIndex, plot_count, strip_count }
 import ./sites { Site }
 import ./species { Species }
@@ -132,4 +133,38 @@ pub fn plant_blindly(seed: u32, site: Site) -> Game {
       each_plot((index, at) => attempt(edit state, :plant(kind), index, at))
     }
   })
+}
+
+// An order for a few neighboring plots, on one strip or all three. Half are plantings, of a species
+// that suits one of them. At the dam, one in four is a sluice.
+fn likely_order(state: Game, edit rng: random.Rng) -> Text {
+  if state.site == :dam and rng.below(4) == 0 { return "sluice" }
+  index = rng.below(3)
+  strip = state.coast.strips[index]
+  at = rng.below(17)
+  strips = if rng.below(2) == 0 { "ABC" } else { shore.strip_name(index) }
+  plots = "{strips}{at + 1}-{at + 1 + rng.below(4)}"
+  flooding = model.flooding(strip, at, state.coast.sea)
+  kinds = Species.all.filter(kind => model.suits(kind, flooding))
+  if rng.below(2) == 0 and rng.choice(kinds) is some(kind) { return "plant {kind.name} {plots}" }
+  "{["fence", "creek", "cut"][rng.below(3)]} {plots}"
+}
+
+// An undo of one plot that has been worked on this year, and of the same plot on any other strips.
+fn likely_regret(state: Game, edit rng: random.Rng) -> Text {
+  worked =
+    state.ledger.flat_map(row => List.filled_by(20, at => at).filter(at => row[at] is not none))
+  at = rng.choice(worked) else rng.below(20)
+  "undo {["A", "B", "C", "ABC"][rng.below(4)]}{at + 1}"
+}
+
+// Eight orders, and then orders and undos of plots by turns.
+pub const turns = 14
+
+pub fn likely_line(state: Game, turn: Int, edit rng: random.Rng) -> Text {
+  if turn >= 8 and turn % 2 == 1 {
+    likely_regret(state, edit rng)
+  } else {
+    likely_order(state, edit rng)
+  }
 }
