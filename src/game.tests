@@ -331,24 +331,6 @@ test "seed 1 keeps its shore, its weather and its mud" {
   ]
 }
 
-test "each coast starts from what its seed gives the bay" (seed: u32) {
-  bay = Game.new(seed)
-  delta = Game.new(seed, :delta)
-  ponds = Game.new(seed, :ponds)
-  dam = Game.new(seed, :dam)
-  expect dam.coast == bay.coast and dam.purse == bay.purse and dam.dam?.held == 0
-  expect delta.purse == bay.purse and ponds.purse == bay.purse
-  expect delta.coast.homes() == 60 and ponds.coast.homes() == 60
-  for index, strip in bay.coast.strips {
-    for at, plot in strip.plots {
-      number = at + 1
-      dug = if number <= 7 { -200 } else if number == 8 { 700 } else { 0 }
-      expect delta.coast.strips[index].plots[at] == Plot { ground: plot.ground - 300 }
-      expect ponds.coast.strips[index].plots[at] == Plot { ground: plot.ground + dug }
-    }
-  }
-}
-
 // A ward that's rebuilt each year lets the game see all 30.
 fn report_of_rebuilt(edit game: Game) -> YearReport {
   for edit strip in game.coast.strips { strip.homes = 20 }

@@ -1,7 +1,10 @@
 import ./forest { Event }
 import ./model
 import ./players { Style, give_orders, play }
+import ./session { Session, game_of, give }
+import ./sites { Site }
 import ./storms { Landfall }
+import ./typing { after_typing, news_in, story }
 import ./waves { Swell }
 
 test "a year's news has the mud, the storm, the forest and the creeks" {
@@ -91,5 +94,64 @@ test "any wave, as it's shown, accounts for the homes that it takes" {
     shown = model.read_height(ward_line(0, wave, "").words().list()[2])
     expect (shown - wave).abs() < 10
     expect model.toll(shown, 20) == storms.homes_taken(wave, 20)
+  }
+}
+
+test "the mud line gives each strip what settled on its own ground" (seed: u32) {
+  var sitting = after_typing(["fence B9 C8 C11"], seed, each(Site.all))
+  for _ in 0..5 {
+    before = game_of(sitting).coast
+    line = sitting.respond("next").first_where(line => line.starts_with("Mud:")) else ""
+    after = game_of(sitting).coast
+    lifted = before.strips.map(strip => model.scoured(strip, after.sea))
+    settled = List.filled_by(
+      3,
+      index => model.volume(after.strips[index])
+        - model.volume(before.strips[index])
+        + lifted[index],
+    )
+    river = line.words().get(1)?.to_int() else panic("no mud line")
+    to_sea = river + lifted.sum() - settled.sum()
+    shares = "{settled[0]} on A + {settled[1]} on B + {settled[2]} on C + {to_sea} to sea"
+    expect line == "Mud: {river} river + {lifted.sum()} scoured = {shares}"
+  }
+}
+
+test "the news ends with the creeks that silted up, even those dug this year" {
+  typed: [Str] = ["next 2", "creek B3", "plant red B3", "creek C20", "next", "creek B3", "next 3"]
+  expect story(typed[..5], site: :ponds).lines().last_items(2)
+    == ["Seedlings took root: B3", "Creeks silted up: B3 C20"]
+  expect story(typed, site: :ponds).lines().last() == "Creeks silted up: B3"
+}
+
+test "each year's news ends by naming just the plots that lost their creek" (
+  seed: u32,
+  dug: [Place?; 8],
+) {
+  var sitting = Session.new(seed, each(Site.all))
+  while not sitting.is_over() {
+    if dug[game_of(sitting).years_passed % 8] is some(place) {
+      give(edit sitting, [(:creek, place)])
+    }
+
+    give_orders(edit game_of(edit sitting), Style {})
+    start = game_of(sitting).coast
+    lines = news_in(sitting.respond("next"))
+
+    var lost = List<Place>()
+    for strip, end in game_of(sitting).coast.strips {
+      for at, plot in end.plots {
+        if start.strips[strip].plots[at].has_creek and not plot.has_creek {
+          lost.push(Place { strip, at })
+        }
+      }
+    }
+
+    // In a game's last year, a blank line parts the news from the history.
+    told = lines[..lines.find_where(line => line.is_empty()) else lines.size]
+    expect told.count(line => line.starts_with("Creeks")) == min(lost.size, 1)
+    if not lost.is_empty() {
+      expect told.last() == "Creeks silted up: {name_places(lost)}"
+    }
   }
 }

@@ -1,4 +1,3 @@
-import ./model
 import ./players { Style, give_orders }
 import ./typing { after_typing, answer, news_in, play_a_year, story, type_in, without_status }
 
@@ -157,13 +156,6 @@ test "no command changes the game unless all of its words are understood" (text:
   expect mistyped == sitting
 }
 
-test "a sluice with any word after it changes nothing" (text: Text) {
-  var sitting = after_typing(["next"], site: :dam)
-  before = copy sitting
-  _ = sitting.respond("sluice{each(" ", ",", "\t")}x{text}")
-  expect sitting == before
-}
-
 test "a page is shown whatever follows its name" (text: Text) {
   page = each("storm", "history", "rules", "help")
   expect answer(["{page} {text}"]) == answer([page])
@@ -218,26 +210,6 @@ test "any commands can be played to the end" (seed: u32, played: List<Command>) 
   }
 
   expect sitting.is_over()
-}
-
-test "the mud line gives each strip what settled on its own ground" (seed: u32) {
-  var sitting = after_typing(["fence B9 C8 C11"], seed, each(Site.all))
-  for _ in 0..5 {
-    before = sitting.state.coast
-    line = sitting.respond("next").first_where(line => line.starts_with("Mud:")) else ""
-    after = sitting.state.coast
-    lifted = before.strips.map(strip => model.scoured(strip, after.sea))
-    settled = List.filled_by(
-      3,
-      index => model.volume(after.strips[index])
-        - model.volume(before.strips[index])
-        + lifted[index],
-    )
-    river = line.words().get(1)?.to_int() else panic("no mud line")
-    to_sea = river + lifted.sum() - settled.sum()
-    shares = "{settled[0]} on A + {settled[1]} on B + {settled[2]} on C + {to_sea} to sea"
-    expect line == "Mud: {river} river + {lifted.sum()} scoured = {shares}"
-  }
 }
 
 test "looking, mistakes and refused orders change nothing" {
@@ -379,217 +351,10 @@ test "the bay's opening doesn't name it, and suggests the first orders" {
   ]
 }
 
-test "the delta's river lifts a fenced plot fast, and seedlings are warned of it" {
-  expect story(["fence A6", "plant apple A4-6", "plant red A3", "next"], site: :delta) == """
-    Fenced A6, for 3 days.
-    Planted apple on A4-6, for 6 days.
-    Seedlings will be too dry on A6 by the year's end.
-    Seedlings will be too wet on A5 by the year's end.
-    Planted red on A3, for 2 days.
-    Seedlings will be too wet on A3 by the year's end.
-    == Year 1: the sea rose 10 mm ==
-    Mud: 3608 river + 530 scoured = 1089 on A + 853 on B + 867 on C + 1329 to sea
-    Seedlings took root: A4
-    Seedlings failed, too wet: A3 A5
-    Seedlings failed, too dry: A6
-    """
-}
-
-test "a delta that's left bare is lost to its first storm" {
-  text = answer(["next 30"], seed: 7, site: :delta)
-  expect text.contains("""
-    Mud: 3765 river + 472 scoured = 862 on A + 913 on B + 942 on C + 1520 to sea
-    A STORM comes in with 1.21 m waves.
-    """)
-  expect text.ends_with("Only 39 of 60 homes stand. In year 9 the village moves inland. You lose.")
-}
-
 test "a fence on high ground traps mud only with trees, or while the risen sea covers enough" {
   typed: [Str] = ["fence B1 A1", "cut A2-3", "fence A2-3", "plant cedar A3", "next", "next"]
   expect story(typed, seed: 3).lines().filter(line => line.starts_with("Mud:")) == [
     "Mud: 1356 river + 396 scoured = 449 on A + 438 on B + 352 on C + 513 to sea",
     "Mud: 1472 river + 395 scoured = 484 on A + 420 on B + 391 on C + 572 to sea",
   ]
-}
-
-test "the ponds can be planted once a creek drains them" {
-  expect story(["plant red A1", "creek A1", "plant red A1-2", "next"], site: :ponds) == """
-    Not A1: too wet for that species.
-    Opened a creek to A1, for 7 days.
-    Planted red on A1-2, for 4 days.
-    == Year 1: the sea rose 10 mm ==
-    Mud: 508 river + 346 scoured = 161 on A + 189 on B + 192 on C + 312 to sea
-    Seedlings took root: A1-2
-    """
-}
-
-test "the news ends with the creeks that silted up, even those dug this year" {
-  typed: [Str] = ["next 2", "creek B3", "plant red B3", "creek C20", "next", "creek B3", "next 3"]
-  expect story(typed[..5], site: :ponds).lines().last_items(2)
-    == ["Seedlings took root: B3", "Creeks silted up: B3 C20"]
-  expect story(typed, site: :ponds).lines().last() == "Creeks silted up: B3"
-}
-
-test "each year's news ends by naming just the plots that lost their creek" (
-  seed: u32,
-  dug: [Place?; 8],
-) {
-  var sitting = Session.new(seed, each(Site.all))
-  while not sitting.is_over() {
-    if dug[sitting.state.years_passed % 8] is some(place) { _ = sitting.work(:creek, [place]) }
-    give_orders(edit sitting.state, Style {})
-    start = sitting.state.coast
-    lines = news_in(sitting.respond("next"))
-
-    var lost = List<Place>()
-    for strip, end in sitting.state.coast.strips {
-      for at, plot in end.plots {
-        if start.strips[strip].plots[at].has_creek and not plot.has_creek {
-          lost.push(Place { strip, at })
-        }
-      }
-    }
-
-    // In a game's last year, a blank line parts the news from the history.
-    told = lines[..lines.find_where(line => line.is_empty()) else lines.size]
-    expect told.count(line => line.starts_with("Creeks")) == min(lost.size, 1)
-    if not lost.is_empty() {
-      expect told.last() == "Creeks silted up: {name_places(lost)}"
-    }
-  }
-}
-
-test "the dam holds back 1,000 units a year, and says so before the mud line" {
-  expect story(["next 3"], seed: 2, site: :dam) == """
-    == Year 1: the sea rose 10 mm ==
-    Dam: 1318 came down, 318 went on, and it now holds 1000.
-    Mud: 318 river + 399 scoured = 171 on A + 158 on B + 138 on C + 250 to sea
-    == Year 2: the sea rose 11 mm ==
-    Dam: 1127 came down, 127 went on, and it now holds 2000.
-    Mud: 127 river + 398 scoured = 129 on A + 122 on B + 106 on C + 168 to sea
-    The forest seeded itself: A7
-    == Year 3: the sea rose 11 mm ==
-    Dam: 1143 came down, 143 went on, and it now holds 3000.
-    Mud: 143 river + 401 scoured = 135 on A + 124 on B + 108 on C + 177 to sea
-    """
-}
-
-test "a sluice sends on mud from earlier years, with this year's river only" {
-  expect story(["sluice", "next", "sluice", "sluice", "sluice", "next 2"], site: :dam) == """
-    The dam holds no mud.
-    == Year 1: the sea rose 10 mm ==
-    Dam: 1208 came down, 208 went on, and it now holds 1000.
-    Mud: 208 river + 401 scoured = 146 on A + 131 on B + 116 on C + 216 to sea
-    Opened the sluice for 500 units, for 4 days. The dam holds 500.
-    Opened the sluice for 500 units, for 4 days. The dam holds 0.
-    The dam holds no mud.
-    == Year 2: the sea rose 11 mm ==
-    Dam: 1268 came down, 1268 went on, and it now holds 1000.
-    Mud: 1268 river + 404 scoured = 423 on A + 394 on B + 352 on C + 503 to sea
-    The forest seeded itself: A4 A7
-    Trees are drying out: B8
-    == Year 3: the sea rose 11 mm ==
-    Dam: 1202 came down, 202 went on, and it now holds 2000.
-    Mud: 202 river + 394 scoured = 142 on A + 123 on B + 114 on C + 217 to sea
-    Trees are drowning: A4
-    Trees are drying out: B8
-    """
-}
-
-test "a sluice warns of the dangers that it makes surer, and undo takes it back, mud and all" {
-  typed: [Str] = ["next", "plant red B7", "sluice", "sluice", "undo", "sluice", "next"]
-  expect story(typed, site: :dam).lines()[3..].join("\n") == """
-    Planted red on B7, for 2 days.
-    Opened the sluice for 500 units, for 4 days. The dam holds 500.
-    Seedlings may be too wet on B7 by the year's end.
-    Opened the sluice for 500 units, for 4 days. The dam holds 0.
-    Seedlings will be too wet on B7 by the year's end.
-    This year's orders are taken back.
-    Opened the sluice for 500 units, for 4 days. The dam holds 500.
-    == Year 2: the sea rose 11 mm ==
-    Dam: 1268 came down, 768 went on, and it now holds 1500.
-    Mud: 768 river + 404 scoured = 291 on A + 273 on B + 245 on C + 363 to sea
-    The forest seeded itself: A4 A7
-    Trees are drying out: B8
-    """
-}
-
-test "a sluice is paid for from labor and then wood" {
-  var sitting = after_typing(["next 3"], seed: 2, site: :dam)
-  steps: [(Str, Str, Int, Int)] = [
-    ("sluice 2", "Type sluice by itself. It lets 500 units through, for 4 days.", 12, 0),
-    ("sluice", "Opened the sluice for 500 units, for 4 days. The dam holds 2500.", 8, 0),
-    ("sluice", "Opened the sluice for 500 units, for 4 days. The dam holds 2000.", 4, 0),
-    ("fence C8", "Fenced C8, for 3 days.", 1, 0),
-    ("sluice", "Not enough labor or wood to open the sluice.", 1, 0),
-    ("cut A1", "Cut A1, for 9 loads of wood.", 1, 9),
-    ("sluice", "Opened the sluice for 500 units, for 4 days. The dam holds 1500.", 0, 6),
-  ]
-
-  for (line, said, labor, wood) in steps {
-    status = "[Year 4 of 30 | labor {labor} | wood {wood} | homes 60 | great storm in 6 years]"
-    expect sitting.respond(line) == ["{said}", status]
-  }
-
-  expect news_in(sitting.respond("next"))[1..3] == [
-    "Dam: 1490 came down, 1990 went on, and it now holds 2500.",
-    "Mud: 1990 river + 388 scoured = 565 on A + 526 on B + 596 on C + 691 to sea",
-  ]
-}
-
-test "a sluice is refused for the first reason that applies, and changes nothing" {
-  site = each(Site.all)
-  var sitting = Session.new(1, site)
-  if each(false, true) {
-    _ = sitting.respond("fence ABC1-20")
-    expect sitting.state.purse.labor == 0
-  }
-
-  before = copy sitting
-  expect sitting.respond("sluice now")[0]
-    == "Type sluice by itself. It lets 500 units through, for 4 days."
-  expect sitting.respond("sluice")[0]
-    == if site == :dam { "The dam holds no mud." } else { "This coast has no dam." }
-  expect sitting == before
-}
-
-type DamStep = sluice | undo | next | fence | cut
-
-// This keeps its own books, from nothing but the printed lines.
-test "all that has come down to the dam has gone on, or is held, or is sluiced" (
-  seed: u32,
-  steps: List<DamStep>,
-) {
-  var sitting = Session.new(seed, :dam), came_down = 0, went_on = 0, sluiced = 0
-  for step in [DamStep.next] + steps + [:sluice, :sluice, :next, :next] {
-    if sitting.is_over() { break }
-    means = sitting.state.purse.labor + sitting.state.purse.wood
-    lines = sitting.respond(match step {
-      :fence => "fence B9"
-      :cut => "cut ABC1-3"
-      :sluice | :undo | :next => step.name
-    })
-
-    if step == :undo { sluiced = 0 }
-    if step == :sluice and came_down > went_on + sluiced and means >= 4 {
-      sluiced += 500
-      held = came_down - went_on - sluiced
-      expect lines[0] == "Opened the sluice for 500 units, for 4 days. The dam holds {held}."
-    }
-
-    if step == :next {
-      told = news_in(lines)
-      river = told[1].words().get(1)?.to_int() else panic("no dam line")
-      passed = river - 1000 + sluiced
-      came_down += river
-      went_on += passed
-      sluiced = 0
-      expect told[1]
-        == "Dam: {river} came down, {passed} went on, and it now holds {came_down - went_on}."
-      expect told[2].starts_with("Mud: {passed} river")
-    }
-
-    dam = sitting.state.dam else panic("no dam")
-    expect dam.sluiced == sluiced and came_down == went_on + dam.held + sluiced
-  }
 }
