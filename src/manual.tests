@@ -1,3 +1,5 @@
+import ./session { Session }
+
 test "the rules give each species' numbers" {
   expect rules().lines()[..4] == [
     "species underwater  grown in    slows waves mud grip    wood",
@@ -50,3 +52,49 @@ fn rules_say(words: Str) -> Bool { rules().replace("\n", " ").contains(words) }
 expect rules_say("no grip on mud where the tide alone covers under 24% of the time")
 expect rules_say("Storm waves over 1.20 m tear out fences and trees under three years old.")
 expect rules_say("creeks silt up every third year")
+
+test "the opening names its coast, and gives advice that suits it" {
+  (site, title, advice) = each(
+    (
+      Site.delta,
+      "(seed 1, delta)",
+      "Storms have stripped this delta bare, but its river is thick with mud.",
+    ),
+    (
+      Site.ponds,
+      "(seed 1, ponds)",
+      "The forest was cleared for fish ponds, and their bank holds in the tide.",
+    ),
+    (
+      Site.dam,
+      "(seed 1, dam)",
+      "A dam holds back most of the river's mud. Type sluice to let some through.",
+    ),
+  )
+  lines = Session.new(1, site).opening().join("\n").lines().map(line => "{line}")
+  expect lines[0] == "WALKING THE MANGROVES SEAWARD {title}"
+  expect lines.last_items(5) == [
+    "tides that they need. Follow them with drier species, and walk the wet ones out.",
+    "",
+    "{advice}",
+    "The village is on the left. Type help for the commands, and rules for the rest.",
+    "[Year 1 of 30 | labor 12 | wood 0 | homes 60 | great storm in 9 years]",
+  ]
+}
+
+test "the bay's opening doesn't name it, and suggests the first orders" {
+  lines = Session.new(1, :bay).opening()
+  expect lines[0] == "WALKING THE MANGROVES SEAWARD (seed 1)"
+  expect lines[lines.size - 2].lines().last_items(3) == [
+    "",
+    "The village is on the left. To begin, try: plant red C3-5, then fence C8, then",
+    "next. Type help for the commands, and rules for how the shore works.",
+  ]
+}
+
+test "the opening's advice works on any shore" (seed: u32) {
+  var sitting = Session.new(seed)
+  expect sitting.respond("plant red C3-5")[0] == "Planted red on C3-5, for 6 days."
+  expect sitting.respond("fence C8")[0] == "Fenced C8, for 3 days."
+  expect sitting.respond("next").has("Seedlings took root: C3-5")
+}

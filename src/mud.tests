@@ -1,7 +1,9 @@
 import random
 import ./model
 import ./samples { flat_shore, grown }
+import ./session { Session, game_of }
 import ./shore { Stand }
+import ./typing { answer, story }
 
 fn after_a_year(take coast: Shore) -> Shore {
   _ = settle(edit coast, 1300)
@@ -138,4 +140,28 @@ test "what a new forest traps, each other strip and the sea go without" (seed: u
 
   expect after.budget.to_sea < before.budget.to_sea
   expect gains.sum() == before.budget.to_sea - after.budget.to_sea
+}
+
+test "a fence on high ground traps mud only with trees, or while the risen sea covers enough" {
+  typed: [Str] = ["fence B1 A1", "cut A2-3", "fence A2-3", "plant cedar A3", "next", "next"]
+  expect story(typed, seed: 3).lines().filter(line => line.starts_with("Mud:")) == [
+    "Mud: 1356 river + 396 scoured = 449 on A + 438 on B + 352 on C + 513 to sea",
+    "Mud: 1472 river + 395 scoured = 484 on A + 420 on B + 391 on C + 572 to sea",
+  ]
+}
+
+test "a creek can cost a pond mud, and the rules say so" {
+  var ponded = Session.new(299), drained = Session.new(299)
+  expect game_of(ponded).coast.strips[1].is_ponded(4, 0)
+  _ = drained.respond("creek B5")
+  _ = ponded.respond("next")
+  _ = drained.respond("next")
+  expect game_of(drained).coast.strips[1].plots[4].ground
+    < game_of(ponded).coast.strips[1].plots[4].ground
+
+  page = answer(["rules"]).replace("\n", " ")
+  expect not page.contains("brings them mud")
+  expect page.contains(
+    "muddier water, but a drained plot is underwater for less time, and can gain less"
+  )
 }
