@@ -41,7 +41,7 @@ test "however its plots are named, a creek costs a day for three of those dug" (
   _ = sitting.respond("creek " + named.map(place => name_places([place])).join(" "))
 
   var price = 0
-  for index, strip in game_of(sitting).coast.strips {
+  for index, strip in game_of(sitting).shore.strips {
     head = named.filter(place => place.strip == index).min_by(place => place.at)?.at else 20
     expect strip.plots.map(plot => plot.has_creek) == List.filled_by(20, at => at >= head)
     price += (20 - head).ceil_div(3)

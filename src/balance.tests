@@ -36,7 +36,7 @@ test "the delta needs cedar, the ponds need creeks, and the dam mostly needs its
 }
 
 fn homes_over_seeds(style: Style) -> Int {
-  List.filled_by(8, seed => play(u32(seed), style).coast.homes()).sum()
+  List.filled_by(8, seed => play(u32(seed), style).shore.homes()).sum()
 }
 
 test "every kind of job earns its keep" {
@@ -81,7 +81,7 @@ fn forest_edge(strip: Strip) -> Int {
 
 test "a tended forest walks seaward, though the sea has risen" {
   seed = u32(each(0..4))
-  for index, strip in play(seed, Style {}).coast.strips {
-    expect forest_edge(strip) >= forest_edge(Game.new(seed).coast.strips[index]) + 4
+  for index, strip in play(seed, Style {}).shore.strips {
+    expect forest_edge(strip) >= forest_edge(Game.new(seed).shore.strips[index]) + 4
   }
 }

@@ -26,11 +26,11 @@ pub fn draw(years: [Shore]) -> List<Text> {
       "homes",
     ),
   ]
-  for year, coast in years {
-    strips = coast.strips.map(
-      strip => List.filled_by(plot_count, at => mark(strip, at, coast.sea)).join("")
+  for year, shore in years {
+    strips = shore.strips.map(
+      strip => List.filled_by(plot_count, at => mark(strip, at, shore.sea)).join("")
     )
-    lines.push(row("{year}", strips, "{coast.homes()}"))
+    lines.push(row("{year}", strips, "{shore.homes()}"))
   }
 
   lines.push("      R grown   r young   ! ailing   # fence   . mud   ~ too wet for trees")

@@ -17,8 +17,8 @@ test "each year gets a line" {
 }
 
 test "a pond that's too wet for trees is drawn as water" {
-  var coast = flat_shore(0)
-  coast.strips[0].plots[2].ground = 110
-  coast.strips[1].plots[2].ground = 100
-  expect draw([coast])[1].starts_with("   0  ~~..................  ....................")
+  var shore = flat_shore(0)
+  shore.strips[0].plots[2].ground = 110
+  shore.strips[1].plots[2].ground = 100
+  expect draw([shore])[1].starts_with("   0  ~~..................  ....................")
 }

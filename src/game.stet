@@ -31,7 +31,7 @@ pub type Game {
   pub readonly seed: u32,
   pub readonly site: Site,
   pub readonly years_passed: Years = 0,
-  pub readonly coast: Shore,
+  pub readonly shore: Shore,
   pub readonly purse: Purse,
   pub readonly dam: Dam?,
   pub readonly ledger: Ledger = blank_ledger,
@@ -65,16 +65,16 @@ pub data YearReport {
 // The rise quickens, from one centimeter in the first year to two and a half in the last.
 pub fn sea_after(years: Years) -> SeaLevel { 10 * years + years * years / 4 }
 
-fn yearly_labor(coast: Shore) -> Size { 6 + coast.homes() / 10 }
+fn yearly_labor(shore: Shore) -> Size { 6 + shore.homes() / 10 }
 
 pub fn Game.new(seed: u32, site: Site = :bay) -> Game {
   claim result.seed == seed and result.site == site and mud_behind(result.dam) == 0
   claim result.ledger == blank_ledger and result.purse.wood_spent == 0
 
   var rng = random.stream(seed, 0)
-  coast = site.reshape(Shore.new(edit rng))
+  shore = site.reshape(Shore.new(edit rng))
   dam: Dam? = if site == :dam { Dam.new() } else { none }
-  Game { seed, site, purse: Purse { labor: yearly_labor(coast), wood: 0 }, coast, dam }
+  Game { seed, site, purse: Purse { labor: yearly_labor(shore), wood: 0 }, shore, dam }
 }
 
 // The year that the player is giving orders for.
@@ -102,7 +102,7 @@ pub fn Game.river(self, on_bay: BayRiver) -> Size {
 }
 
 // Today's ground under this year's sea.
-pub spec fn flooded(state: Game) -> Shore { Shore { ..state.coast, sea: sea_after(state.year()) } }
+pub spec fn flooded(state: Game) -> Shore { Shore { ..state.shore, sea: sea_after(state.year()) } }
 
 // The shore that this year's sea and this much of the river's mud would leave.
 pub fn Game.after_tides(self, river: Size) -> Shore {
@@ -112,17 +112,17 @@ pub fn Game.after_tides(self, river: Size) -> Shore {
     result.strips[index] == mud.silted_strip(flooded(self), river, index)
   }
 
-  var coast = Shore { ..@coast, sea: sea_after(@year()) }
-  _ = mud.settle(edit coast, river)
-  coast
+  var shore = Shore { ..@shore, sea: sea_after(@year()) }
+  _ = mud.settle(edit shore, river)
+  shore
 }
 
 pub fn Game.ending(self) -> Ending? {
-  spec homes = @coast.strips[0].homes + @coast.strips[1].homes + @coast.strips[2].homes
+  spec homes = @shore.strips[0].homes + @shore.strips[1].homes + @shore.strips[2].homes
   claim (result == :abandoned) == (homes < 40)
   claim (result == :saved) == (homes >= 40 and @years_passed == 30)
 
-  if @coast.homes() < homes_needed {
+  if @shore.homes() < homes_needed {
     :abandoned
   } else if @years_passed == last_year {
     :saved
@@ -153,10 +153,10 @@ fn Purse.refund(edit self, cost: Size) {
 
 // Does one job on one plot.
 pub fn Game.order(edit self, job: Job, index: StripIndex, at: PlotIndex) -> Receipt {
-  spec strip = (old @coast).strips[index]
+  spec strip = (old @shore).strips[index]
   spec means = (old @purse).labor + (old @purse).wood
   claim succeeds
-    == (works.refusal(job, strip, at, old @coast.sea) is none
+    == (works.refusal(job, strip, at, old @shore.sea) is none
       and works.cost(job, strip, at) <= means)
   claim if fails { identical(self, old self) }
   claim if succeeds {
@@ -167,21 +167,21 @@ pub fn Game.order(edit self, job: Job, index: StripIndex, at: PlotIndex) -> Rece
   claim if @purse.wood < old @purse.wood { @purse.labor == 0 }
   claim if succeeds { @purse.labor == max(old @purse.labor - result.cost, 0) }
   claim if succeeds and job is not :cut { result.wood_cut == 0 }
-  claim mud.volume(@coast) == mud.volume(old @coast)
-  claim @coast.homes() == (old @coast).homes()
+  claim mud.volume(@shore) == mud.volume(old @shore)
+  claim @shore.homes() == (old @shore).homes()
 
   // What's paid for is done, where it was ordered, and nothing else changes.
   claim if succeeds {
     every near, plot in strip.plots {
-      @coast.strips[index].plots[near] == works.worked(plot, near, job, at)
+      @shore.strips[index].plots[near] == works.worked(plot, near, job, at)
     }
   }
 
   claim every other in 0..strip_count {
-    other == index or @coast.strips[other] == (old @coast).strips[other]
+    other == index or @shore.strips[other] == (old @shore).strips[other]
   }
 
-  claim @seed == old @seed and @years_passed == old @years_passed and @coast.sea == old @coast.sea
+  claim @seed == old @seed and @years_passed == old @years_passed and @shore.sea == old @shore.sea
   claim @site == old @site and @dam == old @dam
 
   // All but a creek is added to its own plot's entry in the ledger, and to no other.
@@ -205,15 +205,15 @@ pub fn Game.order(edit self, job: Job, index: StripIndex, at: PlotIndex) -> Rece
   }
 
   // No order gives a plot roots.
-  claim every near, plot in @coast.strips[index].plots {
+  claim every near, plot in @shore.strips[index].plots {
     if plot.has_roots() { plot.stand == strip.plots[near].stand }
   }
 
-  if works.refusal(job, @coast.strips[index], at, @coast.sea) is some(reason) { fail reason }
-  cost = works.cost(job, @coast.strips[index], at)
+  if works.refusal(job, @shore.strips[index], at, @shore.sea) is some(reason) { fail reason }
+  cost = works.cost(job, @shore.strips[index], at)
   if not @purse.can_pay(cost) { fail Refusal.cannot_pay }
 
-  wood_cut = works.carry_out(job, edit @coast.strips[index], at)
+  wood_cut = works.carry_out(job, edit @shore.strips[index], at)
   @purse.pay(cost)
   @purse.wood += wood_cut
   if job is not :creek {
@@ -235,8 +235,8 @@ pub fn Game.take_back(edit self, start: Shore, index: StripIndex, at: PlotIndex)
   claim if fails { identical(self, old self) }
   claim if succeeds {
     @ledger[index][at] is none
-      and @coast.strips[index].plots[at] == Plot {
-        ..(old @coast).strips[index].plots[at],
+      and @shore.strips[index].plots[at] == Plot {
+        ..(old @shore).strips[index].plots[at],
         stand: first.stand,
         fence_years: first.fence_years,
       }
@@ -252,18 +252,18 @@ pub fn Game.take_back(edit self, start: Shore, index: StripIndex, at: PlotIndex)
   claim every other in 0..strip_count {
     every near in 0..plot_count {
       if other != index or near != at {
-        @coast.strips[other].plots[near] == (old @coast).strips[other].plots[near]
+        @shore.strips[other].plots[near] == (old @shore).strips[other].plots[near]
           and @ledger[other][near] == (old @ledger)[other][near]
       }
     }
   }
 
   claim every other in 0..strip_count {
-    @coast.strips[other].homes == (old @coast).strips[other].homes
+    @shore.strips[other].homes == (old @shore).strips[other].homes
   }
 
-  claim @coast.sea == old @coast.sea and mud.volume(@coast) == mud.volume(old @coast)
-  claim identical(self, Game { ..old self, coast: @coast, purse: @purse, ledger: @ledger })
+  claim @shore.sea == old @shore.sea and mud.volume(@shore) == mud.volume(old @shore)
+  claim identical(self, Game { ..old self, shore: @shore, purse: @purse, ledger: @ledger })
 
   work = @ledger[index][at] else fail Refusal.no_work
   var purse = @purse
@@ -275,7 +275,7 @@ pub fn Game.take_back(edit self, start: Shore, index: StripIndex, at: PlotIndex)
 
   @purse = purse
   @ledger[index][at] = none
-  edit plot = @coast.strips[index].plots[at]
+  edit plot = @shore.strips[index].plots[at]
   plot.stand = start.strips[index].plots[at].stand
   plot.fence_years = start.strips[index].plots[at].fence_years
 }
@@ -338,32 +338,32 @@ pub spec fn after_storm(strip: Strip, storm: Storm?) -> Strip {
   storms.battered(strip, struck.swell)
 }
 
-fn strike_all(edit coast: Shore, swell: Swell) -> Storm {
-  claim coast.sea == old coast.sea and result.swell == swell
+fn strike_all(edit shore: Shore, swell: Swell) -> Storm {
+  claim shore.sea == old shore.sea and result.swell == swell
   claim every index in 0..strip_count {
-    coast.strips[index] == storms.battered((old coast).strips[index], swell)
+    shore.strips[index] == storms.battered((old shore).strips[index], swell)
   }
 
   claim every index in 0..strip_count {
-    ward_pays_for_its_wave((old coast).strips[index], coast.strips[index].homes, index, result)
+    ward_pays_for_its_wave((old shore).strips[index], shore.strips[index].homes, index, result)
   }
 
-  claim mud.volume(coast) == mud.volume(old coast)
+  claim mud.volume(shore) == mud.volume(old shore)
 
   // Each ward meets what's left of the waves after its own strip, whatever grows on the others.
   claim every index in 0..strip_count {
-    result.landfalls[index].wave == waves.across((old coast).strips[index].plots, swell)
+    result.landfalls[index].wave == waves.across((old shore).strips[index].plots, swell)
   }
 
   claim every index in 0..strip_count {
     if result.landfalls[index].wave <= storms.safe_wave {
-      coast.strips[index].homes == (old coast).strips[index].homes
+      shore.strips[index].homes == (old shore).strips[index].homes
     }
   }
 
   var landfalls = [Landfall { wave: 0, homes_lost: 0, wrecked: [] }; strip_count]
   for index in 0..strip_count {
-    landfalls[index] = storms.strike(edit coast.strips[index], swell)
+    landfalls[index] = storms.strike(edit shore.strips[index], swell)
   }
 
   Storm { swell, landfalls }
@@ -429,11 +429,11 @@ fn weather(seed: u32, year: Years) -> (BayRiver, Swell?) {
 
 pub fn Game.advance(edit self) -> YearReport {
   require @ending() is none
-  spec start = old @coast
+  spec start = old @shore
 
   // Over the whole year, the ground gains what the river brought, less what the ebb took away.
-  claim mud.volume(@coast) == mud.volume(old @coast) + result.budget.river - result.budget.to_sea
-  claim mud_is_shared(start, @coast, result.budget)
+  claim mud.volume(@shore) == mud.volume(old @shore) + result.budget.river - result.budget.to_sea
+  claim mud_is_shared(start, @shore, result.budget)
   claim least_river(old self) <= result.budget.river <= most_river(old self)
 
   // Every coast gets the seed's storm, and its own river goes up and down with the bay's.
@@ -452,39 +452,39 @@ pub fn Game.advance(edit self) -> YearReport {
   }
 
   claim every index in 0..strip_count {
-    if @coast.strips[index].homes != (old @coast).strips[index].homes {
+    if @shore.strips[index].homes != (old @shore).strips[index].homes {
       result.storm is some(storm) and storm.landfalls[index].wave > storms.safe_wave
     }
   }
 
-  claim every index, end in @coast.strips {
+  claim every index, end in @shore.strips {
     ward_pays_for_its_wave(after_mud(start.strips[index], end), end.homes, index, result.storm)
   }
 
-  claim every index, end in @coast.strips {
-    seedlings_keep_to_range(start.strips[index], end, @coast.sea)
+  claim every index, end in @shore.strips {
+    seedlings_keep_to_range(start.strips[index], end, @shore.sea)
   }
 
-  claim every index, end in @coast.strips {
-    forest_has_grown(start.strips[index], end, @coast.sea, result.storm)
+  claim every index, end in @shore.strips {
+    forest_has_grown(start.strips[index], end, @shore.sea, result.storm)
   }
 
   // The great storm comes when the forecast said, on the year's new sea.
   claim if @years_passed % 10 == 0 {
-    result.storm?.swell == storms.great_storm(@years_passed, @coast.sea)
+    result.storm?.swell == storms.great_storm(@years_passed, @shore.sea)
   }
 
   claim if @years_passed <= 5 { result.storm is none }
   claim @years_passed == old @years_passed + 1 and result.year == @years_passed
-  claim @seed == old @seed and @site == old @site and @coast.sea == sea_after(@years_passed)
-  claim @purse.wood == old @purse.wood and @purse.labor == 6 + @coast.homes() / 10
+  claim @seed == old @seed and @site == old @site and @shore.sea == sea_after(@years_passed)
+  claim @purse.wood == old @purse.wood and @purse.labor == 6 + @shore.homes() / 10
   claim @ledger == blank_ledger and @purse.wood_spent == 0
 
   @years_passed += 1
   year = @years_passed
   sea = sea_after(year)
-  sea_rise = sea - @coast.sea
-  @coast.sea = sea
+  sea_rise = sea - @shore.sea
+  @shore.sea = sea
 
   // Each year has its own generator, so that no order can change the weather. Every coast draws
   // the bay's river from it, and so goes on to draw the same storm.
@@ -492,28 +492,28 @@ pub fn Game.advance(edit self) -> YearReport {
   came_down = rng.between(leanest_river, richest_river) + @site.extra_mud
   var at_dam: Passage? = none
   if edit @dam is some(dam) { at_dam = dam.pass_year(came_down) }
-  budget = mud.settle(edit @coast, at_dam?.went_on else came_down)
-  spec silted = @coast
+  budget = mud.settle(edit @shore, at_dam?.went_on else came_down)
+  spec silted = @shore
 
   var storm: Storm? = none
-  if storms.storm_of(year, sea, edit rng) is some(swell) { storm = strike_all(edit @coast, swell) }
-  spec struck = @coast
+  if storms.storm_of(year, sea, edit rng) is some(swell) { storm = strike_all(edit @shore, swell) }
+  spec struck = @shore
 
   var events = [List<forest.Event>(); strip_count]
   var silted_up: [PlotIndex?; strip_count] = [none; strip_count]
   for index in 0..strip_count {
     invariant every done in 0..index {
       every at in 0..plot_count {
-        forest.may_grow_into(struck.strips[done], at, sea, @coast.strips[done].plots[at].stand)
+        forest.may_grow_into(struck.strips[done], at, sea, @shore.strips[done].plots[at].stand)
       }
     }
 
-    events[index] = forest.grow(edit @coast.strips[index], sea, edit rng)
-    silted_up[index] = wear(edit @coast.strips[index], year)
+    events[index] = forest.grow(edit @shore.strips[index], sea, edit rng)
+    silted_up[index] = wear(edit @shore.strips[index], year)
   }
 
   prove every index in 0..strip_count {
-    after_mud((old @coast).strips[index], @coast.strips[index]) == silted.strips[index]
+    after_mud((old @shore).strips[index], @shore.strips[index]) == silted.strips[index]
   }
 
   prove every index in 0..strip_count {
@@ -525,7 +525,7 @@ pub fn Game.advance(edit self) -> YearReport {
     shore.only_ground_and_creeks_set_flooding(silted.strips[index], struck.strips[index], sea)
   }
 
-  @purse = Purse { labor: yearly_labor(@coast), wood: @purse.wood }
+  @purse = Purse { labor: yearly_labor(@shore), wood: @purse.wood }
   @ledger = blank_ledger
   YearReport { year, sea_rise, at_dam, budget, storm, events, silted_up }
 }
@@ -576,7 +576,7 @@ pub proof fn a_job_taken_back_leaves_no_trace(
   require job is not :creek, state.ledger[index][at] is none
 
   claim if after_order(state, job, index, at) returns ordered {
-    after_take_back(ordered, state.coast, index, at) == state
+    after_take_back(ordered, state.shore, index, at) == state
   }
 }
 

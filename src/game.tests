@@ -12,19 +12,19 @@ test "fewer homes give less labor, and it doesn't pile up" {
   var game = Game.new(1)
   _ = game.advance()
   expect game.purse.labor == 12
-  game.coast.strips[0].homes = 5
+  game.shore.strips[0].homes = 5
   _ = game.advance()
   expect game.purse.labor == 10
 }
 
 test "the village needs two thirds of its homes, to the very end" {
   var game = Game.new(1)
-  game.coast.strips[0].homes = 10
-  game.coast.strips[1].homes = 10
+  game.shore.strips[0].homes = 10
+  game.shore.strips[1].homes = 10
   expect game.ending() is none
   game.years_passed = 30
   expect game.ending() == :saved
-  game.coast.strips[1].homes = 9
+  game.shore.strips[1].homes = 9
   expect game.ending() == :abandoned
 }
 
@@ -47,7 +47,7 @@ test "wood pays for what labor can't, and keeps for next year" {
   expect game.order(:fence, 1, 8) fails :cannot_pay
 
   expect game.order(:cut, 0, 0) == Receipt { cost: 0, wood_cut: 9 }
-  expect game.coast.strips[0].plots[0].stand is none
+  expect game.shore.strips[0].plots[0].stand is none
   expect game.order(:plant(:cedar), 0, 0) == Receipt { cost: 2, wood_cut: 0 }
   _ = game.advance()
   expect game.purse == Purse { labor: 12, wood: 7 }
@@ -58,11 +58,11 @@ test "a plot that's taken back has its old trees, at their age and health, and i
   _ = game.order(:fence, 1, 7)
   _ = game.advance()
   start = copy game
-  plot = start.coast.strips[1].plots[7]
+  plot = start.shore.strips[1].plots[7]
   expect plot.stand?.stress == 1 and plot.fence_years == 3
 
   for job in [Job.cut, :fence, :plant(:red), :cut, :plant(:red)] { _ = game.order(job, 1, 7) }
-  game.take_back(start.coast, 1, 7)
+  game.take_back(start.shore, 1, 7)
   expect game == start
 }
 
@@ -70,7 +70,7 @@ test "only this year's planting, fencing and cutting can be taken back, and only
   var game = Game.new(1)
   _ = game.order(:fence, 0, 9)
   _ = game.advance()
-  start = game.coast
+  start = game.shore
   expect game.take_back(start, 0, 9) fails :no_work
 
   _ = game.order(:creek, 0, 9)
@@ -79,7 +79,7 @@ test "only this year's planting, fencing and cutting can be taken back, and only
 
   _ = game.order(:fence, 0, 9)
   game.take_back(start, 0, 9)
-  expect game.coast.strips[0].plots[9] == Plot { ..start.strips[0].plots[9], has_creek: true }
+  expect game.shore.strips[0].plots[9] == Plot { ..start.strips[0].plots[9], has_creek: true }
   expect game.take_back(start, 0, 9) fails :no_work
 }
 
@@ -90,7 +90,7 @@ test "a refund goes to the wood that was spent this year, and then to labor" {
   _ = game.advance()
   expect game.purse == Purse { labor: 12, wood: 15 }
 
-  start = game.coast
+  start = game.shore
   _ = game.order(:creek, 0, 19)
   for at in 8..13 { _ = game.order(:fence, 0, at) }
   game.take_back(start, 0, 8)
@@ -101,7 +101,7 @@ test "a refund goes to the wood that was spent this year, and then to labor" {
 
 test "a cut can't be taken back while its wood pays for other work" {
   var game = Game.new(1)
-  start = game.coast
+  start = game.shore
   _ = game.order(:cut, 0, 0)
   for at in 8..12 { _ = game.order(:fence, 0, at) }
   _ = game.order(:creek, 0, 19)
@@ -116,7 +116,7 @@ test "a cut can't be taken back while its wood pays for other work" {
 
 test "a cut whose wood paid only for its own plot can be taken back" {
   var game = Game.new(1)
-  start = game.coast
+  start = game.shore
   for at in 8..12 { _ = game.order(:fence, 0, at) }
   before = copy game
   for job in [Job.cut, :plant(:cedar), :fence] { _ = game.order(job, 0, 0) }
@@ -140,17 +140,17 @@ test "orders don't change the weather" (seed: u32, orders: List<(Job, StripIndex
 test "a dam can hold a whole game's mud, and let it all go in one year" {
   var hoarded = Game.new(1, :dam)
   for _ in 0..29 { _ = report_of_rebuilt(edit hoarded) }
-  for edit strip in hoarded.coast.strips { strip.homes = 20 }
+  for edit strip in hoarded.shore.strips { strip.homes = 20 }
   var emptied = copy hoarded
   expect hoarded.advance().at_dam?.held == 30_000
 
   emptied.purse.wood = 1000
   for left in reverse 0..58 { expect emptied.open_sluice() == 500 * left }
   expect emptied.open_sluice() fails :no_mud
-  before = total_ground(emptied.coast)
+  before = total_ground(emptied.shore)
   report = emptied.advance()
   expect 29_100 <= report.budget.river <= 29_500 and report.at_dam?.held == 1000
-  expect total_ground(emptied.coast) == before + report.budget.river - report.budget.to_sea
+  expect total_ground(emptied.shore) == before + report.budget.river - report.budget.to_sea
 }
 
 // This follows the rules through whole games, by the model's ranges and its figure for flooding.
@@ -158,7 +158,7 @@ test "whatever is ordered, mud adds up and seedlings keep to their ranges" (
   seed: u32,
   years: List<List<(Job, StripIndex, PlotIndex)>>,
 ) {
-  var game = Game.new(seed, each(Site.all)), mud_ashore = total_ground(game.coast)
+  var game = Game.new(seed, each(Site.all)), mud_ashore = total_ground(game.shore)
   while game.ending() is none {
     if game.year() % 2 == 0 {
       _ = game.open_sluice() catch _ {}
@@ -168,12 +168,12 @@ test "whatever is ordered, mud adds up and seedlings keep to their ranges" (
       _ = game.order(job, index, at) catch _ {}
     }
 
-    before = game.coast
+    before = game.shore
     report = game.advance()
     mud_ashore += report.budget.river - report.budget.to_sea
-    expect total_ground(game.coast) == mud_ashore
+    expect total_ground(game.shore) == mud_ashore
 
-    for index, strip in game.coast.strips {
+    for index, strip in game.shore.strips {
       judged = model.as_judged(before.strips[index], strip, report.storm?.swell)
       for at, plot in strip.plots {
         some(stand) = plot.stand else continue
@@ -181,14 +181,14 @@ test "whatever is ordered, mud adds up and seedlings keep to their ranges" (
         // An ailing stand doesn't age, so one that established earlier may still be 1.
         is_survivor = stand.age > 1 or stand.stress > 0
         if before.strips[index].plots[at].has_roots() and is_survivor { continue }
-        expect model.suits(stand.species, model.flooding(judged, at, game.coast.sea))
+        expect model.suits(stand.species, model.flooding(judged, at, game.shore.sea))
       }
     }
   }
 }
 
-fn total_ground(coast: Shore) -> Int {
-  coast.strips.sum(strip => strip.plots.sum(plot => plot.ground))
+fn total_ground(shore: Shore) -> Int {
+  shore.strips.sum(strip => strip.plots.sum(plot => plot.ground))
 }
 
 fn expected_fate(judged: Strip, end: Strip, at: Int, sea: Int) -> forest.Fate? {
@@ -226,19 +226,19 @@ test "each year's report tells what happened on each plot" (
     }
 
     give_orders(edit game, Style {})
-    start = game.coast
+    start = game.shore
     sluiced = game.dam?.sluiced else 0
     report = game.advance()
-    expect report.sea_rise == game.coast.sea - start.sea
+    expect report.sea_rise == game.shore.sea - start.sea
     expect model.river(game.site, 1100)
       <= report.budget.river - sluiced
       <= model.river(game.site, 1500)
 
-    for index, end in game.coast.strips {
+    for index, end in game.shore.strips {
       judged = model.as_judged(start.strips[index], end, report.storm?.swell)
       var events = List<forest.Event>()
       for at in 0..20 {
-        if expected_fate(judged, end, at, game.coast.sea) is some(fate) {
+        if expected_fate(judged, end, at, game.shore.sea) is some(fate) {
           events.push(forest.Event { at, fate })
         }
 
@@ -304,8 +304,8 @@ test "a job is charged its price, and a cut pays its timber" {
 // A seed is a player's only saved game, so these recorded numbers mustn't change by accident.
 test "seed 1 keeps its shore, its weather and its mud" {
   var game = Game.new(1), river = 0, swells = List<(Int, Int, Int)>()
-  expect game.coast.sea == 0
-  expect game.coast.strips.map(strip => model.volume(strip)) == [2216, 152, -2188]
+  expect game.shore.sea == 0
+  expect game.shore.strips.map(strip => model.volume(strip)) == [2216, 152, -2188]
   while game.ending() is none {
     give_orders(edit game, Style {})
     report = game.advance()
@@ -316,7 +316,7 @@ test "seed 1 keeps its shore, its weather and its mud" {
   }
 
   expect river == 38_485
-  expect game.coast.strips.map(strip => model.volume(strip)) == [10_696, 10_808, 8265]
+  expect game.shore.strips.map(strip => model.volume(strip)) == [10_696, 10_808, 8265]
   expect swells == [
     (9, 1267, 1507),
     (10, 1650, 1675),
@@ -333,7 +333,7 @@ test "seed 1 keeps its shore, its weather and its mud" {
 
 // A ward that's rebuilt each year lets the game see all 30.
 fn report_of_rebuilt(edit game: Game) -> YearReport {
-  for edit strip in game.coast.strips { strip.homes = 20 }
+  for edit strip in game.shore.strips { strip.homes = 20 }
   game.advance()
 }
 

@@ -16,8 +16,8 @@ pub data Budget { river: Size, scoured: Size, settled: [Size; strip_count], to_s
 
 pub spec fn strip_volume(strip: Strip) -> Int { strip.plots.sum(plot => plot.ground) }
 
-pub spec fn volume(coast: Shore) -> Int {
-  strip_volume(coast.strips[0]) + strip_volume(coast.strips[1]) + strip_volume(coast.strips[2])
+pub spec fn volume(shore: Shore) -> Int {
+  strip_volume(shore.strips[0]) + strip_volume(shore.strips[1]) + strip_volume(shore.strips[2])
 }
 
 // A bare plot loses a millimeter for each 4 cm of the everyday wave that comes up its own path.
@@ -43,10 +43,10 @@ pub spec fn lost_to_waves(strip: Strip, sea: SeaLevel) -> Int {
   strip_volume(strip) - strip_volume(scoured_strip(strip, sea))
 }
 
-pub spec fn scoured_from(coast: Shore) -> Int {
-  lost_to_waves(coast.strips[0], coast.sea)
-    + lost_to_waves(coast.strips[1], coast.sea)
-    + lost_to_waves(coast.strips[2], coast.sea)
+pub spec fn scoured_from(shore: Shore) -> Int {
+  lost_to_waves(shore.strips[0], shore.sea)
+    + lost_to_waves(shore.strips[1], shore.sea)
+    + lost_to_waves(shore.strips[2], shore.sea)
 }
 
 // Everyday waves lift mud from plots that have neither roots nor a fence. Returns how much.
@@ -88,17 +88,17 @@ fn pulls(strip: Strip, sea: SeaLevel) -> [Size; plot_count] {
 }
 
 // What the river brings and the waves lift is one supply.
-spec fn supply_of(coast: Shore, river: Int) -> Int { river + scoured_from(coast) }
+spec fn supply_of(shore: Shore, river: Int) -> Int { river + scoured_from(shore) }
 
-spec fn pull_of(coast: Shore, index: StripIndex) -> Int {
-  pulls(scoured_strip(coast.strips[index], coast.sea), coast.sea).sum()
+spec fn pull_of(shore: Shore, index: StripIndex) -> Int {
+  pulls(scoured_strip(shore.strips[index], shore.sea), shore.sea).sum()
 }
 
 // All three strips and the ebb compete for it.
-spec fn all_pull_of(coast: Shore) -> Int {
+spec fn all_pull_of(shore: Shore) -> Int {
   claim result >= ebb_pull
 
-  ebb_pull + pull_of(coast, 0) + pull_of(coast, 1) + pull_of(coast, 2)
+  ebb_pull + pull_of(shore, 0) + pull_of(shore, 1) + pull_of(shore, 2)
 }
 
 spec fn built_up(ground: Int, share: Int, sea: SeaLevel) -> Int {
@@ -106,22 +106,22 @@ spec fn built_up(ground: Int, share: Int, sea: SeaLevel) -> Int {
 }
 
 // A plot's height after a year of tides.
-pub spec fn new_ground(coast: Shore, river: Size, index: StripIndex, at: PlotIndex) -> Int {
-  strip = scoured_strip(coast.strips[index], coast.sea)
-  share = supply_of(coast, river) * pulls(strip, coast.sea)[at] / all_pull_of(coast)
-  built_up(strip.plots[at].ground, share, coast.sea)
+pub spec fn new_ground(shore: Shore, river: Size, index: StripIndex, at: PlotIndex) -> Int {
+  strip = scoured_strip(shore.strips[index], shore.sea)
+  share = supply_of(shore, river) * pulls(strip, shore.sea)[at] / all_pull_of(shore)
+  built_up(strip.plots[at].ground, share, shore.sea)
 }
 
 // The strip that a year of tides leaves.
-pub spec fn silted_strip(coast: Shore, river: Size, index: StripIndex) -> Strip {
-  claim result.homes == coast.strips[index].homes
+pub spec fn silted_strip(shore: Shore, river: Size, index: StripIndex) -> Strip {
+  claim result.homes == shore.strips[index].homes
   claim every at in 0..plot_count {
     result.plots[at]
-      == Plot { ..coast.strips[index].plots[at], ground: new_ground(coast, river, index, at) }
+      == Plot { ..shore.strips[index].plots[at], ground: new_ground(shore, river, index, at) }
   }
 
-  var strip = coast.strips[index]
-  for at in 0..plot_count { strip.plots[at].ground = new_ground(coast, river, index, at) }
+  var strip = shore.strips[index]
+  for at in 0..plot_count { strip.plots[at].ground = new_ground(shore, river, index, at) }
   strip
 }
 
@@ -179,62 +179,62 @@ proof fn shares_fit(shared: Int, supply: Int, part: Int, whole: Int) {
 data Stirred { scoured: Size, pull: [[Size; plot_count]; strip_count], all_pull: Size }
 
 // The part of a year's tides that comes before any mud settles.
-fn stir(edit coast: Shore) -> Stirred {
-  claim coast.sea == old coast.sea
+fn stir(edit shore: Shore) -> Stirred {
+  claim shore.sea == old shore.sea
   claim every index in 0..strip_count {
-    coast.strips[index] == scoured_strip((old coast).strips[index], coast.sea)
-      and result.pull[index] == pulls(coast.strips[index], coast.sea)
+    shore.strips[index] == scoured_strip((old shore).strips[index], shore.sea)
+      and result.pull[index] == pulls(shore.strips[index], shore.sea)
   }
 
-  claim result.scoured == scoured_from(old coast)
-  claim result.all_pull == all_pull_of(old coast)
+  claim result.scoured == scoured_from(old shore)
+  claim result.all_pull == all_pull_of(old shore)
   claim result.all_pull == ebb_pull + result.pull.sum(strip_pull => strip_pull.sum())
 
-  sea = coast.sea
+  sea = shore.sea
   var scoured = 0
-  for edit strip in coast.strips { scoured += scour(edit strip, sea) }
+  for edit strip in shore.strips { scoured += scour(edit strip, sea) }
 
   var pull: [[Size; plot_count]; strip_count] = [[0; plot_count]; strip_count]
-  for index in 0..strip_count { pull[index] = pulls(coast.strips[index], sea) }
+  for index in 0..strip_count { pull[index] = pulls(shore.strips[index], sea) }
 
   Stirred { scoured, pull, all_pull: ebb_pull + pull.sum(strip_pull => strip_pull.sum()) }
 }
 
 // Runs a year of tides, with this much mud from the river.
-pub fn settle(edit coast: Shore, river: Size) -> Budget {
+pub fn settle(edit shore: Shore, river: Size) -> Budget {
   claim result.river == river
   claim result.river + result.scoured == result.settled.sum() + result.to_sea
-  claim volume(coast) == volume(old coast) + result.settled.sum() - result.scoured
+  claim volume(shore) == volume(old shore) + result.settled.sum() - result.scoured
 
   // Each strip is credited with just what settled on its own ground.
   claim every index in 0..strip_count {
     result.settled[index]
-      == strip_volume(coast.strips[index])
-        - strip_volume(scoured_strip((old coast).strips[index], old coast.sea))
+      == strip_volume(shore.strips[index])
+        - strip_volume(scoured_strip((old shore).strips[index], old shore.sea))
   }
 
-  claim result.scoured == scoured_from(old coast)
+  claim result.scoured == scoured_from(old shore)
 
   // Each plot gets its share of the one supply, and nothing but the ground changes.
   claim every index in 0..strip_count {
     every at in 0..plot_count {
-      coast.strips[index].plots[at].ground == new_ground(old coast, river, index, at)
+      shore.strips[index].plots[at].ground == new_ground(old shore, river, index, at)
     }
   }
 
   claim every index in 0..strip_count {
-    differ_only_in_ground((old coast).strips[index], coast.strips[index])
+    differ_only_in_ground((old shore).strips[index], shore.strips[index])
   }
 
-  claim coast.sea == old coast.sea
+  claim shore.sea == old shore.sea
 
   // Mud never builds above high tide, and ground under roots or a fence is never worn down.
   claim every index in 0..strip_count {
     every at in 0..plot_count {
       is_tides_work(
-        (old coast).strips[index].plots[at],
-        coast.strips[index].plots[at].ground,
-        coast.sea,
+        (old shore).strips[index].plots[at],
+        shore.strips[index].plots[at].ground,
+        shore.sea,
       )
     }
   }
@@ -243,26 +243,26 @@ pub fn settle(edit coast: Shore, river: Size) -> Budget {
   claim result.to_sea >= 0
 
   // The shore never gains more than the river brought.
-  claim volume(coast) <= volume(old coast) + river
+  claim volume(shore) <= volume(old shore) + river
 
-  sea = coast.sea
-  Stirred { scoured, pull, all_pull } = stir(edit coast)
+  sea = shore.sea
+  Stirred { scoured, pull, all_pull } = stir(edit shore)
   supply = river + scoured
-  spec washed = coast
+  spec washed = shore
   spec shore_pull = all_pull - ebb_pull
 
   var settled: [Size; strip_count] = [0; strip_count]
   for index in 0..strip_count {
     invariant settled[..index].sum() * all_pull
       <= supply * pull[..index].sum(strip_pull => strip_pull.sum())
-    invariant every later in index..strip_count { coast.strips[later] == washed.strips[later] }
+    invariant every later in index..strip_count { shore.strips[later] == washed.strips[later] }
     invariant every done in 0..index {
       every at in 0..plot_count {
-        coast.strips[done].plots[at].ground == new_ground(old coast, river, done, at)
+        shore.strips[done].plots[at].ground == new_ground(old shore, river, done, at)
       }
     }
 
-    settled[index] = deposit(edit coast.strips[index], pull[index], supply, all_pull, sea)
+    settled[index] = deposit(edit shore.strips[index], pull[index], supply, all_pull, sea)
   }
 
   prove settled[..strip_count].sum() == settled.sum()
@@ -272,21 +272,21 @@ pub fn settle(edit coast: Shore, river: Size) -> Budget {
 }
 
 // The strip that a year of tides would leave, for each river from `lean` to `rich`.
-pub fn silted_strips(coast: Shore, lean: Size, rich: Size, index: StripIndex) -> List<Strip> {
+pub fn silted_strips(shore: Shore, lean: Size, rich: Size, index: StripIndex) -> List<Strip> {
   require lean <= rich
   claim result.size == rich - lean + 1
-  claim every step, strip in result { strip == silted_strip(coast, lean + step, index) }
+  claim every step, strip in result { strip == silted_strip(shore, lean + step, index) }
 
-  var washed = coast
+  var washed = shore
   Stirred { scoured, pull, all_pull } = stir(edit washed)
   var strips = List<Strip>()
   for river in lean..=rich {
     invariant strips.size == river - lean
 
     var strip = washed.strips[index]
-    _ = deposit(edit strip, pull[index], river + scoured, all_pull, coast.sea)
+    _ = deposit(edit strip, pull[index], river + scoured, all_pull, shore.sea)
     prove every at in 0..plot_count {
-      strip.plots[at].ground == new_ground(coast, river, index, at)
+      strip.plots[at].ground == new_ground(shore, river, index, at)
     }
 
     strips.push(strip)
@@ -296,15 +296,15 @@ pub fn silted_strips(coast: Shore, lean: Size, rich: Size, index: StripIndex) ->
 }
 
 // `settle` as a value, for the rules that compare two shores.
-data Tides { coast: Shore, budget: Budget }
+data Tides { shore: Shore, budget: Budget }
 
-fn tides(take coast: Shore, river: Size) -> Tides {
-  budget = settle(edit coast, river)
-  Tides { coast, budget }
+fn tides(take shore: Shore, river: Size) -> Tides {
+  budget = settle(edit shore, river)
+  Tides { shore, budget }
 }
 
 spec fn gain(before: Shore, year: Tides, index: StripIndex) -> Int {
-  strip_volume(year.coast.strips[index]) - strip_volume(before.strips[index])
+  strip_volume(year.shore.strips[index]) - strip_volume(before.strips[index])
 }
 
 // What the two other strips gain, and what goes out to sea.

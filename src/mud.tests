@@ -5,20 +5,20 @@ import ./session { Session, game_of }
 import ./shore { Stand }
 import ./typing { answer, story }
 
-fn after_a_year(take coast: Shore) -> Shore {
-  _ = settle(edit coast, 1300)
-  coast
+fn after_a_year(take shore: Shore) -> Shore {
+  _ = settle(edit shore, 1300)
+  shore
 }
 
-fn with_forest(take coast: Shore, strip: Int, from: Int, to: Int) -> Shore {
-  for edit plot in coast.strips[strip].plots[from..to] { plot.stand = grown(:red) }
-  coast
+fn with_forest(take shore: Shore, strip: Int, from: Int, to: Int) -> Shore {
+  for edit plot in shore.strips[strip].plots[from..to] { plot.stand = grown(:red) }
+  shore
 }
 
 test "roots and fences gather more than bare mud" {
-  var coast = with_forest(flat_shore(0), 0, 5, 6)
-  coast.strips[1].plots[5].fence_years = 1
-  later = after_a_year(coast)
+  var shore = with_forest(flat_shore(0), 0, 5, 6)
+  shore.strips[1].plots[5].fence_years = 1
+  later = after_a_year(shore)
   bare = later.strips[2].plots[5].ground
   expect later.strips[0].plots[5].ground > bare + 80
   expect later.strips[1].plots[5].ground > bare + 80
@@ -32,39 +32,39 @@ test "a forest on one strip takes mud from the others" {
 }
 
 test "a forest starves its own back, until a creek feeds it" {
-  var coast = with_forest(flat_shore(0), 0, 0, 20)
-  plots = after_a_year(coast).strips[0].plots
+  var shore = with_forest(flat_shore(0), 0, 0, 20)
+  plots = after_a_year(shore).strips[0].plots
   expect plots[0].ground * 4 < plots[19].ground
 
-  for edit plot in coast.strips[0].plots { plot.has_creek = true }
-  fed = after_a_year(coast).strips[0].plots
+  for edit plot in shore.strips[0].plots { plot.has_creek = true }
+  fed = after_a_year(shore).strips[0].plots
   expect fed[0].ground == fed[19].ground and fed[0].ground > plots[0].ground
 }
 
 test "with no river, bare mud washes out to sea" {
-  var coast = flat_shore(0)
-  expect settle(edit coast, 0) == Budget { river: 0, scoured: 600, settled: [120; 3], to_sea: 240 }
+  var shore = flat_shore(0)
+  expect settle(edit shore, 0) == Budget { river: 0, scoured: 600, settled: [120; 3], to_sea: 240 }
 }
 
 test "no shore runs out of mud, or builds above the tide" (before: Shore, river: u16) {
-  var coast = before
-  _ = settle(edit coast, river)
-  for index, strip in coast.strips {
+  var shore = before
+  _ = settle(edit shore, river)
+  for index, strip in shore.strips {
     for at, plot in strip.plots {
-      expect plot.ground <= max(before.strips[index].plots[at].ground, coast.sea + 1000)
+      expect plot.ground <= max(before.strips[index].plots[at].ground, shore.sea + 1000)
     }
   }
 }
 
 test "a fence calms the scour behind it, and nowhere else" {
-  var coast = flat_shore(0)
-  coast.strips[1].plots[8].fence_years = 1
-  later = after_a_year(coast)
+  var shore = flat_shore(0)
+  shore.strips[1].plots[8].fence_years = 1
+  later = after_a_year(shore)
   expect later.strips[0] == later.strips[2]
   expect later.strips[1].plots[9..] == later.strips[0].plots[9..]
 
   // Eight plots lose 5 mm and not 10, and the fenced one loses none.
-  expect settle(edit coast, 0).scoured == 600 - 8 * 5 - 10
+  expect settle(edit shore, 0).scoured == 600 - 8 * 5 - 10
 }
 
 test "a plot's pull comes from its flooding, its grip and the mud that's left in the water" {
@@ -132,7 +132,7 @@ test "what a new forest traps, each other strip and the sea go without" (seed: u
   after = tides(with_forest(bare, rival, 8, 14), 1300)
   gains = List.filled_by(
     strip_count,
-    index => model.volume(after.coast.strips[index]) - model.volume(before.coast.strips[index]),
+    index => model.volume(after.shore.strips[index]) - model.volume(before.shore.strips[index]),
   )
   for index, change in gains {
     expect if index == rival { change > 0 } else { change < 0 }
@@ -152,12 +152,12 @@ test "a fence on high ground traps mud only with trees, or while the risen sea c
 
 test "a creek can cost a pond mud, and the rules say so" {
   var ponded = Session.new(299), drained = Session.new(299)
-  expect game_of(ponded).coast.strips[1].is_ponded(4, 0)
+  expect game_of(ponded).shore.strips[1].is_ponded(4, 0)
   _ = drained.respond("creek B5")
   _ = ponded.respond("next")
   _ = drained.respond("next")
-  expect game_of(drained).coast.strips[1].plots[4].ground
-    < game_of(ponded).coast.strips[1].plots[4].ground
+  expect game_of(drained).shore.strips[1].plots[4].ground
+    < game_of(ponded).shore.strips[1].plots[4].ground
 
   page = answer(["rules"]).replace("\n", " ")
   expect not page.contains("brings them mud")

@@ -73,17 +73,17 @@ pub fn of_year(report: YearReport) -> List<Text> {
 pub fn status(state: Game) -> Text {
   wait = storms.next_great_year(state.year()) - state.year()
   due = if wait == 0 { "THIS YEAR" } else if wait == 1 { "next year" } else { "in {wait} years" }
-  means = "labor {state.purse.labor} | wood {state.purse.wood} | homes {state.coast.homes()}"
+  means = "labor {state.purse.labor} | wood {state.purse.wood} | homes {state.shore.homes()}"
   "[Year {state.year()} of {game.last_year} | {means} | great storm {due}]"
 }
 
 pub fn verdict(state: Game, ending: Ending) -> Text {
-  homes = state.coast.homes()
+  homes = state.shore.homes()
   all_homes = shore.strip_count * shore.homes_per_ward
   match ending {
     :abandoned => "Only {homes} of {all_homes} homes stand. In year {state.years_passed} the village moves inland. You lose."
     :saved if homes == all_homes =>
-      "The sea rose {meters(state.coast.sea)} m, and not one home was lost. You win, and perfectly."
-    :saved => "The sea rose {meters(state.coast.sea)} m, and {homes} of {all_homes} homes still stand. You win."
+      "The sea rose {meters(state.shore.sea)} m, and not one home was lost. You win, and perfectly."
+    :saved => "The sea rose {meters(state.shore.sea)} m, and {homes} of {all_homes} homes still stand. You win."
   }
 }

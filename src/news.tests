@@ -47,7 +47,7 @@ test "the status line follows the purse and counts down to each great storm" {
   while state.ending() is none {
     give_orders(edit state, Style {})
     (start, some(due)) = status(state).cut_text(" | great storm ") else panic("no storm")
-    means = "labor {state.purse.labor} | wood {state.purse.wood} | homes {state.coast.homes()}"
+    means = "labor {state.purse.labor} | wood {state.purse.wood} | homes {state.shore.homes()}"
     expect start == "[Year {dues.size + 1} of 30 | {means}"
     dues.push(due)
     _ = state.advance()
@@ -100,9 +100,9 @@ test "any wave, as it's shown, accounts for the homes that it takes" {
 test "the mud line gives each strip what settled on its own ground" (seed: u32) {
   var sitting = after_typing(["fence B9 C8 C11"], seed, each(Site.all))
   for _ in 0..5 {
-    before = game_of(sitting).coast
+    before = game_of(sitting).shore
     line = sitting.respond("next").first_where(line => line.starts_with("Mud:")) else ""
-    after = game_of(sitting).coast
+    after = game_of(sitting).shore
     lifted = before.strips.map(strip => model.scoured(strip, after.sea))
     settled = List.filled_by(
       3,
@@ -135,11 +135,11 @@ test "each year's news ends by naming just the plots that lost their creek" (
     }
 
     give_orders(edit game_of(edit sitting), Style {})
-    start = game_of(sitting).coast
+    start = game_of(sitting).shore
     lines = news_in(sitting.respond("next"))
 
     var lost = List<Place>()
-    for strip, end in game_of(sitting).coast.strips {
+    for strip, end in game_of(sitting).shore.strips {
       for at, plot in end.plots {
         if start.strips[strip].plots[at].has_creek and not plot.has_creek {
           lost.push(Place { strip, at })

@@ -39,8 +39,8 @@ spec fn coming_wave(state: Game, river: Size, index: StripIndex, at: PlotIndex) 
 }
 
 spec fn coming_flooding(state: Game, river: Size, index: StripIndex, at: PlotIndex) -> Int {
-  coast = flooded(state)
-  shore.time_underwater(mud.silted_strip(coast, river, index), at, coast.sea)
+  risen = flooded(state)
+  shore.time_underwater(mud.silted_strip(risen, river, index), at, risen.sea)
 }
 
 // Whether this year's seedlings stand on the plot and meet the danger there. The ranges are
@@ -64,7 +64,7 @@ spec fn meets(danger: Danger, stand: Stand?, storm_wave: Int, wave: Int, floodin
 spec fn comes(danger: Danger, state: Game, river: Size, index: StripIndex, at: PlotIndex) -> Bool {
   meets(
     danger,
-    state.coast.strips[index].plots[at].stand,
+    state.shore.strips[index].plots[at].stand,
     coming_storm_wave(state, river, index, at),
     coming_wave(state, river, index, at),
     coming_flooding(state, river, index, at),
@@ -99,11 +99,11 @@ proof fn a_richer_river_is_calmer(
   claim coming_storm_wave(state, rich, index, at) <= coming_storm_wave(state, lean, index, at)
   claim coming_wave(state, rich, index, at) <= coming_wave(state, lean, index, at)
 
-  coast = flooded(state)
+  shore = flooded(state)
   if coming_storm(state) is some(swell) {
     storms.shelter_outlasts_a_storm(
-      mud.silted_strip(coast, lean, index),
-      mud.silted_strip(coast, rich, index),
+      mud.silted_strip(shore, lean, index),
+      mud.silted_strip(shore, rich, index),
       swell,
     )
   }
@@ -112,7 +112,7 @@ proof fn a_richer_river_is_calmer(
     coming_strip(state, lean, index),
     coming_strip(state, rich, index),
     at,
-    waves.everyday(coast.sea),
+    waves.everyday(shore.sea),
   )
 }
 
@@ -156,9 +156,9 @@ fn wave_at_years_end(state: Game, river: Size, index: StripIndex, at: PlotIndex)
   require state.ending() is none
   claim result == coming_wave(state, river, index, at)
 
-  var coast = state.after_tides(river)
-  if known_storm(state) is some(swell) { _ = storms.strike(edit coast.strips[index], swell) }
-  waves.on_plot(coast.strips[index], at, waves.everyday(coast.sea))
+  var shore = state.after_tides(river)
+  if known_storm(state) is some(swell) { _ = storms.strike(edit shore.strips[index], swell) }
+  waves.on_plot(shore.strips[index], at, waves.everyday(shore.sea))
 }
 
 // Those two rivers speak for the rest here too, since with more mud a storm tears out no more.
@@ -175,7 +175,7 @@ fn wave_risk(state: Game, index: StripIndex, at: PlotIndex) -> Risk {
 
   // The warning's advice works: a fence there or farther out lifts it, if no storm can take it.
   claim if any near in at..plot_count {
-    state.coast.strips[index].plots[near].fence_years > 0
+    state.shore.strips[index].plots[near].fence_years > 0
       and coming_storm_wave(state, least_river(state), index, near) <= 1200
   } {
     result == :safe
@@ -210,11 +210,11 @@ fn floodings(state: Game, index: StripIndex, at: PlotIndex) -> List<Percent> {
     result[river - least_river(state)] == coming_flooding(state, river, index, at)
   }
 
-  coast = Shore { ..state.coast, sea: game.sea_after(state.year()) }
+  shore = Shore { ..state.shore, sea: game.sea_after(state.year()) }
   lean = state.river(game.leanest_river)
   rich = state.river(game.richest_river)
-  strips = mud.silted_strips(coast, lean, rich, index)
-  strips.map(strip => strip.flooding(at, coast.sea))
+  strips = mud.silted_strips(shore, lean, rich, index)
+  strips.map(strip => strip.flooding(at, shore.sea))
 }
 
 fn risk_among(percents: [Percent], is_harmful: fn(Percent) -> Bool) -> Risk {
@@ -227,7 +227,7 @@ fn risk_of(danger: Danger, state: Game, index: StripIndex, at: PlotIndex) -> Ris
   require state.ending() is none
   claim result == sureness(danger, state, index, at)
 
-  kind = state.coast.strips[index].plots[at].seedlings() else return :safe
+  kind = state.shore.strips[index].plots[at].seedlings() else return :safe
   match danger {
     :torn_out => storm_risk(state, index, at)
     :rough_water => wave_risk(state, index, at)
@@ -280,10 +280,10 @@ pub proof fn the_year_brings_the_coming_wave(
   at: PlotIndex,
 ) {
   require state.ending() is none, end.sea == game.sea_after(state.years_passed + 1)
-  require game.mud_is_shared(state.coast, end, budget), storm?.swell == coming_storm(state)
+  require game.mud_is_shared(state.shore, end, budget), storm?.swell == coming_storm(state)
 
   spec judged =
-    game.after_storm(game.after_mud(state.coast.strips[index], end.strips[index]), storm)
+    game.after_storm(game.after_mud(state.shore.strips[index], end.strips[index]), storm)
   claim waves.on_plot(judged, at, waves.everyday(end.sea))
     == coming_wave(state, budget.river, index, at)
 }
@@ -297,7 +297,7 @@ spec fn bears_out_the_risks(
   index: StripIndex,
   at: PlotIndex,
 ) -> Bool {
-  silted = game.after_mud(state.coast.strips[index], end.strips[index])
+  silted = game.after_mud(state.shore.strips[index], end.strips[index])
   judged = game.after_storm(silted, storm)
   storm_wave = if storm is some(struck) { waves.on_plot(silted, at, struck.swell) } else { 0 }
   wave = waves.on_plot(judged, at, waves.everyday(end.sea))
@@ -321,14 +321,14 @@ proof fn the_year_bears_out_the_risks(
   at: PlotIndex,
 ) {
   require state.ending() is none, end.sea == game.sea_after(state.years_passed + 1)
-  require game.mud_is_shared(state.coast, end, budget), storm?.swell == coming_storm(state)
+  require game.mud_is_shared(state.shore, end, budget), storm?.swell == coming_storm(state)
   require least_river(state) <= budget.river <= most_river(state)
-  require game.forest_has_grown(state.coast.strips[index], end.strips[index], end.sea, storm)
-  require state.coast.strips[index].plots[at].stand?.age == 0
+  require game.forest_has_grown(state.shore.strips[index], end.strips[index], end.sea, storm)
+  require state.shore.strips[index].plots[at].stand?.age == 0
 
   claim bears_out_the_risks(state, end, storm, index, at)
 
-  silted = game.after_mud(state.coast.strips[index], end.strips[index])
+  silted = game.after_mud(state.shore.strips[index], end.strips[index])
   prove silted == mud.silted_strip(flooded(state), budget.river, index)
   shore.only_ground_and_creeks_set_flooding(silted, game.after_storm(silted, storm), end.sea)
 
@@ -352,14 +352,14 @@ proof fn the_year_bears_out_the_risks(
 // This holds of the year that `next` really runs, for any of this year's seedlings, unless a lesser
 // storm comes.
 pub fn the_risks_come_true(state: Game, index: StripIndex, at: PlotIndex) -> ProofOnly<Bool> {
-  require state.ending() is none, state.coast.strips[index].plots[at].stand?.age == 0
+  require state.ending() is none, state.shore.strips[index].plots[at].stand?.age == 0
   claim result
 
   var later = state
   report = later.advance()
   if report.storm is not none and report.year % 10 != 0 { return proof_only(true) }
-  proof the_year_bears_out_the_risks(state, later.coast, report.budget, report.storm, index, at)
-  proof_only(bears_out_the_risks(state, later.coast, report.storm, index, at))
+  proof the_year_bears_out_the_risks(state, later.shore, report.budget, report.storm, index, at)
+  proof_only(bears_out_the_risks(state, later.shore, report.storm, index, at))
 }
 
 // The seed, which decides the weather, makes no difference to what's warned of.
@@ -370,7 +370,7 @@ pub proof fn no_risk_tells_the_weather(
   index: StripIndex,
   at: PlotIndex,
 ) {
-  require a.ending() is none, a.coast == b.coast, a.years_passed == b.years_passed
+  require a.ending() is none, a.shore == b.shore, a.years_passed == b.years_passed
   require a.site == b.site, a.dam == b.dam
 
   claim sureness(danger, a, index, at) == sureness(danger, b, index, at)

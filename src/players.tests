@@ -26,12 +26,12 @@ fn attempt(edit state: Game, job: Job, index: StripIndex, at: PlotIndex) {
 }
 
 fn is_calm(state: Game, index: StripIndex, at: PlotIndex) -> Bool {
-  waves.on_plot(state.coast.strips[index], at, waves.everyday(state.coast.sea))
+  waves.on_plot(state.shore.strips[index], at, waves.everyday(state.shore.sea))
     <= forest.seedling_wave_limit
 }
 
 fn cut(edit state: Game, style: Style, index: StripIndex, at: PlotIndex) {
-  some(stand) = state.coast.strips[index].plots[at].stand else return
+  some(stand) = state.shore.strips[index].plots[at].stand else return
   is_wanted = match style.cutting {
     :no_trees => false
     // Not just before a great storm.
@@ -43,16 +43,16 @@ fn cut(edit state: Game, style: Style, index: StripIndex, at: PlotIndex) {
 }
 
 fn drain(edit state: Game, index: StripIndex, at: PlotIndex) {
-  strip = state.coast.strips[index]
-  sea = state.coast.sea
+  strip = state.shore.strips[index]
+  sea = state.shore.sea
   if strip.flooding(at, sea) > shore.tidal_flooding(strip.plots[at].ground, sea) + 15 {
     attempt(edit state, :creek, index, at)
   }
 }
 
 fn plant(edit state: Game, style: Style, index: StripIndex, at: PlotIndex) {
-  if state.coast.strips[index].plots[at].stand is not none { return }
-  flooding = state.coast.strips[index].flooding(at, state.coast.sea)
+  if state.shore.strips[index].plots[at].stand is not none { return }
+  flooding = state.shore.strips[index].flooding(at, state.shore.sea)
   kind = [Species.red, :cedar, :apple].first_where(
     kind => (style.cedar or kind != :cedar) and kind.driest + 3 <= flooding < kind.wettest
   ) else return
@@ -61,9 +61,9 @@ fn plant(edit state: Game, style: Style, index: StripIndex, at: PlotIndex) {
 }
 
 fn raise_flat(edit state: Game, index: StripIndex, at: PlotIndex) {
-  strip = state.coast.strips[index]
+  strip = state.shore.strips[index]
   is_bare = strip.plots[at].stand is none and not strip.plots[at].has_fence()
-  if is_bare and strip.flooding(at, state.coast.sea) > 57 { attempt(edit state, :fence, index, at) }
+  if is_bare and strip.flooding(at, state.shore.sea) > 57 { attempt(edit state, :fence, index, at) }
 }
 
 // From the village outward.
@@ -140,11 +140,11 @@ pub fn plant_blindly(seed: u32, site: Site) -> Game {
 fn likely_order(state: Game, edit rng: random.Rng) -> Text {
   if state.site == :dam and rng.below(4) == 0 { return "sluice" }
   index = rng.below(3)
-  strip = state.coast.strips[index]
+  strip = state.shore.strips[index]
   at = rng.below(17)
   strips = if rng.below(2) == 0 { "ABC" } else { shore.strip_name(index) }
   plots = "{strips}{at + 1}-{at + 1 + rng.below(4)}"
-  flooding = model.flooding(strip, at, state.coast.sea)
+  flooding = model.flooding(strip, at, state.shore.sea)
   kinds = Species.all.filter(kind => model.suits(kind, flooding))
   if rng.below(2) == 0 and rng.choice(kinds) is some(kind) { return "plant {kind.name} {plots}" }
   "{["fence", "creek", "cut"][rng.below(3)]} {plots}"

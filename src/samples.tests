@@ -14,7 +14,7 @@ pub fn grown(species: Species) -> Stand { Stand { species, age: 10 } }
 // A copy of a game's shore, settled under this year's sea, if the bay's river brings this much. The
 // sea and the river are the model's, so this can judge how the game looks ahead.
 pub fn shore_after_tides(state: Game, on_bay: Int) -> Shore {
-  var coast = Shore { ..state.coast, sea: model.sea_in(state.years_passed + 1) }
-  _ = mud.settle(edit coast, model.river(state.site, on_bay) + (state.dam?.sluiced else 0))
-  coast
+  var shore = Shore { ..state.shore, sea: model.sea_in(state.years_passed + 1) }
+  _ = mud.settle(edit shore, model.river(state.site, on_bay) + (state.dam?.sluiced else 0))
+  shore
 }

@@ -95,7 +95,7 @@ fn Session.run(edit self, command: Command) -> List<Text> {
 
   // Just the plots that are named are taken back, to how this year began. Each has two tries.
   claim if command is :take_back(places) {
-    start = @year_starts[@state.years_passed].coast
+    start = @year_starts[@state.years_passed].shore
     @state == after_taking_back(after_taking_back(old @state, start, places), start, places)
   }
 
@@ -130,14 +130,14 @@ fn Session.run(edit self, command: Command) -> List<Text> {
 fn Session.profiles(self, strips: [StripIndex]) -> List<Text> {
   var lines: List<Text> = [""]
   for index in strips {
-    lines.append(profile.draw(@state.coast.strips[index], index, @state.coast.sea))
+    lines.append(profile.draw(@state.shore.strips[index], index, @state.shore.sea))
     lines.push("")
   }
 
   lines
 }
 
-fn Session.history(self) -> List<Text> { chronicle.draw(@year_starts.map(start => start.coast)) }
+fn Session.history(self) -> List<Text> { chronicle.draw(@year_starts.map(start => start.shore)) }
 
 // Each plot is done or refused by itself, in the order that they were named.
 fn Session.work(edit self, job: Job, places: [Place]) -> List<Text> {
@@ -189,7 +189,7 @@ fn Session.take_back(edit self, places: [Place]) -> List<Text> {
   claim every place in places { not can_take_back(@state, place) }
 
   before = @state
-  start = @year_starts[@state.years_passed].coast
+  start = @year_starts[@state.years_passed].shore
   var done = List<Place>(), refused = Map<Refusal, List<Place>>()
   for turn, place in places {
     invariant every tried in places[..turn] { not frees_means(@state, tried) }

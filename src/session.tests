@@ -56,10 +56,10 @@ test "years stop passing when the village is lost" {
 
 test "a game ends with the shore as each year left it, and then the verdict" {
   var sitting = Session.new(1), state = Game.new(1)
-  var shores: List<shore.Shore> = [state.coast]
+  var shores: List<shore.Shore> = [state.shore]
   while state.ending() is none {
     _ = state.advance()
-    shores.push(state.coast)
+    shores.push(state.shore)
   }
 
   last_words = chronicle.draw(shores) + ["", news.verdict(state, :abandoned)]
@@ -158,7 +158,7 @@ test "each view shows the strips asked for, as they stand after this year's orde
   state = sitting.state
   prompt: List<Text> = [news.status(state)]
   for index, name in ["A", "B", "C"] {
-    drawn = profile.draw(state.coast.strips[index], index, state.coast.sea)
+    drawn = profile.draw(state.shore.strips[index], index, state.shore.sea)
     expect sitting.respond("look {name}") == [""] + drawn + [""] + prompt
     expect sitting.respond("survey {name}") == survey.of_strip(state, index) + prompt
   }

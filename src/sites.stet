@@ -50,7 +50,7 @@ pub fn Site.reshape(self, bay: Shore) -> Shore {
     }
   }
 
-  var coast = bay
-  for edit strip in coast.strips { @reshape_strip(edit strip) }
-  coast
+  var shore = bay
+  for edit strip in shore.strips { @reshape_strip(edit strip) }
+  shore
 }

@@ -6,15 +6,15 @@ test "each coast starts from what its seed gives the bay" (seed: u32) {
   delta = Game.new(seed, :delta)
   ponds = Game.new(seed, :ponds)
   dam = Game.new(seed, :dam)
-  expect dam.coast == bay.coast and dam.purse == bay.purse and dam.dam?.held == 0
+  expect dam.shore == bay.shore and dam.purse == bay.purse and dam.dam?.held == 0
   expect delta.purse == bay.purse and ponds.purse == bay.purse
-  expect delta.coast.homes() == 60 and ponds.coast.homes() == 60
-  for index, strip in bay.coast.strips {
+  expect delta.shore.homes() == 60 and ponds.shore.homes() == 60
+  for index, strip in bay.shore.strips {
     for at, plot in strip.plots {
       number = at + 1
       dug = if number <= 7 { -200 } else if number == 8 { 700 } else { 0 }
-      expect delta.coast.strips[index].plots[at] == Plot { ground: plot.ground - 300 }
-      expect ponds.coast.strips[index].plots[at] == Plot { ground: plot.ground + dug }
+      expect delta.shore.strips[index].plots[at] == Plot { ground: plot.ground - 300 }
+      expect ponds.shore.strips[index].plots[at] == Plot { ground: plot.ground + dug }
     }
   }
 }

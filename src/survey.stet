@@ -38,8 +38,8 @@ fn trial_storm(state: Game, sea: SeaLevel) -> waves.Swell {
 }
 
 pub fn of_strip(state: Game, index: StripIndex) -> List<Text> {
-  strip = state.coast.strips[index]
-  sea = state.coast.sea
+  strip = state.shore.strips[index]
+  sea = state.shore.sea
   var lines: List<Text> = ["plot ground  wet  suits  waves  storm  on it"]
   for at, plot in strip.plots {
     daily = waves.on_plot(strip, at, waves.everyday(sea))
@@ -70,15 +70,15 @@ fn trial_landfall(state: Game, index: StripIndex) -> Landfall {
     result.wave == waves.across(lean.plots, storms.great_storm(state.year(), risen.sea))
   }
 
-  claim storms.is_toll(result.homes_lost, result.wave, state.coast.strips[index].homes)
+  claim storms.is_toll(result.homes_lost, result.wave, state.shore.strips[index].homes)
 
-  var coast = if storms.is_great_year(state.year()) {
+  var shore = if storms.is_great_year(state.year()) {
     state.after_tides(state.river(game.leanest_river))
   } else {
-    copy state.coast
+    copy state.shore
   }
 
-  storms.strike(edit coast.strips[index], trial_storm(state, coast.sea))
+  storms.strike(edit shore.strips[index], trial_storm(state, shore.sea))
 }
 
 // This holds of the year that `next` really runs, whatever its river brings.
@@ -91,19 +91,19 @@ pub fn no_great_storm_beats_its_forecast(state: Game, index: StripIndex) -> Proo
   report = later.advance()
   spec lean = mud.silted_strip(game.flooded(state), game.least_river(state), index)
   spec silted = mud.silted_strip(game.flooded(state), report.budget.river, index)
-  prove game.after_mud(state.coast.strips[index], later.coast.strips[index]) == silted
+  prove game.after_mud(state.shore.strips[index], later.shore.strips[index]) == silted
   proof waves.sheltered_path_is_calmer(
     lean.plots,
     silted.plots,
-    trial_storm(state, later.coast.sea),
+    trial_storm(state, later.shore.sea),
   )
-  proof_only(state.coast.strips[index].homes - later.coast.strips[index].homes <= at_risk)
+  proof_only(state.shore.strips[index].homes - later.shore.strips[index].homes <= at_risk)
 }
 
 pub fn forecast(state: Game) -> List<Text> {
   require state.ending() is none
 
-  swell = trial_storm(state, state.coast.sea)
+  swell = trial_storm(state, state.shore.sea)
   year = storms.next_great_year(state.year())
   (supposing, caveat) = if year == state.year() {
     ("came after the leanest river", "This allows for the year's sea and mud.")
@@ -114,7 +114,7 @@ pub fn forecast(state: Game) -> List<Text> {
   var lines: List<Text> = [
     "If year {year}'s great storm, with {wave_meters(swell.height)} m waves, {supposing}:",
   ]
-  for index, strip in state.coast.strips {
+  for index, strip in state.shore.strips {
     landfall = trial_landfall(state, index)
     harm = "{landfall.homes_lost} of {strip.homes.with_noun("home")} at risk"
     lines.push(news.ward_line(index, landfall.wave, harm))

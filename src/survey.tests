@@ -49,7 +49,7 @@ table coming_storm(years_passed: Int) -> (Int, Int, Int) {
 
 fn coming_swell(state: Game) -> waves.Swell {
   (_, height, surge) = coming_storm(state.years_passed)
-  waves.Swell { height, water: state.coast.sea + surge, is_surge: true }
+  waves.Swell { height, water: state.shore.sea + surge, is_surge: true }
 }
 
 test "a forecast is of today's shore, or in the storm's year of what the leanest river leaves" {
@@ -57,19 +57,19 @@ test "a forecast is of today's shore, or in the storm's year of what the leanest
     (year, height, surge) = coming_storm(state.years_passed)
     lines = forecast(state)
     opening = "If year {year}'s great storm, with {meters(height)} m waves,"
-    var coast = copy state.coast
+    var shore = copy state.shore
     if year == state.years_passed + 1 {
       expect lines[0] == "{opening} came after the leanest river:"
       expect lines[4] == "Homes stand waves up to 0.40 m. This allows for the year's sea and mud."
-      coast = shore_after_tides(state, 1100)
+      shore = shore_after_tides(state, 1100)
     } else {
       expect lines[0] == "{opening} met today's shore:"
       expect lines[4] == "Homes stand waves up to 0.40 m. The sea will be higher by then."
     }
 
     for index, name in ["A", "B", "C"] {
-      strip = coast.strips[index]
-      wave = model.wave(strip, -1, waves.Swell { height, water: coast.sea + surge, is_surge: true })
+      strip = shore.strips[index]
+      wave = model.wave(strip, -1, waves.Swell { height, water: shore.sea + surge, is_surge: true })
       lost = model.toll(wave, strip.homes)
       expect lines[index + 1]
         == "  Ward {name}: {meters(wave.round_up(10))} m waves, {lost} of {strip.homes} homes at risk"
@@ -84,15 +84,15 @@ test "no great storm takes more homes from a ward than its year's forecast print
     _ = later.advance()
     for index, line in forecast(state)[1..4] {
       at_risk = line.words().get(5)?.to_int() else panic("no homes are counted")
-      expect state.coast.strips[index].homes - later.coast.strips[index].homes <= at_risk
+      expect state.shore.strips[index].homes - later.shore.strips[index].homes <= at_risk
     }
   })
 }
 
 // A survey's row as far as its last column, with single spaces.
 fn model_row(state: Game, index: StripIndex, at: Int) -> Text {
-  strip = state.coast.strips[index]
-  sea = state.coast.sea
+  strip = state.shore.strips[index]
+  sea = state.shore.sea
   var drained = copy strip
   drained.plots[at].has_creek = true
   flooding = model.flooding(strip, at, sea)
@@ -125,7 +125,7 @@ test "each year's survey has the model's numbers for every plot" {
 
 test "the survey shows a storm wave over 1.20 m just where one would tear things out" (seed: u32) {
   each_year(seed, state => {
-    for index, strip in state.coast.strips {
+    for index, strip in state.shore.strips {
       for at, row in of_strip(state, index)[1..] {
         shown = model.read_height(row[32..36])
         expect (shown > 1200) == (model.wave(strip, at, coming_swell(state)) > 1200)

@@ -13,8 +13,8 @@ test "undo takes back this year's orders, and no earlier ones" {
   var sitting = after_typing(["fence A9", "next"])
   before = game_of(sitting)
   _ = type_in(edit sitting, ["cut A1-3", "creek B1", "undo", "undo"])
-  expect game_of(sitting).coast == before.coast and game_of(sitting).purse == before.purse
-  expect game_of(sitting).coast.strips[0].plots[8].has_fence()
+  expect game_of(sitting).shore == before.shore and game_of(sitting).purse == before.purse
+  expect game_of(sitting).shore.strips[0].plots[8].has_fence()
 }
 
 test "undo after several years at once goes back only to the last" {
@@ -213,7 +213,7 @@ fn carry_out(edit state: Game, deed: Deed) -> Bool {
 fn replayed(start: Game, deeds: [Deed]) -> Game? {
   var state = start, rest = List<Deed>()
   for deed in deeds {
-    if deed is :job(:cut, place) and state.coast.strips[place.strip].plots[place.at].has_roots() {
+    if deed is :job(:cut, place) and state.shore.strips[place.strip].plots[place.at].has_roots() {
       _ = state.order(:cut, place.strip, place.at)
     } else {
       rest.push(deed)

@@ -146,9 +146,9 @@ test "with no seedlings, there is nothing to warn of" {
 fn each_planting(seed: u32, check: fn(Session, Place, [Text])) {
   var played = Session.new(seed)
   while not played.is_over() {
-    for index, strip in game_of(played).coast.strips {
+    for index, strip in game_of(played).shore.strips {
       for at in 0..20 {
-        flooding = model.flooding(strip, at, game_of(played).coast.sea)
+        flooding = model.flooding(strip, at, game_of(played).shore.sea)
         kind = Species.all.first_where(kind => model.suits(kind, flooding)) else continue
         if strip.plots[at].stand is not none { continue }
 
@@ -165,9 +165,9 @@ fn each_planting(seed: u32, check: fn(Session, Place, [Text])) {
 }
 
 fn is_rough_after_tides(state: Game, on_bay: Int, place: Place) -> Bool {
-  coast = shore_after_tides(state, on_bay)
+  shore = shore_after_tides(state, on_bay)
   storm = model.great_storm(state.years_passed + 1)
-  model.dangers(coast.strips[place.strip], place.at, coast.sea, storm).has(:rough_water)
+  model.dangers(shore.strips[place.strip], place.at, shore.sea, storm).has(:rough_water)
 }
 
 test "in any year, planting is warned of just where the model finds that water can be rough" {
@@ -243,15 +243,15 @@ test "with no lesser storm, unwarned seedlings take root, and what will come doe
       var later = copy game_of(sitting)
       storm = later.advance().storm?.swell
       if storm is not none and later.years_passed % 10 != 0 { break }
-      for index, start in game_of(sitting).coast.strips {
-        end = later.coast.strips[index]
+      for index, start in game_of(sitting).shore.strips {
+        end = later.shore.strips[index]
         settled = model.after_mud(start, end)
         judged = model.as_judged(start, end, storm)
         for at, plot in start.plots {
           if plot.stand?.age != 0 { continue }
           place = Place { strip: index, at }
           if not warned.has(place) { expect end.plots[at].has_roots() }
-          met = model.dangers(settled, at, later.coast.sea, storm)
+          met = model.dangers(settled, at, later.shore.sea, storm)
           for danger in certain_dangers(warnings, place, later.years_passed) {
             expect met.has(danger)
 
@@ -271,11 +271,11 @@ fn rivers_that_bring(state: Game) -> Map<(model.Danger, Place), Int> {
   storm = model.great_storm(state.years_passed + 1)
   var counts = Map<(model.Danger, Place), Int>()
   for on_bay in 1100..=1500 {
-    coast = shore_after_tides(state, on_bay)
-    for index, strip in coast.strips {
+    shore = shore_after_tides(state, on_bay)
+    for index, strip in shore.strips {
       for at, plot in strip.plots {
         if plot.stand?.age != 0 { continue }
-        for danger in model.dangers(strip, at, coast.sea, storm) {
+        for danger in model.dangers(strip, at, shore.sea, storm) {
           counts.increment((danger, Place { strip: index, at }))
         }
       }
