@@ -4,10 +4,10 @@ import ./game { Game }
 import ./news
 import ./players { Style, do_nothing, fence_in_rotation, fence_one_band, plant_blindly, play }
 import ./shore { Strip }
-import ./sites { Site }
+import ./coasts { Coast }
 
 test "a village that does nothing is abandoned" (seed: u32) {
-  expect do_nothing(seed, each(Site.all)).ending() == :abandoned
+  expect do_nothing(seed, each(Coast.all)).ending() == :abandoned
 }
 
 test "careful work saves the village" (seed: u32) { expect play(seed, Style {}).ending() == :saved }
@@ -17,8 +17,8 @@ test "a shore that beats the usual player can still be saved" {
   expect play(89_317, Style { creeks: false }).ending() == :saved
 }
 
-fn wins_in(seeds: Size, site: Site, style: Style) -> Int {
-  List.filled_by(seeds, seed => play(u32(seed), style, site)).count(end => end.ending() == :saved)
+fn wins_in(seeds: Size, coast: Coast, style: Style) -> Int {
+  List.filled_by(seeds, seed => play(u32(seed), style, coast)).count(end => end.ending() == :saved)
 }
 
 // Of the delta's first 100,000 seeds, the usual player wins 94,903, and this one wins 95,752.
@@ -26,7 +26,7 @@ const wary = Style { last_cut: 6 }
 
 test "careful work saves each coast on over 95% of its first 300 seeds" {
   set_time_limit(120s)
-  expect wins_in(300, each(Site.all), wary) > 285
+  expect wins_in(300, each(Coast.all), wary) > 285
 }
 
 test "the delta needs cedar, the ponds need creeks, and the dam mostly needs its sluice" {
@@ -48,14 +48,14 @@ test "every kind of job earns its keep" {
 
 test "only fencing the flats loses, and so does cutting every grown tree" {
   style = each(Style { plants: false }, Style { cutting: :grown_trees })
-  expect play(u32(each(0..4)), style, each(Site.all)).ending() == :abandoned
+  expect play(u32(each(0..4)), style, each(Coast.all)).ending() == :abandoned
 }
 
 test "with no old forest, fences alone lose, whichever rows are kept fenced" (seed: u32) {
   var rng = random.new(seed)
-  site = each(Site.delta, :ponds)
+  coast = each(Coast.delta, :ponds)
   innermost = each(0, rng.below(12))
-  expect fence_one_band(seed, site, innermost, edit rng).ending() == :abandoned
+  expect fence_one_band(seed, coast, innermost, edit rng).ending() == :abandoned
 }
 
 test "fencing the delta's first four rows in rotation loses it" {

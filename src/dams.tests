@@ -1,9 +1,9 @@
 import ./session { Session, game_of }
-import ./sites { Site }
+import ./coasts { Coast }
 import ./typing { after_typing, news_in, story }
 
 test "the dam holds back 1,000 units a year, and says so before the mud line" {
-  expect story(["next 3"], seed: 2, site: :dam) == """
+  expect story(["next 3"], seed: 2, coast: :dam) == """
     == Year 1: the sea rose 10 mm ==
     Dam: 1318 came down, 318 went on, and it now holds 1000.
     Mud: 318 river + 399 scoured = 171 on A + 158 on B + 138 on C + 250 to sea
@@ -18,7 +18,7 @@ test "the dam holds back 1,000 units a year, and says so before the mud line" {
 }
 
 test "a sluice sends on mud from earlier years, with this year's river only" {
-  expect story(["sluice", "next", "sluice", "sluice", "sluice", "next 2"], site: :dam) == """
+  expect story(["sluice", "next", "sluice", "sluice", "sluice", "next 2"], coast: :dam) == """
     The dam holds no mud.
     == Year 1: the sea rose 10 mm ==
     Dam: 1208 came down, 208 went on, and it now holds 1000.
@@ -41,7 +41,7 @@ test "a sluice sends on mud from earlier years, with this year's river only" {
 
 test "a sluice warns of the dangers that it makes surer, and undo takes it back, mud and all" {
   typed: [Str] = ["next", "plant red B7", "sluice", "sluice", "undo", "sluice", "next"]
-  expect story(typed, site: :dam).lines()[3..].join("\n") == """
+  expect story(typed, coast: :dam).lines()[3..].join("\n") == """
     Planted red on B7, for 2 days.
     Opened the sluice for 500 units, for 4 days. The dam holds 500.
     Seedlings may be too wet on B7 by the year's end.
@@ -58,7 +58,7 @@ test "a sluice warns of the dangers that it makes surer, and undo takes it back,
 }
 
 test "a sluice is paid for from labor and then wood" {
-  var sitting = after_typing(["next 3"], seed: 2, site: :dam)
+  var sitting = after_typing(["next 3"], seed: 2, coast: :dam)
   steps: [(Str, Str, Int, Int)] = [
     ("sluice 2", "Type sluice by itself. It lets 500 units through, for 4 days.", 12, 0),
     ("sluice", "Opened the sluice for 500 units, for 4 days. The dam holds 2500.", 8, 0),
@@ -81,8 +81,8 @@ test "a sluice is paid for from labor and then wood" {
 }
 
 test "a sluice is refused for the first reason that applies, and changes nothing" {
-  site = each(Site.all)
-  var sitting = Session.new(1, site)
+  coast = each(Coast.all)
+  var sitting = Session.new(1, coast)
   if each(false, true) {
     _ = sitting.respond("fence ABC1-20")
     expect game_of(sitting).purse.labor == 0
@@ -92,12 +92,12 @@ test "a sluice is refused for the first reason that applies, and changes nothing
   expect sitting.respond("sluice now")[0]
     == "Type sluice by itself. It lets 500 units through, for 4 days."
   expect sitting.respond("sluice")[0]
-    == if site == :dam { "The dam holds no mud." } else { "This coast has no dam." }
+    == if coast == :dam { "The dam holds no mud." } else { "This coast has no dam." }
   expect sitting == before
 }
 
 test "a sluice with any word after it changes nothing" (text: Text) {
-  var sitting = after_typing(["next"], site: :dam)
+  var sitting = after_typing(["next"], coast: :dam)
   before = copy sitting
   _ = sitting.respond("sluice{each(" ", ",", "\t")}x{text}")
   expect sitting == before

@@ -13,7 +13,7 @@ test "the forecast counts every home that this year's great storm takes" {
 
 test "the forecast allows for this year's orders at the dam" {
   typed: [Str] = ["next 9", "fence A11", "plant apple A11", "storm"]
-  expect answer(typed, seed: 2, site: :dam) == """
+  expect answer(typed, seed: 2, coast: :dam) == """
     If year 10's great storm, with 1.65 m waves, came after the leanest river:
       Ward A: 0.39 m waves, 0 of 20 homes at risk
       Ward B: 0.83 m waves, 8 of 18 homes at risk
@@ -23,7 +23,7 @@ test "the forecast allows for this year's orders at the dam" {
 }
 
 test "a sluice lowers the waves in this year's forecast, but not in the survey" {
-  var sitting = after_typing(["next 9"], seed: 99, site: :dam)
+  var sitting = after_typing(["next 9"], seed: 99, coast: :dam)
   surveyed = without_status(sitting.respond("survey C"))
   expect sitting.respond("storm")[1..4] == [
     "  Ward A: 0.45 m waves, 1 of 20 homes at risk",

@@ -4,7 +4,7 @@ import ./dams { Dam, Passage, mud_behind }
 import ./forest
 import ./mud
 import ./shore { Plot, PlotIndex, SeaLevel, Shore, Strip, StripIndex, plot_count, strip_count }
-import ./sites { Site }
+import ./coasts { Coast }
 import ./storms { Landfall }
 import ./waves { Swell }
 import ./works { Job, Refusal }
@@ -29,14 +29,14 @@ pub const blank_ledger: Ledger = [[none; plot_count]; strip_count]
 
 pub type Game {
   pub readonly seed: u32,
-  pub readonly site: Site,
+  pub readonly coast: Coast,
   pub readonly years_passed: Years = 0,
   pub readonly shore: Shore,
   pub readonly purse: Purse,
   pub readonly dam: Dam?,
   pub readonly ledger: Ledger = blank_ledger,
 }
-  claim (@dam is not none) == (@site == :dam)
+  claim (@dam is not none) == (@coast == :dam)
 
   // Wood is spent only once labor has run out, and all of this year's is in hand or spent.
   claim @purse.wood_spent == 0 or @purse.labor == 0
@@ -67,23 +67,23 @@ pub fn sea_after(years: Years) -> SeaLevel { 10 * years + years * years / 4 }
 
 fn yearly_labor(shore: Shore) -> Size { 6 + shore.homes() / 10 }
 
-pub fn Game.new(seed: u32, site: Site = :bay) -> Game {
-  claim result.seed == seed and result.site == site and mud_behind(result.dam) == 0
+pub fn Game.new(seed: u32, coast: Coast = :bay) -> Game {
+  claim result.seed == seed and result.coast == coast and mud_behind(result.dam) == 0
   claim result.ledger == blank_ledger and result.purse.wood_spent == 0
 
   var rng = random.stream(seed, 0)
-  shore = site.reshape(Shore.new(edit rng))
-  dam: Dam? = if site == :dam { Dam.new() } else { none }
-  Game { seed, site, purse: Purse { labor: yearly_labor(shore), wood: 0 }, shore, dam }
+  shore = coast.reshape(Shore.new(edit rng))
+  dam: Dam? = if coast == :dam { Dam.new() } else { none }
+  Game { seed, coast, purse: Purse { labor: yearly_labor(shore), wood: 0 }, shore, dam }
 }
 
 // The year that the player is giving orders for.
 pub fn Game.year(self) -> Int { @years_passed + 1 }
 
-// The least mud that can reach the shore this year. These numbers are NOTES.md's, and not worked
-// out from the table of sites.
+// The least mud that can reach the shore this year. These numbers are README.md's, and not worked
+// out from the table in coasts.stet.
 pub spec fn least_river(state: Game) -> Size {
-  match state.site {
+  match state.coast {
     :bay => 1100
     :delta => 3500
     :ponds => 400
@@ -97,7 +97,7 @@ pub spec fn most_river(state: Game) -> Size { least_river(state) + 400 }
 pub fn Game.river(self, on_bay: BayRiver) -> Size {
   claim result == least_river(self) + on_bay - 1100
 
-  came_down = on_bay + @site.extra_mud
+  came_down = on_bay + @coast.extra_mud
   if @dam is some(dam) { dam.outflow(came_down) } else { came_down }
 }
 
@@ -182,7 +182,7 @@ pub fn Game.order(edit self, job: Job, index: StripIndex, at: PlotIndex) -> Rece
   }
 
   claim @seed == old @seed and @years_passed == old @years_passed and @shore.sea == old @shore.sea
-  claim @site == old @site and @dam == old @dam
+  claim @coast == old @coast and @dam == old @dam
 
   // All but a creek is added to its own plot's entry in the ledger, and to no other.
   spec so_far = (old @ledger)[index][at]
@@ -284,7 +284,7 @@ pub fn Game.take_back(edit self, start: Shore, index: StripIndex, at: PlotIndex)
 pub fn Game.open_sluice(edit self) -> dams.Stored {
   spec held = (old @dam)?.held else 0
   spec means = (old @purse).labor + (old @purse).wood
-  claim succeeds == (@site == :dam and held > 0 and means >= 4)
+  claim succeeds == (@coast == :dam and held > 0 and means >= 4)
   claim if fails { identical(self, old self) }
   claim if succeeds { result == held - 500 and @dam?.held == result }
   claim if succeeds {
@@ -441,7 +441,7 @@ pub fn Game.advance(edit self) -> YearReport {
   claim result.budget.river == least_river(old self) + weather(@seed, @years_passed).0 - 1100
 
   // The dam makes and loses no mud, what goes on is the shore's river, and none stays sluiced.
-  claim (result.at_dam is not none) == (@site == :dam)
+  claim (result.at_dam is not none) == (@coast == :dam)
   claim if result.at_dam is some(passage) {
     passage.came_down == weather(@seed, @years_passed).0
       and mud_behind(old @dam) + passage.came_down == result.budget.river + mud_behind(@dam)
@@ -476,7 +476,7 @@ pub fn Game.advance(edit self) -> YearReport {
 
   claim if @years_passed <= 5 { result.storm is none }
   claim @years_passed == old @years_passed + 1 and result.year == @years_passed
-  claim @seed == old @seed and @site == old @site and @shore.sea == sea_after(@years_passed)
+  claim @seed == old @seed and @coast == old @coast and @shore.sea == sea_after(@years_passed)
   claim @purse.wood == old @purse.wood and @purse.labor == 6 + @shore.homes() / 10
   claim @ledger == blank_ledger and @purse.wood_spent == 0
 
@@ -489,7 +489,7 @@ pub fn Game.advance(edit self) -> YearReport {
   // Each year has its own generator, so that no order can change the weather. Every coast draws
   // the bay's river from it, and so goes on to draw the same storm.
   var rng = random.stream(@seed, year)
-  came_down = rng.between(leanest_river, richest_river) + @site.extra_mud
+  came_down = rng.between(leanest_river, richest_river) + @coast.extra_mud
   var at_dam: Passage? = none
   if edit @dam is some(dam) { at_dam = dam.pass_year(came_down) }
   budget = mud.settle(edit @shore, at_dam?.went_on else came_down)

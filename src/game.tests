@@ -125,8 +125,8 @@ test "a cut whose wood paid only for its own plot can be taken back" {
 }
 
 test "orders don't change the weather" (seed: u32, orders: List<(Job, StripIndex, PlotIndex)>) {
-  site = each(Site.all)
-  var idle = Game.new(seed, site), busy = Game.new(seed, site)
+  coast = each(Coast.all)
+  var idle = Game.new(seed, coast), busy = Game.new(seed, coast)
   for (job, index, at) in orders {
     _ = busy.order(job, index, at) catch _ {}
   }
@@ -158,7 +158,7 @@ test "whatever is ordered, mud adds up and seedlings keep to their ranges" (
   seed: u32,
   years: List<List<(Job, StripIndex, PlotIndex)>>,
 ) {
-  var game = Game.new(seed, each(Site.all)), mud_ashore = total_ground(game.shore)
+  var game = Game.new(seed, each(Coast.all)), mud_ashore = total_ground(game.shore)
   while game.ending() is none {
     if game.year() % 2 == 0 {
       _ = game.open_sluice() catch _ {}
@@ -219,7 +219,7 @@ test "each year's report tells what happened on each plot" (
   seed: u32,
   stray: List<(Job, StripIndex, PlotIndex)>,
 ) {
-  var game = Game.new(seed, each(Site.all))
+  var game = Game.new(seed, each(Coast.all))
   while game.ending() is none {
     if stray.get(game.years_passed) is some((job, index, at)) {
       _ = game.order(job, index, at) catch _ {}
@@ -230,9 +230,9 @@ test "each year's report tells what happened on each plot" (
     sluiced = game.dam?.sluiced else 0
     report = game.advance()
     expect report.sea_rise == game.shore.sea - start.sea
-    expect model.river(game.site, 1100)
+    expect model.river(game.coast, 1100)
       <= report.budget.river - sluiced
-      <= model.river(game.site, 1500)
+      <= model.river(game.coast, 1500)
 
     for index, end in game.shore.strips {
       judged = model.as_judged(start.strips[index], end, report.storm?.swell)
@@ -338,12 +338,12 @@ fn report_of_rebuilt(edit game: Game) -> YearReport {
 }
 
 test "a seed brings every coast the bay's sea and storms, and its own river" (seed: u32) {
-  site = each(Site.all)
-  var bay = Game.new(seed), other = Game.new(seed, site)
+  coast = each(Coast.all)
+  var bay = Game.new(seed), other = Game.new(seed, coast)
   for _ in 0..30 {
     (a, b) = (report_of_rebuilt(edit bay), report_of_rebuilt(edit other))
     expect b.sea_rise == a.sea_rise and b.storm?.swell == a.storm?.swell
-    expect b.budget.river == model.river(site, a.budget.river)
-    expect (b.at_dam is not none) == (site == :dam)
+    expect b.budget.river == model.river(coast, a.budget.river)
+    expect (b.at_dam is not none) == (coast == :dam)
   }
 }

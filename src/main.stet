@@ -1,12 +1,12 @@
 import cli
 import io
 import ./session { Session }
-import ./sites { Site }
+import ./coasts { Coast }
 
 // Walking the Mangroves Seaward: defend a village from a rising sea by planting mangroves.
 data Options {
-  seed: u32?,          // play the shore and the weather that this number gives
-  coast: Site = :bay,  // the coast to defend
+  seed: u32?,           // play the shore and the weather that this number gives
+  coast: Coast = :bay,  // the coast to defend
 }
 
 Options is cli.Cli { seed as "--seed N", coast as "--coast" }

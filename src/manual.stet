@@ -4,18 +4,18 @@ import ./game
 import ./mud
 import ./profile { meters }
 import ./shore
-import ./sites { Site }
+import ./coasts { Coast }
 import ./species { Species }
 import ./storms
 import ./works
 
-pub fn title(seed: u32, site: Site) -> Text {
-  coast = if site == :bay { "" } else { ", {site.name}" }
-  "WALKING THE MANGROVES SEAWARD (seed {seed}{coast})"
+pub fn title(seed: u32, coast: Coast) -> Text {
+  named = if coast == :bay { "" } else { ", {coast.name}" }
+  "WALKING THE MANGROVES SEAWARD (seed {seed}{named})"
 }
 
-fn advice(site: Site) -> Text {
-  story = match site {
+fn advice(coast: Coast) -> Text {
+  story = match coast {
     :bay => return """
       The village is on the left. To begin, try: plant red C3-5, then fence C8, then
       next. Type help for the commands, and rules for how the shore works.
@@ -28,13 +28,13 @@ fn advice(site: Site) -> Text {
   "{story}\nThe village is on the left. Type help for the commands, and rules for the rest."
 }
 
-pub fn introduction(site: Site) -> Text {
+pub fn introduction(coast: Coast) -> Text {
   """
     The sea is rising. Keep {game.homes_needed} of your village's homes standing for {game.last_year} years.
     Mangroves break storm waves and trap mud, but the mud lifts them out of the
     tides that they need. Follow them with drier species, and walk the wet ones out.
 
-    {advice(site)}
+    {advice(coast)}
     """
 }
 
@@ -74,9 +74,9 @@ fn species_row(kind: Species) -> Text {
 }
 
 // What comes down a coast's river in a year, before any dam.
-fn river_range(site: Site) -> Text {
-  lean = game.leanest_river + site.extra_mud
-  rich = game.richest_river + site.extra_mud
+fn river_range(coast: Coast) -> Text {
+  lean = game.leanest_river + coast.extra_mud
+  rich = game.richest_river + coast.extra_mud
   "{lean.with_commas()} to {rich.with_commas()}"
 }
 

@@ -27,8 +27,8 @@ test "the help lists both kinds of undo" {
 }
 
 test "the rules explain each coast, its river, the dam and how to choose" {
-  for site in Site.all {
-    expect rules().lines().any(line => line.starts_with("{site.name}  "))
+  for coast in Coast.all {
+    expect rules().lines().any(line => line.starts_with("{coast.name}  "))
   }
 
   expect rules()
@@ -54,24 +54,24 @@ expect rules_say("Storm waves over 1.20 m tear out fences and trees under three 
 expect rules_say("creeks silt up every third year")
 
 test "the opening names its coast, and gives advice that suits it" {
-  (site, title, advice) = each(
+  (coast, title, advice) = each(
     (
-      Site.delta,
+      Coast.delta,
       "(seed 1, delta)",
       "Storms have stripped this delta bare, but its river is thick with mud.",
     ),
     (
-      Site.ponds,
+      Coast.ponds,
       "(seed 1, ponds)",
       "The forest was cleared for fish ponds, and their bank holds in the tide.",
     ),
     (
-      Site.dam,
+      Coast.dam,
       "(seed 1, dam)",
       "A dam holds back most of the river's mud. Type sluice to let some through.",
     ),
   )
-  lines = Session.new(1, site).opening().join("\n").lines().map(line => "{line}")
+  lines = Session.new(1, coast).opening().join("\n").lines().map(line => "{line}")
   expect lines[0] == "WALKING THE MANGROVES SEAWARD {title}"
   expect lines.last_items(5) == [
     "tides that they need. Follow them with drier species, and walk the wet ones out.",

@@ -1,7 +1,7 @@
 // The shore's rules, worked out the slow way. Tests judge the game by these, so they must never
 // call the game's own functions or read its constants.
 import ./shore { Stand, Strip }
-import ./sites { Site }
+import ./coasts { Coast }
 import ./species { Species }
 import ./waves { Swell }
 
@@ -135,8 +135,8 @@ pub fn scoured(strip: Strip, sea: Int) -> Int {
 }
 
 // The mud that reaches a coast in a year when the bay gets this much, and nothing is sluiced.
-pub fn river(site: Site, on_bay: Int) -> Int {
-  match site {
+pub fn river(coast: Coast, on_bay: Int) -> Int {
+  match coast {
     :bay => on_bay
     :delta => on_bay + 2400
     :ponds => on_bay - 700

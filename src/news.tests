@@ -2,7 +2,7 @@ import ./forest { Event }
 import ./model
 import ./players { Style, give_orders, play }
 import ./session { Session, game_of, give }
-import ./sites { Site }
+import ./coasts { Coast }
 import ./storms { Landfall }
 import ./typing { after_typing, news_in, story }
 import ./waves { Swell }
@@ -98,7 +98,7 @@ test "any wave, as it's shown, accounts for the homes that it takes" {
 }
 
 test "the mud line gives each strip what settled on its own ground" (seed: u32) {
-  var sitting = after_typing(["fence B9 C8 C11"], seed, each(Site.all))
+  var sitting = after_typing(["fence B9 C8 C11"], seed, each(Coast.all))
   for _ in 0..5 {
     before = game_of(sitting).shore
     line = sitting.respond("next").first_where(line => line.starts_with("Mud:")) else ""
@@ -119,16 +119,16 @@ test "the mud line gives each strip what settled on its own ground" (seed: u32) 
 
 test "the news ends with the creeks that silted up, even those dug this year" {
   typed: [Str] = ["next 2", "creek B3", "plant red B3", "creek C20", "next", "creek B3", "next 3"]
-  expect story(typed[..5], site: :ponds).lines().last_items(2)
+  expect story(typed[..5], coast: :ponds).lines().last_items(2)
     == ["Seedlings took root: B3", "Creeks silted up: B3 C20"]
-  expect story(typed, site: :ponds).lines().last() == "Creeks silted up: B3"
+  expect story(typed, coast: :ponds).lines().last() == "Creeks silted up: B3"
 }
 
 test "each year's news ends by naming just the plots that lost their creek" (
   seed: u32,
   dug: [Place?; 8],
 ) {
-  var sitting = Session.new(seed, each(Site.all))
+  var sitting = Session.new(seed, each(Coast.all))
   while not sitting.is_over() {
     if dug[game_of(sitting).years_passed % 8] is some(place) {
       give(edit sitting, [(:creek, place)])

@@ -371,7 +371,7 @@ pub proof fn no_risk_tells_the_weather(
   at: PlotIndex,
 ) {
   require a.ending() is none, a.shore == b.shore, a.years_passed == b.years_passed
-  require a.site == b.site, a.dam == b.dam
+  require a.coast == b.coast, a.dam == b.dam
 
   claim sureness(danger, a, index, at) == sureness(danger, b, index, at)
 }

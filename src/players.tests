@@ -4,7 +4,7 @@ import ./forest
 import ./game { Game }
 import ./model
 import ./shore { PlotIndex, StripIndex, plot_count, strip_count }
-import ./sites { Site }
+import ./coasts { Coast }
 import ./species { Species }
 import ./waves
 import ./works { Job }
@@ -87,8 +87,8 @@ pub fn give_orders(edit state: Game, style: Style) {
   if style.fences { each_plot((index, at) => raise_flat(edit state, index, at)) }
 }
 
-fn play_to_the_end(seed: u32, site: Site, order_a_year: fn(edit Game)) -> Game {
-  var state = Game.new(seed, site)
+fn play_to_the_end(seed: u32, coast: Coast, order_a_year: fn(edit Game)) -> Game {
+  var state = Game.new(seed, coast)
   while state.ending() is none {
     order_a_year(edit state)
     _ = state.advance()
@@ -97,27 +97,27 @@ fn play_to_the_end(seed: u32, site: Site, order_a_year: fn(edit Game)) -> Game {
   state
 }
 
-pub fn play(seed: u32, style: Style, site: Site = :bay) -> Game {
-  play_to_the_end(seed, site, (edit state) => give_orders(edit state, style))
+pub fn play(seed: u32, style: Style, coast: Coast = :bay) -> Game {
+  play_to_the_end(seed, coast, (edit state) => give_orders(edit state, style))
 }
 
-pub fn do_nothing(seed: u32, site: Site) -> Game {
-  play_to_the_end(seed, site, _ => {})
+pub fn do_nothing(seed: u32, coast: Coast) -> Game {
+  play_to_the_end(seed, coast, _ => {})
 }
 
 // Fences one row of all three strips each year, from row `outermost` in to row 1, and then again.
-pub fn fence_in_rotation(seed: u32, site: Site, outermost: Int) -> Game {
-  play_to_the_end(seed, site, (edit state) => {
+pub fn fence_in_rotation(seed: u32, coast: Coast, outermost: Int) -> Game {
+  play_to_the_end(seed, coast, (edit state) => {
     at = outermost - 1 - state.years_passed % outermost
     for index in 0..strip_count { _ = state.order(:fence, index, at) }
   })
 }
 
 // Fences one row each year. The rows lie in one band, and take their turns in any order.
-pub fn fence_one_band(seed: u32, site: Site, innermost: PlotIndex, edit rng: random.Rng) -> Game {
+pub fn fence_one_band(seed: u32, coast: Coast, innermost: PlotIndex, edit rng: random.Rng) -> Game {
   var rows = List.filled_by(1 + rng.below(8), row => innermost + row)
   rng.shuffle(edit rows)
-  play_to_the_end(seed, site, (edit state) => {
+  play_to_the_end(seed, coast, (edit state) => {
     at = rows[state.years_passed % rows.size]
     for index in 0..strip_count { attempt(edit state, :fence, index, at) }
 
@@ -127,8 +127,8 @@ pub fn fence_one_band(seed: u32, site: Site, innermost: PlotIndex, edit rng: ran
 }
 
 // Orders each species on every plot each year, and never looks at the shore.
-pub fn plant_blindly(seed: u32, site: Site) -> Game {
-  play_to_the_end(seed, site, (edit state) => {
+pub fn plant_blindly(seed: u32, coast: Coast) -> Game {
+  play_to_the_end(seed, coast, (edit state) => {
     for kind in [Species.red, :cedar, :apple] {
       each_plot((index, at) => attempt(edit state, :plant(kind), index, at))
     }
@@ -138,7 +138,7 @@ pub fn plant_blindly(seed: u32, site: Site) -> Game {
 // An order for a few neighboring plots, on one strip or all three. Half are plantings, of a species
 // that suits one of them. At the dam, one in four is a sluice.
 fn likely_order(state: Game, edit rng: random.Rng) -> Text {
-  if state.site == :dam and rng.below(4) == 0 { return "sluice" }
+  if state.coast == :dam and rng.below(4) == 0 { return "sluice" }
   index = rng.below(3)
   strip = state.shore.strips[index]
   at = rng.below(17)

@@ -15,6 +15,6 @@ pub fn grown(species: Species) -> Stand { Stand { species, age: 10 } }
 // sea and the river are the model's, so this can judge how the game looks ahead.
 pub fn shore_after_tides(state: Game, on_bay: Int) -> Shore {
   var shore = Shore { ..state.shore, sea: model.sea_in(state.years_passed + 1) }
-  _ = mud.settle(edit shore, model.river(state.site, on_bay) + (state.dam?.sluiced else 0))
+  _ = mud.settle(edit shore, model.river(state.coast, on_bay) + (state.dam?.sluiced else 0))
   shore
 }

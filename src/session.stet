@@ -8,7 +8,7 @@ import ./news
 import ./outlook { Danger, Risk }
 import ./profile
 import ./shore { Shore, StripIndex }
-import ./sites { Site }
+import ./coasts { Coast }
 import ./storms
 import ./survey
 import ./works { Job, Refusal }
@@ -26,19 +26,19 @@ pub type Session { state: Game, year_starts: List<Game>, has_quit: Bool = false 
 
 // A session has no way to the clock or to fresh random numbers, so the same seed, coast and
 // orders always give the same game.
-pub fn Session.new(seed: u32, site: Site = :bay) -> Session uses nothing {
-  claim result.state == Game.new(seed, site) and result.year_starts == [result.state]
+pub fn Session.new(seed: u32, coast: Coast = :bay) -> Session uses nothing {
+  claim result.state == Game.new(seed, coast) and result.year_starts == [result.state]
 
-  state = Game.new(seed, site)
+  state = Game.new(seed, coast)
   Session { state, year_starts: [state] }
 }
 
 pub fn Session.is_over(self) -> Bool { @has_quit or @state.ending() is not none }
 
 pub fn Session.opening(self) -> List<Text> uses nothing {
-  [manual.title(@state.seed, @state.site)]
+  [manual.title(@state.seed, @state.coast)]
     + @profiles([0, 1, 2])
-    + [manual.introduction(@state.site), news.status(@state)]
+    + [manual.introduction(@state.coast), news.status(@state)]
 }
 
 // Every answer ends with the status line, which is the prompt, until the game is over.

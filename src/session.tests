@@ -30,7 +30,7 @@ test "several years at once are so many single years, in the game and in the new
   seed: u32,
   orders: List<Order>,
 ) {
-  var at_once = Session.new(seed, each(Site.all))
+  var at_once = Session.new(seed, each(Coast.all))
   give(edit at_once, orders)
   var one_by_one = copy at_once
   years = each(3, 7, 30)
@@ -67,7 +67,7 @@ test "a game ends with the shore as each year left it, and then the verdict" {
 }
 
 test "any commands can be played to the end" (seed: u32, played: List<Command>) {
-  var sitting = Session.new(seed, each(Site.all))
+  var sitting = Session.new(seed, each(Coast.all))
   for command in played + [:next(30)] {
     if sitting.is_over() { break }
     _ = sitting.run(command)
@@ -179,10 +179,10 @@ test "a page is shown whatever follows its name" (text: Text) {
 }
 
 test "the game's own pages fit in 80 columns" {
-  site = each(Site.all)
+  coast = each(Coast.all)
   typed =
     each("help", "rules", "survey", "storm", "history", "next", "x", "plant", "cut", "sluice x")
-  text = Session.new(1, site).opening().join("\n") + "\n" + answer([typed], site: site)
+  text = Session.new(1, coast).opening().join("\n") + "\n" + answer([typed], coast: coast)
   expect text.lines().all(line => line.char_count() <= 80)
 }
 
@@ -193,7 +193,7 @@ test "the survey fits in 80 columns when a plot has ailing trees, a fence and a 
 }
 
 test "in any year, the survey and the other views fit in 80 columns" (seed: u32) {
-  var sitting = Session.new(seed, each(Site.all))
+  var sitting = Session.new(seed, each(Coast.all))
   while not sitting.is_over() {
     // Ailing trees, fences and creeks make for the longest rows.
     give_orders(edit sitting.state, Style { cutting: :no_trees })

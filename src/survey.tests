@@ -1,7 +1,7 @@
 import ./model
 import ./players { Style, give_orders }
 import ./samples { shore_after_tides }
-import ./sites { Site }
+import ./coasts { Coast }
 import ./species { Species }
 
 test "a survey lists what's on each plot" {
@@ -32,7 +32,7 @@ test "a forecast tries the coming great storm on each ward" {
 
 // Looks at a well-played game on each coast in each of its years, after the orders are given.
 fn each_year(seed: u32, check: fn(Game)) {
-  var state = Game.new(seed, each(Site.all))
+  var state = Game.new(seed, each(Coast.all))
   while state.ending() is none {
     give_orders(edit state, Style {})
     check(state)

@@ -1,15 +1,15 @@
 // Helpers for the tests that type lines into a game, and read its answers.
 import ./players { Style, give_orders }
 import ./session { Session, game_of }
-import ./sites { Site }
+import ./coasts { Coast }
 
 // Types these lines, and returns the answer to each.
 pub fn type_in(edit sitting: Session, typed: [Str]) -> List<List<Text>> {
   typed.map(line => sitting.respond(line))
 }
 
-pub fn after_typing(typed: [Str], seed: u32 = 1, site: Site = :bay) -> Session {
-  var sitting = Session.new(seed, site)
+pub fn after_typing(typed: [Str], seed: u32 = 1, coast: Coast = :bay) -> Session {
+  var sitting = Session.new(seed, coast)
   _ = type_in(edit sitting, typed)
   sitting
 }
@@ -25,14 +25,14 @@ pub fn news_in(lines: [Text]) -> List<Text> {
 }
 
 // A new game's answer to the last of these lines, without its status line.
-pub fn answer(typed: [Str], seed: u32 = 1, site: Site = :bay) -> Text {
-  var sitting = after_typing(typed[..typed.size - 1], seed, site)
+pub fn answer(typed: [Str], seed: u32 = 1, coast: Coast = :bay) -> Text {
+  var sitting = after_typing(typed[..typed.size - 1], seed, coast)
   without_status(sitting.respond(typed[typed.size - 1])).join("\n")
 }
 
 // A new game's answers to all of these lines, without the profiles and the status lines.
-pub fn story(typed: [Str], seed: u32 = 1, site: Site = :bay) -> Text {
-  var sitting = Session.new(seed, site), told = List<Text>()
+pub fn story(typed: [Str], seed: u32 = 1, coast: Coast = :bay) -> Text {
+  var sitting = Session.new(seed, coast), told = List<Text>()
   for turn, lines in type_in(edit sitting, typed) {
     told.append(
       if typed[turn].starts_with("next") { news_in(lines) } else { without_status(lines) }

@@ -5,7 +5,7 @@ import ./game { Game }
 import ./news
 import ./players { likely_line, turns }
 import ./session { Order, Session, game_of, give }
-import ./sites { Site }
+import ./coasts { Coast }
 import ./typing { after_typing, answer, exchange, news_in, play_a_year, type_in, warnings_in }
 import ./works { Job }
 
@@ -38,7 +38,7 @@ test "orders that are undone leave no trace, in any year" (seed: u32, regretted:
 }
 
 test "on every coast, undo takes back any mix of orders, sluices and plots taken back" (seed: u32) {
-  var sitting = Session.new(seed, each(Site.all)), rng = random.new(seed)
+  var sitting = Session.new(seed, each(Coast.all)), rng = random.new(seed)
   _ = sitting.respond("next {1 + rng.below(5)}")
   before = copy sitting
   for turn in 0..turns {
@@ -119,15 +119,15 @@ test "undo takes plots on several strips" {
 }
 
 test "a sluice stands when plots are taken back" {
-  var sitting = after_typing(["next", "sluice", "fence A12", "plant red C3"], site: :dam)
+  var sitting = after_typing(["next", "sluice", "fence A12", "plant red C3"], coast: :dam)
   expect exchange(edit sitting, "undo C3 A12") == ("Took back this year's work on A12 C3.", 8, 0)
   expect sitting.respond("next").has("Dam: 1268 came down, 768 went on, and it now holds 1500.")
 }
 
 test "a creek stands when the plot that it was dug to is taken back" {
-  var sitting = after_typing(["creek A1", "plant red A1-2"], site: :ponds)
+  var sitting = after_typing(["creek A1", "plant red A1-2"], coast: :ponds)
   expect exchange(edit sitting, "undo A1") == ("Took back this year's work on A1.", 3, 0)
-  expect sitting == after_typing(["creek A1", "plant red A2"], site: :ponds)
+  expect sitting == after_typing(["creek A1", "plant red A2"], coast: :ponds)
   expect sitting.respond("next").has("Seedlings took root: A2")
 }
 
@@ -233,7 +233,7 @@ fn likely_place(edit rng: random.Rng) -> Place {
 }
 
 test "taking back plots leaves the game as if their orders had never been given" (seed: u32) {
-  var sitting = Session.new(seed, each(Site.all)), rng = random.new(seed)
+  var sitting = Session.new(seed, each(Coast.all)), rng = random.new(seed)
   jobs = [Job.cut, :cut, :fence, :fence, :creek, :plant(:apple), :plant(:red), :plant(:cedar)]
   for _ in 0..4 {
     start = copy sitting

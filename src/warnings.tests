@@ -6,7 +6,7 @@ import ./model
 import ./players { likely_line, turns }
 import ./samples { shore_after_tides }
 import ./session { Session, game_of }
-import ./sites { Site }
+import ./coasts { Coast }
 import ./species { Species }
 import ./typing { after_typing, answer, play_a_year, warnings_in, without_status }
 
@@ -125,7 +125,7 @@ test "behind a fence that outlasts the great storm, there is no warning of waves
 }
 
 test "the great storm may tear out seedlings and their fence, if that depends on the river" {
-  expect answer(["next 9", "fence A11", "plant apple A11"], seed: 2, site: :dam) == """
+  expect answer(["next 9", "fence A11", "plant apple A11"], seed: 2, coast: :dam) == """
     Planted apple on A11, for 2 days.
     The great storm may tear out A11.
     Waves may wash out A11, unless a fence there or beyond outlasts the storm.
@@ -233,7 +233,7 @@ fn certain_dangers(warnings: [Text], place: Place, year: Int) -> List<model.Dang
 test "with no lesser storm, unwarned seedlings take root, and what will come does come" (
   seed: u32,
 ) {
-  var played = Session.new(seed, each(Site.all)), rng = random.new(seed)
+  var played = Session.new(seed, each(Coast.all)), rng = random.new(seed)
   while not played.is_over() {
     var sitting = copy played, warned = Set<Place>()
     for turn in 0..turns {
@@ -286,7 +286,7 @@ fn rivers_that_bring(state: Game) -> Map<(model.Danger, Place), Int> {
 }
 
 test "each order is warned of just where the model finds that it made a danger surer" (seed: u32) {
-  var sitting = Session.new(seed, each(Site.all)), rng = random.new(seed)
+  var sitting = Session.new(seed, each(Coast.all)), rng = random.new(seed)
   for _ in 0..each(rng.below(20), 9 + 10 * rng.below(3)) {
     var later = copy sitting
     _ = play_a_year(edit later)

@@ -2,15 +2,15 @@
 import ./shore { Plot, PlotIndex, Shore, Strip, plot_count, strip_count }
 
 // `extra_mud` is how much more comes down each year's river than the bay's.
-pub table Site | extra_mud: Int | keeps_old_trees: Bool {
-  bay          | 0              | true
-  delta        | 2400           | false
-  ponds        | -700           | false
-  dam          | 0              | true
+pub table Coast | extra_mud: Int | keeps_old_trees: Bool {
+  bay           | 0              | true
+  delta         | 2400           | false
+  ponds         | -700           | false
+  dam           | 0              | true
 }
 
 // How much higher a plot starts than it does on the bay.
-table lift(site: Site, at: PlotIndex) -> Int {
+table lift(coast: Coast, at: PlotIndex) -> Int {
   :bay or :dam | _     => 0
   :delta       | _     => -300
   :ponds       | 0..=6 => -200
@@ -19,17 +19,17 @@ table lift(site: Site, at: PlotIndex) -> Int {
 }
 
 // README.md's table of coasts, for one plot.
-spec fn is_reshaped(site: Site, at: PlotIndex, on_bay: Plot, plot: Plot) -> Bool {
+spec fn is_reshaped(coast: Coast, at: PlotIndex, on_bay: Plot, plot: Plot) -> Bool {
   is_cleared = plot == Plot { ..on_bay, ground: plot.ground, stand: none }
   rise = plot.ground - on_bay.ground
-  match site {
+  match coast {
     :bay | :dam => plot == on_bay
     :delta => is_cleared and rise == -300
     :ponds => is_cleared and rise == if at + 1 <= 7 { -200 } else if at + 1 == 8 { 700 } else { 0 }
   }
 }
 
-fn Site.reshape_strip(self, edit strip: Strip) {
+fn Coast.reshape_strip(self, edit strip: Strip) {
   claim strip.homes == (old strip).homes
   claim every at in 0..plot_count {
     is_reshaped(self, at, (old strip).plots[at], strip.plots[at])
@@ -42,7 +42,7 @@ fn Site.reshape_strip(self, edit strip: Strip) {
 }
 
 // The shore that a game here starts with, from the one that its seed gives the bay.
-pub fn Site.reshape(self, bay: Shore) -> Shore {
+pub fn Coast.reshape(self, bay: Shore) -> Shore {
   claim result.sea == bay.sea and result.homes() == bay.homes()
   claim every index in 0..strip_count {
     every at in 0..plot_count {

@@ -20,7 +20,7 @@ test "each coast starts from what its seed gives the bay" (seed: u32) {
 }
 
 test "the delta's river lifts a fenced plot fast, and seedlings are warned of it" {
-  expect story(["fence A6", "plant apple A4-6", "plant red A3", "next"], site: :delta) == """
+  expect story(["fence A6", "plant apple A4-6", "plant red A3", "next"], coast: :delta) == """
     Fenced A6, for 3 days.
     Planted apple on A4-6, for 6 days.
     Seedlings will be too dry on A6 by the year's end.
@@ -36,7 +36,7 @@ test "the delta's river lifts a fenced plot fast, and seedlings are warned of it
 }
 
 test "a delta that's left bare is lost to its first storm" {
-  text = answer(["next 30"], seed: 7, site: :delta)
+  text = answer(["next 30"], seed: 7, coast: :delta)
   expect text.contains("""
     Mud: 3765 river + 472 scoured = 862 on A + 913 on B + 942 on C + 1520 to sea
     A STORM comes in with 1.21 m waves.
@@ -45,7 +45,7 @@ test "a delta that's left bare is lost to its first storm" {
 }
 
 test "the ponds can be planted once a creek drains them" {
-  expect story(["plant red A1", "creek A1", "plant red A1-2", "next"], site: :ponds) == """
+  expect story(["plant red A1", "creek A1", "plant red A1-2", "next"], coast: :ponds) == """
     Not A1: too wet for that species.
     Opened a creek to A1, for 7 days.
     Planted red on A1-2, for 4 days.
