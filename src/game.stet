@@ -11,12 +11,12 @@ import ./works { Job, Refusal }
 
 pub const last_year = 30
 pub const homes_needed = 40
-pub const leanest_river = 1100  // These two are the bay's.
-pub const richest_river = 1500
+pub const leanest_on_bay = 1100
+pub const richest_on_bay = 1500
 const silting_interval = 3
 
 pub type Years = Int where 0 <= it <= last_year
-pub type BayRiver = Int where leanest_river <= it <= richest_river
+pub type BayRiver = Int where leanest_on_bay <= it <= richest_on_bay
 
 // Labor lasts for the year. Wood keeps, and a load of it pays for one day of labor. `wood_spent` is
 // this year's.
@@ -82,7 +82,7 @@ pub fn Game.year(self) -> Int { @years_passed + 1 }
 
 // The least mud that can reach the shore this year. These numbers are README.md's, and not worked
 // out from the table in coasts.stet.
-pub spec fn least_river(state: Game) -> Size {
+pub spec fn leanest_on_coast(state: Game) -> Size {
   match state.coast {
     :bay => 1100
     :delta => 3500
@@ -91,25 +91,27 @@ pub spec fn least_river(state: Game) -> Size {
   }
 }
 
-pub spec fn most_river(state: Game) -> Size { least_river(state) + 400 }
+pub spec fn richest_on_coast(state: Game) -> Size { leanest_on_coast(state) + 400 }
 
 // The mud that reaches this shore this year, if the bay's river brings this much.
 pub fn Game.river(self, on_bay: BayRiver) -> Size {
-  claim result == least_river(self) + on_bay - 1100
+  claim result == leanest_on_coast(self) + on_bay - 1100
 
   came_down = on_bay + @coast.extra_mud
   if @dam is some(dam) { dam.outflow(came_down) } else { came_down }
 }
 
 // Today's ground under this year's sea.
-pub spec fn flooded(state: Game) -> Shore { Shore { ..state.shore, sea: sea_after(state.year()) } }
+pub spec fn under_risen_sea(state: Game) -> Shore {
+  Shore { ..state.shore, sea: sea_after(state.year()) }
+}
 
 // The shore that this year's sea and this much of the river's mud would leave.
 pub fn Game.after_tides(self, river: Size) -> Shore {
   require @ending() is none
   claim result.sea == sea_after(@year())
   claim every index in 0..strip_count {
-    result.strips[index] == mud.silted_strip(flooded(self), river, index)
+    result.strips[index] == mud.settled_strip(under_risen_sea(self), river, index)
   }
 
   var shore = Shore { ..@shore, sea: sea_after(@year()) }
@@ -393,15 +395,15 @@ fn wear(edit strip: Strip, year: Years) -> PlotIndex? {
 // No more settles than there was. Each plot gets its share, and each strip is credited with its
 // own.
 pub spec fn mud_is_shared(start: Shore, end: Shore, budget: mud.Budget) -> Bool {
-  flooded = Shore { ..start, sea: end.sea }
-  budget.scoured == mud.scoured_from(flooded)
+  risen = Shore { ..start, sea: end.sea }
+  budget.scoured == mud.scoured_from(risen)
     and budget.to_sea >= 0
     and budget.settled.sum() + budget.to_sea == budget.river + budget.scoured
     and every index in 0..strip_count {
       washed = mud.scoured_strip(start.strips[index], end.sea)
       budget.settled[index] == mud.strip_volume(end.strips[index]) - mud.strip_volume(washed)
         and every at in 0..plot_count {
-          end.strips[index].plots[at].ground == mud.new_ground(flooded, budget.river, index, at)
+          end.strips[index].plots[at].ground == mud.new_ground(risen, budget.river, index, at)
         }
     }
 }
@@ -434,11 +436,11 @@ pub fn Game.advance(edit self) -> YearReport {
   // Over the whole year, the ground gains what the river brought, less what the ebb took away.
   claim mud.volume(@shore) == mud.volume(old @shore) + result.budget.river - result.budget.to_sea
   claim mud_is_shared(start, @shore, result.budget)
-  claim least_river(old self) <= result.budget.river <= most_river(old self)
+  claim leanest_on_coast(old self) <= result.budget.river <= richest_on_coast(old self)
 
   // Every coast gets the seed's storm, and its own river goes up and down with the bay's.
   claim result.storm?.swell == weather(@seed, @years_passed).1
-  claim result.budget.river == least_river(old self) + weather(@seed, @years_passed).0 - 1100
+  claim result.budget.river == leanest_on_coast(old self) + weather(@seed, @years_passed).0 - 1100
 
   // The dam makes and loses no mud, what goes on is the shore's river, and none stays sluiced.
   claim (result.at_dam is not none) == (@coast == :dam)
@@ -489,11 +491,11 @@ pub fn Game.advance(edit self) -> YearReport {
   // Each year has its own generator, so that no order can change the weather. Every coast draws
   // the bay's river from it, and so goes on to draw the same storm.
   var rng = random.stream(@seed, year)
-  came_down = rng.between(leanest_river, richest_river) + @coast.extra_mud
+  came_down = rng.between(leanest_on_bay, richest_on_bay) + @coast.extra_mud
   var at_dam: Passage? = none
   if edit @dam is some(dam) { at_dam = dam.pass_year(came_down) }
   budget = mud.settle(edit @shore, at_dam?.went_on else came_down)
-  spec silted = @shore
+  spec settled = @shore
 
   var storm: Storm? = none
   if storms.storm_of(year, sea, edit rng) is some(swell) { storm = strike_all(edit @shore, swell) }
@@ -513,16 +515,16 @@ pub fn Game.advance(edit self) -> YearReport {
   }
 
   prove every index in 0..strip_count {
-    after_mud((old @shore).strips[index], @shore.strips[index]) == silted.strips[index]
+    after_mud((old @shore).strips[index], @shore.strips[index]) == settled.strips[index]
   }
 
   prove every index in 0..strip_count {
     every at in 0..plot_count {
-      shore.time_underwater(silted.strips[index], at, sea)
+      shore.time_underwater(settled.strips[index], at, sea)
         == shore.time_underwater(struck.strips[index], at, sea)
     }
   } by {
-    shore.only_ground_and_creeks_set_flooding(silted.strips[index], struck.strips[index], sea)
+    shore.only_ground_and_creeks_set_flooding(settled.strips[index], struck.strips[index], sea)
   }
 
   @purse = Purse { labor: yearly_labor(@shore), wood: @purse.wood }

@@ -247,9 +247,9 @@ test "each year's report tells what happened on each plot" (
 
       expect report.events[index] == events
       creek = judged.plots.count(plot => plot.has_creek)
-      silted = if report.year % 3 == 0 { 1 } else { 0 }
+      silted_up = if report.year % 3 == 0 { 1 } else { 0 }
       expect end.plots.map(plot => plot.has_creek)
-        == List.filled_by(20, at => at >= 20 - creek + silted)
+        == List.filled_by(20, at => at >= 20 - creek + silted_up)
 
       some(storm) = report.storm else continue
       torn = List

@@ -75,8 +75,8 @@ fn species_row(kind: Species) -> Text {
 
 // What comes down a coast's river in a year, before any dam.
 fn river_range(coast: Coast) -> Text {
-  lean = game.leanest_river + coast.extra_mud
-  rich = game.richest_river + coast.extra_mud
+  lean = game.leanest_on_bay + coast.extra_mud
+  rich = game.richest_on_bay + coast.extra_mud
   "{lean.with_commas()} to {rich.with_commas()}"
 }
 
@@ -118,7 +118,7 @@ pub fn rules() -> Text {
            8. Its river brings {river_range(:ponds)}.
     dam    The bay's shore and the bay's river, with a dam between them.
 
-    THE DAM  It starts empty, and holds back {dams.yearly_catch.with_commas()} units a year, so only {game.leanest_river - dams.yearly_catch} to {game.richest_river - dams.yearly_catch}
+    THE DAM  It starts empty, and holds back {dams.yearly_catch.with_commas()} units a year, so only {game.leanest_on_bay - dams.yearly_catch} to {game.richest_on_bay - dams.yearly_catch}
     go on. Each sluice costs {dams.sluice_cost} days, and sends {dams.sluice_load} units that the dam holds from
     earlier years on with this year's river only. You can sluice more than once.
     """

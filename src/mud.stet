@@ -113,7 +113,7 @@ pub spec fn new_ground(shore: Shore, river: Size, index: StripIndex, at: PlotInd
 }
 
 // The strip that a year of tides leaves.
-pub spec fn silted_strip(shore: Shore, river: Size, index: StripIndex) -> Strip {
+pub spec fn settled_strip(shore: Shore, river: Size, index: StripIndex) -> Strip {
   claim result.homes == shore.strips[index].homes
   claim every at in 0..plot_count {
     result.plots[at]
@@ -272,10 +272,10 @@ pub fn settle(edit shore: Shore, river: Size) -> Budget {
 }
 
 // The strip that a year of tides would leave, for each river from `lean` to `rich`.
-pub fn silted_strips(shore: Shore, lean: Size, rich: Size, index: StripIndex) -> List<Strip> {
+pub fn settled_strips(shore: Shore, lean: Size, rich: Size, index: StripIndex) -> List<Strip> {
   require lean <= rich
   claim result.size == rich - lean + 1
-  claim every step, strip in result { strip == silted_strip(shore, lean + step, index) }
+  claim every step, strip in result { strip == settled_strip(shore, lean + step, index) }
 
   var washed = shore
   Stirred { scoured, pull, all_pull } = stir(edit washed)

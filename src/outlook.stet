@@ -3,7 +3,7 @@
 // player knows of, so it gives away none of the weather.
 import ./commands { Place }
 import ./forest { seedling_wave_limit }
-import ./game { Game, Storm, flooded, least_river, most_river }
+import ./game { Game, Storm, under_risen_sea, leanest_on_coast, richest_on_coast }
 import ./mud
 import ./shore { PlotIndex, Shore, Stand, Strip, StripIndex, plot_count, strip_count }
 import ./species { Percent }
@@ -19,28 +19,32 @@ pub type Risk = safe | possible | certain
 pub data Warning { place: Place, danger: Danger, risk: Risk }
 
 spec fn coming_storm(state: Game) -> Swell? {
-  if state.year() % 10 == 0 { storms.great_storm(state.year(), flooded(state).sea) } else { none }
+  if state.year() % 10 == 0 {
+    storms.great_storm(state.year(), under_risen_sea(state).sea)
+  } else {
+    none
+  }
 }
 
 spec fn coming_storm_wave(state: Game, river: Size, index: StripIndex, at: PlotIndex) -> Int {
   swell = coming_storm(state) else return 0
-  waves.on_plot(mud.silted_strip(flooded(state), river, index), at, swell)
+  waves.on_plot(mud.settled_strip(under_risen_sea(state), river, index), at, swell)
 }
 
 // The strip after the year's mud, and without whatever a great storm tears out.
 spec fn coming_strip(state: Game, river: Size, index: StripIndex) -> Strip {
-  silted = mud.silted_strip(flooded(state), river, index)
-  swell = coming_storm(state) else return silted
-  storms.battered(silted, swell)
+  settled = mud.settled_strip(under_risen_sea(state), river, index)
+  swell = coming_storm(state) else return settled
+  storms.battered(settled, swell)
 }
 
 spec fn coming_wave(state: Game, river: Size, index: StripIndex, at: PlotIndex) -> Int {
-  waves.on_plot(coming_strip(state, river, index), at, waves.everyday(flooded(state).sea))
+  waves.on_plot(coming_strip(state, river, index), at, waves.everyday(under_risen_sea(state).sea))
 }
 
 spec fn coming_flooding(state: Game, river: Size, index: StripIndex, at: PlotIndex) -> Int {
-  risen = flooded(state)
-  shore.time_underwater(mud.silted_strip(risen, river, index), at, risen.sea)
+  risen = under_risen_sea(state)
+  shore.time_underwater(mud.settled_strip(risen, river, index), at, risen.sea)
 }
 
 // Whether this year's seedlings stand on the plot and meet the danger there. The ranges are
@@ -72,13 +76,13 @@ spec fn comes(danger: Danger, state: Game, river: Size, index: StripIndex, at: P
 }
 
 spec fn sureness(danger: Danger, state: Game, index: StripIndex, at: PlotIndex) -> Risk {
-  if every river in least_river(state)..=most_river(state) {
+  if every river in leanest_on_coast(state)..=richest_on_coast(state) {
     comes(danger, state, river, index, at)
   } {
     return :certain
   }
 
-  if any river in least_river(state)..=most_river(state) {
+  if any river in leanest_on_coast(state)..=richest_on_coast(state) {
     comes(danger, state, river, index, at)
   } {
     :possible
@@ -99,11 +103,11 @@ proof fn a_richer_river_is_calmer(
   claim coming_storm_wave(state, rich, index, at) <= coming_storm_wave(state, lean, index, at)
   claim coming_wave(state, rich, index, at) <= coming_wave(state, lean, index, at)
 
-  shore = flooded(state)
+  shore = under_risen_sea(state)
   if coming_storm(state) is some(swell) {
     storms.shelter_outlasts_a_storm(
-      mud.silted_strip(shore, lean, index),
-      mud.silted_strip(shore, rich, index),
+      mud.settled_strip(shore, lean, index),
+      mud.settled_strip(shore, rich, index),
       swell,
     )
   }
@@ -127,26 +131,26 @@ fn known_storm(state: Game) -> Swell? {
 fn storm_risk(state: Game, index: StripIndex, at: PlotIndex) -> Risk {
   require state.ending() is none
 
-  claim (result == :safe) == every river in least_river(state)..=most_river(state) {
+  claim (result == :safe) == every river in leanest_on_coast(state)..=richest_on_coast(state) {
     coming_storm_wave(state, river, index, at) <= 1200
   }
 
-  claim (result == :certain) == every river in least_river(state)..=most_river(state) {
+  claim (result == :certain) == every river in leanest_on_coast(state)..=richest_on_coast(state) {
     coming_storm_wave(state, river, index, at) > 1200
   }
 
-  prove every river in least_river(state)..=most_river(state) {
-    coming_storm_wave(state, most_river(state), index, at)
+  prove every river in leanest_on_coast(state)..=richest_on_coast(state) {
+    coming_storm_wave(state, richest_on_coast(state), index, at)
       <= coming_storm_wave(state, river, index, at)
-      <= coming_storm_wave(state, least_river(state), index, at)
+      <= coming_storm_wave(state, leanest_on_coast(state), index, at)
   } by {
-    a_richer_river_is_calmer(state, least_river(state), river, index, at)
-    a_richer_river_is_calmer(state, river, most_river(state), index, at)
+    a_richer_river_is_calmer(state, leanest_on_coast(state), river, index, at)
+    a_richer_river_is_calmer(state, river, richest_on_coast(state), index, at)
   }
 
   swell = known_storm(state) else return :safe
-  lean = state.after_tides(state.river(game.leanest_river))
-  rich = state.after_tides(state.river(game.richest_river))
+  lean = state.after_tides(state.river(game.leanest_on_bay))
+  rich = state.after_tides(state.river(game.richest_on_bay))
   if waves.on_plot(lean.strips[index], at, swell) <= storms.wrecking_wave { return :safe }
   if waves.on_plot(rich.strips[index], at, swell) > storms.wrecking_wave { return :certain }
   :possible
@@ -165,33 +169,33 @@ fn wave_at_years_end(state: Game, river: Size, index: StripIndex, at: PlotIndex)
 fn wave_risk(state: Game, index: StripIndex, at: PlotIndex) -> Risk {
   require state.ending() is none
 
-  claim (result == :safe) == every river in least_river(state)..=most_river(state) {
+  claim (result == :safe) == every river in leanest_on_coast(state)..=richest_on_coast(state) {
     coming_wave(state, river, index, at) <= 250
   }
 
-  claim (result == :certain) == every river in least_river(state)..=most_river(state) {
+  claim (result == :certain) == every river in leanest_on_coast(state)..=richest_on_coast(state) {
     coming_wave(state, river, index, at) > 250
   }
 
   // The warning's advice works: a fence there or farther out lifts it, if no storm can take it.
   claim if any near in at..plot_count {
     state.shore.strips[index].plots[near].fence_years > 0
-      and coming_storm_wave(state, least_river(state), index, near) <= 1200
+      and coming_storm_wave(state, leanest_on_coast(state), index, near) <= 1200
   } {
     result == :safe
   }
 
-  prove every river in least_river(state)..=most_river(state) {
-    coming_wave(state, most_river(state), index, at)
+  prove every river in leanest_on_coast(state)..=richest_on_coast(state) {
+    coming_wave(state, richest_on_coast(state), index, at)
       <= coming_wave(state, river, index, at)
-      <= coming_wave(state, least_river(state), index, at)
+      <= coming_wave(state, leanest_on_coast(state), index, at)
   } by {
-    a_richer_river_is_calmer(state, least_river(state), river, index, at)
-    a_richer_river_is_calmer(state, river, most_river(state), index, at)
+    a_richer_river_is_calmer(state, leanest_on_coast(state), river, index, at)
+    a_richer_river_is_calmer(state, river, richest_on_coast(state), index, at)
   }
 
-  lean = state.river(game.leanest_river)
-  rich = state.river(game.richest_river)
+  lean = state.river(game.leanest_on_bay)
+  rich = state.river(game.richest_on_bay)
   if wave_at_years_end(state, lean, index, at) <= seedling_wave_limit { return :safe }
   if wave_at_years_end(state, rich, index, at) > seedling_wave_limit { return :certain }
   :possible
@@ -203,17 +207,17 @@ fn floodings(state: Game, index: StripIndex, at: PlotIndex) -> List<Percent> {
   require state.ending() is none
   claim result.size == 401
   claim every step, percent in result {
-    percent == coming_flooding(state, least_river(state) + step, index, at)
+    percent == coming_flooding(state, leanest_on_coast(state) + step, index, at)
   }
 
-  claim every river in least_river(state)..=most_river(state) {
-    result[river - least_river(state)] == coming_flooding(state, river, index, at)
+  claim every river in leanest_on_coast(state)..=richest_on_coast(state) {
+    result[river - leanest_on_coast(state)] == coming_flooding(state, river, index, at)
   }
 
   shore = Shore { ..state.shore, sea: game.sea_after(state.year()) }
-  lean = state.river(game.leanest_river)
-  rich = state.river(game.richest_river)
-  strips = mud.silted_strips(shore, lean, rich, index)
+  lean = state.river(game.leanest_on_bay)
+  rich = state.river(game.richest_on_bay)
+  strips = mud.settled_strips(shore, lean, rich, index)
   strips.map(strip => strip.flooding(at, shore.sea))
 }
 
@@ -297,16 +301,16 @@ spec fn bears_out_the_risks(
   index: StripIndex,
   at: PlotIndex,
 ) -> Bool {
-  silted = game.after_mud(state.shore.strips[index], end.strips[index])
-  judged = game.after_storm(silted, storm)
-  storm_wave = if storm is some(struck) { waves.on_plot(silted, at, struck.swell) } else { 0 }
+  settled = game.after_mud(state.shore.strips[index], end.strips[index])
+  judged = game.after_storm(settled, storm)
+  storm_wave = if storm is some(struck) { waves.on_plot(settled, at, struck.swell) } else { 0 }
   wave = waves.on_plot(judged, at, waves.everyday(end.sea))
   flooding = shore.time_underwater(judged, at, end.sea)
   left = end.strips[index].plots[at]
   is_safe = every danger: Danger { sureness(danger, state, index, at) == :safe }
   (not is_safe or left.has_roots()) and every danger: Danger {
     if sureness(danger, state, index, at) == :certain {
-      meets(danger, silted.plots[at].stand, storm_wave, wave, flooding)
+      meets(danger, settled.plots[at].stand, storm_wave, wave, flooding)
         and (judged.plots[at].stand is none or left.stand is none)
     }
   }
@@ -322,15 +326,15 @@ proof fn the_year_bears_out_the_risks(
 ) {
   require state.ending() is none, end.sea == game.sea_after(state.years_passed + 1)
   require game.mud_is_shared(state.shore, end, budget), storm?.swell == coming_storm(state)
-  require least_river(state) <= budget.river <= most_river(state)
+  require leanest_on_coast(state) <= budget.river <= richest_on_coast(state)
   require game.forest_has_grown(state.shore.strips[index], end.strips[index], end.sea, storm)
   require state.shore.strips[index].plots[at].stand?.age == 0
 
   claim bears_out_the_risks(state, end, storm, index, at)
 
-  silted = game.after_mud(state.shore.strips[index], end.strips[index])
-  prove silted == mud.silted_strip(flooded(state), budget.river, index)
-  shore.only_ground_and_creeks_set_flooding(silted, game.after_storm(silted, storm), end.sea)
+  settled = game.after_mud(state.shore.strips[index], end.strips[index])
+  prove settled == mud.settled_strip(under_risen_sea(state), budget.river, index)
+  shore.only_ground_and_creeks_set_flooding(settled, game.after_storm(settled, storm), end.sea)
 
   prove if sureness(:torn_out, state, index, at) == :safe {
     not comes(:torn_out, state, budget.river, index, at)

@@ -64,8 +64,8 @@ pub fn of_strip(state: Game, index: StripIndex) -> List<Text> {
 // which is the leanest river, since more mud never makes a wave higher.
 fn trial_landfall(state: Game, index: StripIndex) -> Landfall {
   require state.ending() is none
-  spec risen = game.flooded(state)
-  spec lean = mud.silted_strip(risen, game.least_river(state), index)
+  spec risen = game.under_risen_sea(state)
+  spec lean = mud.settled_strip(risen, game.leanest_on_coast(state), index)
   claim if state.year() % 10 == 0 {
     result.wave == waves.across(lean.plots, storms.great_storm(state.year(), risen.sea))
   }
@@ -73,7 +73,7 @@ fn trial_landfall(state: Game, index: StripIndex) -> Landfall {
   claim storms.is_toll(result.homes_lost, result.wave, state.shore.strips[index].homes)
 
   var shore = if storms.is_great_year(state.year()) {
-    state.after_tides(state.river(game.leanest_river))
+    state.after_tides(state.river(game.leanest_on_bay))
   } else {
     copy state.shore
   }
@@ -89,12 +89,12 @@ pub fn no_great_storm_beats_its_forecast(state: Game, index: StripIndex) -> Proo
   at_risk = trial_landfall(state, index).homes_lost
   var later = state
   report = later.advance()
-  spec lean = mud.silted_strip(game.flooded(state), game.least_river(state), index)
-  spec silted = mud.silted_strip(game.flooded(state), report.budget.river, index)
-  prove game.after_mud(state.shore.strips[index], later.shore.strips[index]) == silted
+  spec lean = mud.settled_strip(game.under_risen_sea(state), game.leanest_on_coast(state), index)
+  spec settled = mud.settled_strip(game.under_risen_sea(state), report.budget.river, index)
+  prove game.after_mud(state.shore.strips[index], later.shore.strips[index]) == settled
   proof waves.sheltered_path_is_calmer(
     lean.plots,
-    silted.plots,
+    settled.plots,
     trial_storm(state, later.shore.sea),
   )
   proof_only(state.shore.strips[index].homes - later.shore.strips[index].homes <= at_risk)
