@@ -1,10 +1,10 @@
 // Whole games by the simple players, to test that the choices in the game matter.
 import random
+import ./coasts { Coast }
 import ./game { Game }
 import ./news
 import ./players { Style, do_nothing, fence_in_rotation, fence_one_band, plant_blindly, play }
 import ./shore { Strip }
-import ./coasts { Coast }
 
 test "a village that does nothing is abandoned" (seed: u32) {
   expect do_nothing(seed, each(Coast.all)).ending() == :abandoned

@@ -1,5 +1,5 @@
-import ./session { Session, game_of }
 import ./coasts { Coast }
+import ./session { Session, game_of }
 import ./typing { after_typing, news_in, story }
 
 test "the dam holds back 1,000 units a year, and says so before the mud line" {

@@ -1,10 +1,12 @@
 // The state of one game, the player's orders, and the passing of a year.
 import random
+import ./coasts { Coast }
 import ./dams { Dam, Passage, mud_behind }
 import ./forest
+import ./ledgers { Ledger, blank_ledger, wood_cut_in }
 import ./mud
+import ./purses { Purse }
 import ./shore { Plot, PlotIndex, SeaLevel, Shore, Strip, StripIndex, plot_count, strip_count }
-import ./coasts { Coast }
 import ./storms { Landfall }
 import ./waves { Swell }
 import ./works { Job, Refusal }
@@ -17,15 +19,6 @@ const silting_interval = 3
 
 pub type Years = Int where 0 <= it <= last_year
 pub type BayRiver = Int where leanest_on_bay <= it <= richest_on_bay
-
-// Labor lasts for the year. Wood keeps, and a load of it pays for one day of labor. `wood_spent` is
-// this year's.
-pub data Purse { labor: Size, wood: Size, wood_spent: Size = 0 }
-
-// For each plot, the total of this year's planting, fencing and cutting there, if there's been any.
-pub type Ledger = [[Receipt?; plot_count]; strip_count]
-
-pub const blank_ledger: Ledger = [[none; plot_count]; strip_count]
 
 pub type Game {
   pub readonly seed: u32,
@@ -42,12 +35,9 @@ pub type Game {
   claim @purse.wood_spent == 0 or @purse.labor == 0
   claim @purse.wood + @purse.wood_spent >= wood_cut_in(@ledger)
 
-spec fn wood_cut_in(ledger: Ledger) -> Int {
-  ledger.sum(row => row.sum(work => work?.wood_cut else 0))
-}
-
 pub type Ending = saved | abandoned
 
+// What one job cost, and the wood that it yielded.
 pub data Receipt { cost: Size, wood_cut: Size }
 
 pub data Storm { swell: Swell, landfalls: [Landfall; strip_count] }
@@ -133,26 +123,6 @@ pub fn Game.ending(self) -> Ending? {
   }
 }
 
-fn Purse.can_pay(self, cost: Size) -> Bool { cost <= @labor + @wood }
-
-// An order is paid for with the year's labor first, and then with wood.
-fn Purse.pay(edit self, cost: Size) {
-  require @can_pay(cost)
-
-  from_labor = min(cost, @labor)
-  @labor -= from_labor
-  @wood -= cost - from_labor
-  @wood_spent += cost - from_labor
-}
-
-// Wood is spent last, so it comes back first, whichever order it was spent on.
-fn Purse.refund(edit self, cost: Size) {
-  to_wood = min(cost, @wood_spent)
-  @wood_spent -= to_wood
-  @wood += to_wood
-  @labor += cost - to_wood
-}
-
 // Does one job on one plot.
 pub fn Game.order(edit self, job: Job, index: StripIndex, at: PlotIndex) -> Receipt {
   spec strip = (old @shore).strips[index]
@@ -218,10 +188,7 @@ pub fn Game.order(edit self, job: Job, index: StripIndex, at: PlotIndex) -> Rece
   wood_cut = works.carry_out(job, edit @shore.strips[index], at)
   @purse.pay(cost)
   @purse.wood += wood_cut
-  if job is not :creek {
-    so_far = @ledger[index][at] else Receipt { cost: 0, wood_cut: 0 }
-    @ledger[index][at] = Receipt { cost: so_far.cost + cost, wood_cut: so_far.wood_cut + wood_cut }
-  }
+  if job is not :creek { ledgers.record(edit @ledger, index, at, cost, wood_cut) }
 
   Receipt { cost, wood_cut }
 }

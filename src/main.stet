@@ -1,7 +1,7 @@
 import cli
 import io
-import ./session { Session }
 import ./coasts { Coast }
+import ./session { Session }
 
 // Walking the Mangroves Seaward: defend a village from a rising sea by planting mangroves.
 data Options {

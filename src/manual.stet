@@ -1,10 +1,10 @@
 // What the game tells the player about itself.
+import ./coasts { Coast }
 import ./dams
 import ./game
 import ./mud
 import ./profile { meters }
 import ./shore
-import ./coasts { Coast }
 import ./species { Species }
 import ./storms
 import ./works

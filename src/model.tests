@@ -1,7 +1,7 @@
 // The shore's rules, worked out the slow way. Tests judge the game by these, so they must never
 // call the game's own functions or read its constants.
-import ./shore { Stand, Strip }
 import ./coasts { Coast }
+import ./shore { Stand, Strip }
 import ./species { Species }
 import ./waves { Swell }
 

@@ -1,8 +1,8 @@
+import ./coasts { Coast }
 import ./forest { Event }
 import ./model
 import ./players { Style, give_orders, play }
 import ./session { Session, game_of, give }
-import ./coasts { Coast }
 import ./storms { Landfall }
 import ./typing { after_typing, news_in, story }
 import ./waves { Swell }

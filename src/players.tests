@@ -1,10 +1,10 @@
 // Simple ways to play a whole game, to test that the choices in it matter.
 import random
+import ./coasts { Coast }
 import ./forest
 import ./game { Game }
 import ./model
 import ./shore { PlotIndex, StripIndex, plot_count, strip_count }
-import ./coasts { Coast }
 import ./species { Species }
 import ./waves
 import ./works { Job }

@@ -1,14 +1,15 @@
 // A sitting at the game: takes each line that the player types, and returns the lines to print.
 import ./chronicle
+import ./coasts { Coast }
 import ./commands { Command, Place, name_places }
 import ./dams
 import ./game { Game }
+import ./ledgers
 import ./manual
 import ./news
 import ./outlook { Danger, Risk }
 import ./profile
 import ./shore { Shore, StripIndex }
-import ./coasts { Coast }
 import ./storms
 import ./survey
 import ./works { Job, Refusal }
@@ -19,7 +20,7 @@ pub type Session { state: Game, year_starts: List<Game>, has_quit: Bool = false 
   claim every year, start in @year_starts { start.years_passed == year }
 
   // So no work can be taken back after `undo` or `next`.
-  claim every start in @year_starts { start.ledger == game.blank_ledger }
+  claim every start in @year_starts { start.ledger == ledgers.blank_ledger }
 
   // So `undo` makes and loses no mud at the dam.
   claim dams.mud_behind(@year_starts[@state.years_passed].dam) == dams.mud_behind(@state.dam)

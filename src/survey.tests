@@ -1,7 +1,7 @@
+import ./coasts { Coast }
 import ./model
 import ./players { Style, give_orders }
 import ./samples { shore_after_tides }
-import ./coasts { Coast }
 import ./species { Species }
 
 test "a survey lists what's on each plot" {

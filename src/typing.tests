@@ -1,7 +1,7 @@
 // Helpers for the tests that type lines into a game, and read its answers.
+import ./coasts { Coast }
 import ./players { Style, give_orders }
 import ./session { Session, game_of }
-import ./coasts { Coast }
 
 // Types these lines, and returns the answer to each.
 pub fn type_in(edit sitting: Session, typed: [Str]) -> List<List<Text>> {

@@ -1,12 +1,12 @@
 // The warnings that follow an order: by example, against the model, and against what then happens.
 import random
+import ./coasts { Coast }
 import ./commands { Place, name_places }
 import ./game { Game }
 import ./model
 import ./players { likely_line, turns }
 import ./samples { shore_after_tides }
 import ./session { Session, game_of }
-import ./coasts { Coast }
 import ./species { Species }
 import ./typing { after_typing, answer, play_a_year, warnings_in, without_status }
 
