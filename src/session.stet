@@ -3,7 +3,7 @@ import ./chronicle
 import ./coasts { Coast }
 import ./commands { Command, Place, name_places }
 import ./dams
-import ./game { Game }
+import ./game { Game, TakeBackRefusal }
 import ./ledgers
 import ./manual
 import ./news
@@ -166,7 +166,7 @@ fn Session.work(edit self, job: Job, places: [Place]) -> List<Text> {
     })
   }
 
-  lines.append(refusal_lines(refused))
+  for refusal, plots in refused { lines.push(refusal_line(plots, refusal.reason)) }
   if not done.is_empty() { lines.append(warning_lines(before, @state)) }
 
   lines
@@ -191,7 +191,7 @@ fn Session.take_back(edit self, places: [Place]) -> List<Text> {
 
   before = @state
   start = @year_starts[@state.years_passed].shore
-  var done = List<Place>(), refused = Map<Refusal, List<Place>>()
+  var done = List<Place>(), refused = Map<TakeBackRefusal, List<Place>>()
   for turn, place in places {
     invariant every tried in places[..turn] { not frees_means(@state, tried) }
 
@@ -213,15 +213,12 @@ fn Session.take_back(edit self, places: [Place]) -> List<Text> {
     done.push(place)
   }
 
-  if done.is_empty() { return refusal_lines(refused) }
-  ["Took back this year's work on {name_places(done)}."]
-    + refusal_lines(refused)
-    + warning_lines(before, @state)
+  refusals = refused.map((refusal, plots) => refusal_line(plots, refusal.reason))
+  if done.is_empty() { return refusals }
+  ["Took back this year's work on {name_places(done)}."] + refusals + warning_lines(before, @state)
 }
 
-fn refusal_lines(refused: Map<Refusal, List<Place>>) -> List<Text> {
-  refused.map((refusal, plots) => "Not {name_places(plots)}: {refusal.reason}.")
-}
+fn refusal_line(plots: [Place], reason: Str) -> Text { "Not {name_places(plots)}: {reason}." }
 
 fn Session.sluice(edit self) -> List<Text> {
   before = @state

@@ -19,8 +19,6 @@ pub table Refusal | reason: Str {
   creek_is_open   | "the creek already reaches there"
   no_trees        | "nothing grows there"
   cannot_pay      | "not enough labor or wood"
-  no_work         | "nothing planted, fenced or cut there this year"
-  wood_is_spent   | "the wood cut there is already spent"
 }
 
 pub fn refusal(job: Job, strip: Strip, at: PlotIndex, sea: SeaLevel) -> Refusal? {
