@@ -1,5 +1,5 @@
 // What the game says when a job is done or refused.
-import ./commands { Place, name_places }
+import ./places { Place, name_places }
 import ./session { game_of }
 import ./typing { after_typing, answer }
 

@@ -1,10 +1,10 @@
 // Reads what the player types.
+import ./dams
 import ./game
+import ./places { Place }
 import ./shore { PlotIndex, StripIndex, plot_count, strip_count }
 import ./species { Species }
 import ./works { Job }
-
-pub data Place { strip: StripIndex, at: PlotIndex }
 
 pub type Command =
   | work(Job, List<Place>)
@@ -27,7 +27,7 @@ pub table Mistake  | advice: Str {
   bad_strips       | "Name strips by their letters, as in: B or AC."
   bad_years        | "Give a number of years from 1 to 30, as in: next 3."
   quit_not_alone   | "Type quit by itself. It ends the game, and nothing is saved."
-  sluice_not_alone | "Type sluice by itself. It lets 500 units through, for 4 days."
+  sluice_not_alone | "Type sluice by itself. It lets {dams.sluice_load} units through, for {dams.sluice_cost} days."
 }
 
 // Reads letters such as "ac".
@@ -126,23 +126,4 @@ pub fn parse(line: Str) -> Command? {
     "quit" => if rest.is_empty() { :quit } else { fail Mistake.quit_not_alone }
     else => fail Mistake.unknown_command
   }
-}
-
-// Writes plots the way that they're typed, as in "A7-9 A12 B3".
-pub fn name_places(places: [Place]) -> Text {
-  var runs = List<(Place, PlotIndex)>()
-  for place in places.sorted_by(place => (place.strip, place.at)) {
-    if edit runs.last() is some(run) and run.0.strip == place.strip and run.1 + 1 == place.at {
-      run.1 = place.at
-    } else {
-      runs.push((place, place.at))
-    }
-  }
-
-  runs
-    .map(((first, last)) => {
-      "{shore.strip_name(first.strip)}{first.at + 1}"
-        + if last > first.at { "-{last + 1}" } else { "" }
-    })
-    .join(" ")
 }

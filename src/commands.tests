@@ -1,3 +1,5 @@
+import ./places { name_places }
+
 fn place(strip: StripIndex, number: Int) -> Place { Place { strip, at: number - 1 } }
 
 expect parse("  ") is none
@@ -55,9 +57,6 @@ test "each mistake gets its own advice" {
   expect parse(each("quit b", "Quit the game")) fails :quit_not_alone
   expect parse(each("sluice 2", "SLUICE,now", "sluice a1")) fails :sluice_not_alone
 }
-
-expect name_places([place(1, 3), place(0, 8), place(0, 7), place(0, 9), place(0, 20)])
-  == "A7-9 A20 B3"
 
 test "plots read back as they're written" (first: Place, others: List<Place>) {
   var places = copy others

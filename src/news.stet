@@ -1,9 +1,9 @@
 // Puts a year's events, the village's means and the game's end into words.
-import ./commands { Place, name_places }
 import ./dams { Passage }
 import ./forest { Fate }
 import ./game { Ending, Game, Storm, YearReport }
 import ./mud
+import ./places { Place, name_places }
 import ./profile { meters, wave_meters }
 import ./shore { strip_name }
 import ./storms

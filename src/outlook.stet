@@ -1,10 +1,10 @@
 // The dangers that this year's seedlings will be judged by, once the sea and the mud have moved.
 // It goes by all that the river can bring to this shore, and by no storm but the great one that the
 // player knows of, so it gives away none of the weather.
-import ./commands { Place }
 import ./forest { seedling_wave_limit }
 import ./game { Game, Storm, under_risen_sea, leanest_on_coast, richest_on_coast }
 import ./mud
+import ./places { Place }
 import ./shore { PlotIndex, Shore, Stand, Strip, StripIndex, plot_count, strip_count }
 import ./species { Percent }
 import ./storms

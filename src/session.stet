@@ -1,13 +1,14 @@
 // A sitting at the game: takes each line that the player types, and returns the lines to print.
 import ./chronicle
 import ./coasts { Coast }
-import ./commands { Command, Place, name_places }
+import ./commands { Command }
 import ./dams
 import ./game { Game, TakeBackRefusal }
 import ./ledgers
 import ./manual
 import ./news
 import ./outlook { Danger, Risk }
+import ./places { Place, name_places }
 import ./profile
 import ./shore { Shore, StripIndex }
 import ./storms

@@ -1,9 +1,9 @@
 // Plain `undo` first, and then `undo` with plots: by example, and against the year played again.
 import random
 import ./coasts { Coast }
-import ./commands { Place, name_places }
 import ./game { Game }
 import ./news
+import ./places { Place, name_places }
 import ./players { likely_line, turns }
 import ./session { Order, Session, game_of, give }
 import ./typing { after_typing, answer, exchange, news_in, play_a_year, type_in, warnings_in }

@@ -1,9 +1,10 @@
 // The warnings that follow an order: by example, against the model, and against what then happens.
 import random
 import ./coasts { Coast }
-import ./commands { Place, name_places }
+import ./commands
 import ./game { Game }
 import ./model
+import ./places { Place, name_places }
 import ./players { likely_line, turns }
 import ./samples { shore_after_tides }
 import ./session { Session, game_of }
