@@ -70,6 +70,13 @@ pub table great_storm(year: Int) -> Swell? {
   else => none
 }
 
+// The year of the coming great storm, its waves, and its surge above mean sea.
+pub table coming_storm(years_passed: Int) -> (Int, Int, Int) {
+  0..=9   => (10, 1650, 1550)
+  10..=19 => (20, 2100, 1700)
+  else    => (30, 2550, 1850)
+}
+
 // The strip without the fences and young trees that a storm tears out.
 pub fn after_storm(strip: Strip, swell: Swell?) -> Strip {
   storm = swell else return strip

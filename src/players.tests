@@ -101,6 +101,16 @@ pub fn play(seed: u32, style: Style, coast: Coast = :bay) -> Game {
   play_to_the_end(seed, coast, (edit state) => give_orders(edit state, style))
 }
 
+// Looks at a well-played game on each coast in each of its years, after the orders are given.
+pub fn each_year(seed: u32, check: fn(Game)) {
+  var state = Game.new(seed, each(Coast.all))
+  while state.ending() is none {
+    give_orders(edit state, Style {})
+    check(state)
+    _ = state.advance()
+  }
+}
+
 pub fn do_nothing(seed: u32, coast: Coast) -> Game {
   play_to_the_end(seed, coast, _ => {})
 }

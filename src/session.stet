@@ -113,7 +113,7 @@ fn Session.run(edit self, command: Command) -> List<Text> {
     :next(years) => @pass_years(years)
     :look(strips) => @profiles(strips)
     :survey(strips) => strips.flat_map(index => survey.of_strip(@state, index))
-    :storm => survey.forecast(@state)
+    :storm => survey.of_storm(@state)
     :history => @history()
     :undo => {
       @state = @year_starts[@state.years_passed]

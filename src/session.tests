@@ -163,7 +163,7 @@ test "each view shows the strips asked for, as they stand after this year's orde
     expect sitting.respond("survey {name}") == survey.of_strip(state, index) + prompt
   }
 
-  expect sitting.respond("storm") == survey.forecast(state) + prompt
+  expect sitting.respond("storm") == survey.of_storm(state) + prompt
   expect sitting.respond("rules") == [manual.rules()] + prompt
   expect sitting.respond("help") == [manual.help()] + prompt
 }

@@ -1,7 +1,5 @@
-import ./coasts { Coast }
 import ./model
-import ./players { Style, give_orders }
-import ./samples { shore_after_tides }
+import ./players { each_year }
 import ./species { Species }
 
 test "a survey lists what's on each plot" {
@@ -20,73 +18,9 @@ test "a survey lists what's on each plot" {
     """
 }
 
-test "a forecast tries the coming great storm on each ward" {
-  expect forecast(Game.new(1)).join("\n") == """
-    If year 10's great storm, with 1.65 m waves, met today's shore:
-      Ward A: 0.50 m waves, 2 of 20 homes at risk
-      Ward B: 0.77 m waves, 7 of 20 homes at risk
-      Ward C: 0.81 m waves, 7 of 20 homes at risk
-    Homes stand waves up to 0.40 m. The sea will be higher by then.
-    """
-}
-
-// Looks at a well-played game on each coast in each of its years, after the orders are given.
-fn each_year(seed: u32, check: fn(Game)) {
-  var state = Game.new(seed, each(Coast.all))
-  while state.ending() is none {
-    give_orders(edit state, Style {})
-    check(state)
-    _ = state.advance()
-  }
-}
-
-// The year of the coming great storm, its waves, and its surge above mean sea.
-table coming_storm(years_passed: Int) -> (Int, Int, Int) {
-  0..=9   => (10, 1650, 1550)
-  10..=19 => (20, 2100, 1700)
-  else    => (30, 2550, 1850)
-}
-
 fn coming_swell(state: Game) -> waves.Swell {
-  (_, height, surge) = coming_storm(state.years_passed)
+  (_, height, surge) = model.coming_storm(state.years_passed)
   waves.Swell { height, water: state.shore.sea + surge, is_surge: true }
-}
-
-test "a forecast is of today's shore, or in the storm's year of what the leanest river leaves" {
-  each_year(u32(each(0..3)), state => {
-    (year, height, surge) = coming_storm(state.years_passed)
-    lines = forecast(state)
-    opening = "If year {year}'s great storm, with {meters(height)} m waves,"
-    var shore = copy state.shore
-    if year == state.years_passed + 1 {
-      expect lines[0] == "{opening} came after the leanest river:"
-      expect lines[4] == "Homes stand waves up to 0.40 m. This allows for the year's sea and mud."
-      shore = shore_after_tides(state, 1100)
-    } else {
-      expect lines[0] == "{opening} met today's shore:"
-      expect lines[4] == "Homes stand waves up to 0.40 m. The sea will be higher by then."
-    }
-
-    for index, name in ["A", "B", "C"] {
-      strip = shore.strips[index]
-      wave = model.wave(strip, -1, waves.Swell { height, water: shore.sea + surge, is_surge: true })
-      lost = model.toll(wave, strip.homes)
-      expect lines[index + 1]
-        == "  Ward {name}: {meters(wave.round_up(10))} m waves, {lost} of {strip.homes} homes at risk"
-    }
-  })
-}
-
-test "no great storm takes more homes from a ward than its year's forecast printed" (seed: u32) {
-  each_year(seed, state => {
-    if state.year() % 10 != 0 { return }
-    var later = copy state
-    _ = later.advance()
-    for index, line in forecast(state)[1..4] {
-      at_risk = line.words().get(5)?.to_int() else panic("no homes are counted")
-      expect state.shore.strips[index].homes - later.shore.strips[index].homes <= at_risk
-    }
-  })
 }
 
 // A survey's row as far as its last column, with single spaces.
