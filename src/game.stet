@@ -9,6 +9,7 @@ import ./forest
 import ./ledgers { Ledger, blank_ledger, wood_cut_in }
 import ./mud
 import ./purses { Purse }
+import ./rivers { BayRiver, leanest_on_bay, richest_on_bay }
 import ./shore { Plot, PlotIndex, SeaLevel, Shore, Strip, StripIndex, plot_count, strip_count }
 import ./storms { Landfall }
 import ./waves { Swell }
@@ -16,11 +17,8 @@ import ./works { Job }
 
 pub const last_year = 30
 pub const homes_needed = 40
-pub const leanest_on_bay = 1100
-pub const richest_on_bay = 1500
 
 pub type Years = Int where 0 <= it <= last_year
-pub type BayRiver = Int where leanest_on_bay <= it <= richest_on_bay
 
 pub type Game {
   pub readonly seed: u32,
@@ -56,27 +54,6 @@ pub fn Game.new(seed: u32, coast: Coast = :bay) -> Game {
 
 // The year that the player is giving orders for.
 pub fn Game.year(self) -> Int { @years_passed + 1 }
-
-// The mud that reaches this shore this year, if the bay's river brings this much.
-pub fn Game.river(self, on_bay: BayRiver) -> Size {
-  claim result == leanest_on_coast(self) + on_bay - 1100
-
-  came_down = on_bay + @coast.extra_mud
-  if @dam is some(dam) { dam.outflow(came_down) } else { came_down }
-}
-
-// The shore that this year's sea and this much of the river's mud would leave.
-pub fn Game.after_tides(self, river: Size) -> Shore {
-  require @ending() is none
-  claim result.sea == sea_after(@year())
-  claim every index in 0..strip_count {
-    result.strips[index] == mud.settled_strip(under_risen_sea(self), river, index)
-  }
-
-  var shore = Shore { ..@shore, sea: sea_after(@year()) }
-  _ = mud.settle(edit shore, river)
-  shore
-}
 
 pub fn Game.ending(self) -> Ending? {
   spec homes = @shore.strips[0].homes + @shore.strips[1].homes + @shore.strips[2].homes

@@ -4,6 +4,7 @@ import ./dams
 import ./game
 import ./mud
 import ./profile { meters }
+import ./rivers { leanest_on_bay, richest_on_bay }
 import ./shore
 import ./species { Species }
 import ./storms
@@ -75,8 +76,8 @@ fn species_row(kind: Species) -> Text {
 
 // What comes down a coast's river in a year, before any dam.
 fn river_range(coast: Coast) -> Text {
-  lean = game.leanest_on_bay + coast.extra_mud
-  rich = game.richest_on_bay + coast.extra_mud
+  lean = rivers.came_down(coast, leanest_on_bay)
+  rich = rivers.came_down(coast, richest_on_bay)
   "{lean.with_commas()} to {rich.with_commas()}"
 }
 
@@ -118,7 +119,7 @@ pub fn rules() -> Text {
            8. Its river brings {river_range(:ponds)}.
     dam    The bay's shore and the bay's river, with a dam between them.
 
-    THE DAM  It starts empty, and holds back {dams.yearly_catch.with_commas()} units a year, so only {game.leanest_on_bay - dams.yearly_catch} to {game.richest_on_bay - dams.yearly_catch}
+    THE DAM  It starts empty, and holds back {dams.yearly_catch.with_commas()} units a year, so only {leanest_on_bay - dams.yearly_catch} to {richest_on_bay - dams.yearly_catch}
     go on. Each sluice costs {dams.sluice_cost} days, and sends {dams.sluice_load} units that the dam holds from
     earlier years on with this year's river only. You can sluice more than once.
     """

@@ -5,12 +5,13 @@ part specs/outlook
 
 import ./forest { seedling_wave_limit }
 import ./game { Game, Storm, under_risen_sea, leanest_on_coast, richest_on_coast }
+import ./lookahead { ComingYear }
 import ./mud
 import ./places { Place }
 import ./shore { PlotIndex, Shore, Stand, Strip, StripIndex, plot_count, strip_count }
 import ./species { Percent }
 import ./storms
-import ./waves { Height, Swell }
+import ./waves { Swell }
 
 pub type Danger = torn_out | rough_water | too_dry | too_wet
 
@@ -20,84 +21,48 @@ pub type Risk = safe | possible | certain
 
 pub data Warning { place: Place, danger: Danger, risk: Risk }
 
-fn known_storm(state: Game) -> Swell? {
-  require state.ending() is none
+// Whether waves would tear out, or else wash out, seedlings on a plot after this river.
+fn is_wave_too_high(
+  danger: Danger,
+  coming: ComingYear,
+  river: Size,
+  index: StripIndex,
+  at: PlotIndex,
+) -> Bool {
+  if danger == :torn_out {
+    swell = coming.great_storm else return false
+    return waves.on_plot(coming.after_tides(river, index), at, swell) > storms.wrecking_wave
+  }
 
-  year = state.year()
-  if storms.is_great_year(year) { storms.great_storm(year, game.sea_after(year)) } else { none }
+  var strip = coming.after_tides(river, index)
+  if coming.great_storm is some(swell) { _ = storms.strike(edit strip, swell) }
+  waves.on_plot(strip, at, waves.everyday(coming.risen.sea)) > seedling_wave_limit
 }
 
-// More mud never makes a wave worse, so the leanest and the richest river speak for the rest.
-fn storm_risk(state: Game, index: StripIndex, at: PlotIndex) -> Risk {
-  require state.ending() is none
+// More mud never makes a wave worse, and never lets a storm tear out more. So the leanest and the
+// richest river speak for the rest.
+fn wave_risk(danger: Danger, state: Game, index: StripIndex, at: PlotIndex) -> Risk {
+  require state.ending() is none, danger is :torn_out | :rough_water
+  spec lean = leanest_on_coast(state)
+  spec rich = richest_on_coast(state)
+  claim (result == :safe)
+    == every river in lean..=rich { not wave_comes(danger, state, river, index, at) }
 
-  claim (result == :safe) == every river in leanest_on_coast(state)..=richest_on_coast(state) {
-    coming_storm_wave(state, river, index, at) <= 1200
-  }
+  claim (result == :certain)
+    == every river in lean..=rich { wave_comes(danger, state, river, index, at) }
 
-  claim (result == :certain) == every river in leanest_on_coast(state)..=richest_on_coast(state) {
-    coming_storm_wave(state, river, index, at) > 1200
-  }
-
-  prove every river in leanest_on_coast(state)..=richest_on_coast(state) {
-    coming_storm_wave(state, richest_on_coast(state), index, at)
-      <= coming_storm_wave(state, river, index, at)
-      <= coming_storm_wave(state, leanest_on_coast(state), index, at)
-  } by {
-    a_richer_river_is_calmer(state, leanest_on_coast(state), river, index, at)
-    a_richer_river_is_calmer(state, river, richest_on_coast(state), index, at)
-  }
-
-  swell = known_storm(state) else return :safe
-  lean = state.after_tides(state.river(game.leanest_on_bay))
-  rich = state.after_tides(state.river(game.richest_on_bay))
-  if waves.on_plot(lean.strips[index], at, swell) <= storms.wrecking_wave { return :safe }
-  if waves.on_plot(rich.strips[index], at, swell) > storms.wrecking_wave { return :certain }
-  :possible
-}
-
-fn wave_at_years_end(state: Game, river: Size, index: StripIndex, at: PlotIndex) -> Height {
-  require state.ending() is none
-  claim result == coming_wave(state, river, index, at)
-
-  var shore = state.after_tides(river)
-  if known_storm(state) is some(swell) { _ = storms.strike(edit shore.strips[index], swell) }
-  waves.on_plot(shore.strips[index], at, waves.everyday(shore.sea))
-}
-
-// Those two rivers speak for the rest here too, since with more mud a storm tears out no more.
-fn wave_risk(state: Game, index: StripIndex, at: PlotIndex) -> Risk {
-  require state.ending() is none
-
-  claim (result == :safe) == every river in leanest_on_coast(state)..=richest_on_coast(state) {
-    coming_wave(state, river, index, at) <= 250
-  }
-
-  claim (result == :certain) == every river in leanest_on_coast(state)..=richest_on_coast(state) {
-    coming_wave(state, river, index, at) > 250
-  }
-
-  // The warning's advice works: a fence there or farther out lifts it, if no storm can take it.
-  claim if any near in at..plot_count {
+  // The advice on rough water works: a fence there or farther out calms it, if no storm takes it.
+  spec has_lasting_fence = any near in at..plot_count {
     state.shore.strips[index].plots[near].fence_years > 0
-      and coming_storm_wave(state, leanest_on_coast(state), index, near) <= 1200
-  } {
-    result == :safe
+      and coming_storm_wave(state, lean, index, near) <= 1200
   }
 
-  prove every river in leanest_on_coast(state)..=richest_on_coast(state) {
-    coming_wave(state, richest_on_coast(state), index, at)
-      <= coming_wave(state, river, index, at)
-      <= coming_wave(state, leanest_on_coast(state), index, at)
-  } by {
-    a_richer_river_is_calmer(state, leanest_on_coast(state), river, index, at)
-    a_richer_river_is_calmer(state, river, richest_on_coast(state), index, at)
-  }
+  claim if danger == :rough_water and has_lasting_fence { result == :safe }
 
-  lean = state.river(game.leanest_on_bay)
-  rich = state.river(game.richest_on_bay)
-  if wave_at_years_end(state, lean, index, at) <= seedling_wave_limit { return :safe }
-  if wave_at_years_end(state, rich, index, at) > seedling_wave_limit { return :certain }
+  proof the_extreme_rivers_speak_for_all(danger, state, index, at)
+  coming = ComingYear(state)
+  if not is_wave_too_high(danger, coming, coming.leanest_on_coast, index, at) { return :safe }
+  if is_wave_too_high(danger, coming, coming.richest_on_coast, index, at) { return :certain }
   :possible
 }
 
@@ -114,11 +79,9 @@ fn floodings(state: Game, index: StripIndex, at: PlotIndex) -> List<Percent> {
     result[river - leanest_on_coast(state)] == coming_flooding(state, river, index, at)
   }
 
-  shore = Shore { ..state.shore, sea: game.sea_after(state.year()) }
-  lean = state.river(game.leanest_on_bay)
-  rich = state.river(game.richest_on_bay)
-  strips = mud.settled_strips(shore, lean, rich, index)
-  strips.map(strip => strip.flooding(at, shore.sea))
+  coming = ComingYear(state)
+  strips = mud.settled_strips(coming.risen, coming.leanest_on_coast, coming.richest_on_coast, index)
+  strips.map(strip => strip.flooding(at, coming.risen.sea))
 }
 
 fn risk_among(percents: [Percent], is_harmful: fn(Percent) -> Bool) -> Risk {
@@ -133,8 +96,7 @@ fn risk_of(danger: Danger, state: Game, index: StripIndex, at: PlotIndex) -> Ris
 
   kind = state.shore.strips[index].plots[at].seedlings() else return :safe
   match danger {
-    :torn_out => storm_risk(state, index, at)
-    :rough_water => wave_risk(state, index, at)
+    :torn_out | :rough_water => wave_risk(danger, state, index, at)
     :too_dry => risk_among(floodings(state, index, at), percent => percent < kind.driest)
     :too_wet => risk_among(floodings(state, index, at), percent => percent > kind.wettest)
   }

@@ -77,7 +77,7 @@ pub fn Game.advance(edit self) -> YearReport {
   // Each year has its own generator, so that no order can change the weather. Every coast draws
   // the bay's river from it, and so goes on to draw the same storm.
   var rng = random.stream(@seed, year)
-  came_down = rng.between(leanest_on_bay, richest_on_bay) + @coast.extra_mud
+  came_down = rivers.came_down(@coast, rng.between(leanest_on_bay, richest_on_bay))
   var at_dam: Passage? = none
   if edit @dam is some(dam) { at_dam = dam.pass_year(came_down) }
   budget = mud.settle(edit @shore, at_dam?.went_on else came_down)

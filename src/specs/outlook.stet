@@ -26,6 +26,22 @@ spec fn coming_wave(state: Game, river: Size, index: StripIndex, at: PlotIndex) 
   waves.on_plot(coming_strip(state, river, index), at, waves.everyday(under_risen_sea(state).sea))
 }
 
+// The great storm's wave on the plot is over 1.20 m, or for rough water, the everyday wave is over
+// 0.25 m.
+spec fn wave_comes(
+  danger: Danger,
+  state: Game,
+  river: Size,
+  index: StripIndex,
+  at: PlotIndex,
+) -> Bool {
+  if danger == :torn_out {
+    coming_storm_wave(state, river, index, at) > 1200
+  } else {
+    coming_wave(state, river, index, at) > 250
+  }
+}
+
 spec fn coming_flooding(state: Game, river: Size, index: StripIndex, at: PlotIndex) -> Int {
   risen = under_risen_sea(state)
   shore.time_underwater(mud.settled_strip(risen, river, index), at, risen.sea)
@@ -109,6 +125,28 @@ proof fn a_richer_river_is_calmer(
     at,
     waves.everyday(shore.sea),
   )
+}
+
+proof fn the_extreme_rivers_speak_for_all(
+  danger: Danger,
+  state: Game,
+  index: StripIndex,
+  at: PlotIndex,
+) {
+  require state.ending() is none
+
+  spec lean = leanest_on_coast(state)
+  spec rich = richest_on_coast(state)
+  claim every river in lean..=rich {
+    if wave_comes(danger, state, river, index, at) {
+      wave_comes(danger, state, lean, index, at)
+    } else {
+      not wave_comes(danger, state, rich, index, at)
+    }
+  } by {
+    a_richer_river_is_calmer(state, lean, river, index, at)
+    a_richer_river_is_calmer(state, river, rich, index, at)
+  }
 }
 
 // With no lesser storm, `Game.advance` claims all that this requires, so the seedlings meet just
