@@ -1,19 +1,21 @@
 // A sitting at the game: takes each line that the player types, and returns the lines to print.
+part specs/session
+
+import ./answers { TakeBackReport, WorkReport }
 import ./chronicle
 import ./coasts { Coast }
 import ./commands { Command }
 import ./dams
-import ./game { Game, TakeBackRefusal }
+import ./game { Game }
 import ./ledgers
 import ./manual
 import ./news
-import ./outlook { Danger, Risk }
-import ./places { Place, name_places }
+import ./outlook
+import ./places { Place }
 import ./profile
 import ./shore { Shore, StripIndex }
-import ./storms
 import ./survey
-import ./works { Job, Refusal }
+import ./works { Job }
 
 // `year_starts` has the game as it stood when each year began, up to this one.
 pub type Session { state: Game, year_starts: List<Game>, has_quit: Bool = false }
@@ -59,19 +61,6 @@ pub fn Session.respond(edit self, line: Str) -> List<Text> uses nothing {
   lines
 }
 
-// The game after the job has been ordered on each of these plots in turn.
-spec fn after_work(state: Game, job: Job, places: [Place]) -> Game {
-  last = places.last() else return state
-  game.after_order(after_work(state, job, places[..places.size - 1]), job, last.strip, last.at)
-}
-
-// The game after each of these plots has been taken back in turn.
-spec fn after_taking_back(state: Game, start: Shore, places: [Place]) -> Game {
-  last = places.last() else return state
-  earlier = after_taking_back(state, start, places[..places.size - 1])
-  game.after_take_back(earlier, start, last.strip, last.at)
-}
-
 fn Session.run(edit self, command: Command) -> List<Text> {
   require not @is_over()
 
@@ -108,8 +97,8 @@ fn Session.run(edit self, command: Command) -> List<Text> {
   }
 
   match command {
-    :work(job, places) => @work(job, places)
-    :sluice => @sluice()
+    :work(job, places) => @with_warnings((edit sitting) => sitting.work(job, places))
+    :sluice => @with_warnings((edit sitting) => sitting.sluice())
     :next(years) => @pass_years(years)
     :look(strips) => @profiles(strips)
     :survey(strips) => strips.flat_map(index => survey.of_strip(@state, index))
@@ -117,14 +106,14 @@ fn Session.run(edit self, command: Command) -> List<Text> {
     :history => @history()
     :undo => {
       @state = @year_starts[@state.years_passed]
-      ["This year's orders are taken back."]
+      [answers.year_undone]
     }
-    :take_back(places) => @take_back(places)
+    :take_back(places) => @with_warnings((edit sitting) => sitting.take_back(places))
     :rules => [manual.rules()]
     :help => [manual.help()]
     :quit => {
       @has_quit = true
-      ["You leave the shore to the tide."]
+      [answers.farewell]
     }
   }
 }
@@ -141,48 +130,34 @@ fn Session.profiles(self, strips: [StripIndex]) -> List<Text> {
 
 fn Session.history(self) -> List<Text> { chronicle.draw(@year_starts.map(start => start.shore)) }
 
-// Each plot is done or refused by itself, in the order that they were named.
-fn Session.work(edit self, job: Job, places: [Place]) -> List<Text> {
+// Carries out an order, and ends its answer with the dangers that it made surer.
+fn Session.with_warnings(edit self, carry_out: fn(edit Session) -> List<Text>) -> List<Text> {
   before = @state
-  var done = List<Place>(), refused = Map<Refusal, List<Place>>(), cost = 0, wood = 0
-  for place in places {
-    receipt = @state.order(job, place.strip, place.at) catch refusal {
-      refused.get_or_insert(refusal, []).push(place)
-      continue
-    }
+  var lines = carry_out(edit self)
 
-    done.push(place)
-    cost += receipt.cost
-    wood += receipt.wood_cut
+  // Looking ahead is costly, and an order that changed nothing has nothing to warn of.
+  if @state != before {
+    lines.append(answers.of_warnings(outlook.warnings(before, @state), @state.year()))
   }
-
-  var lines = List<Text>()
-  if not done.is_empty() {
-    price = cost.with_noun("day")
-    lines.push(match job {
-      :plant(kind) => "Planted {kind.name} on {name_places(done)}, for {price}."
-      :fence => "Fenced {name_places(done)}, for {price}."
-      :creek => "Opened a creek to {name_places(done)}, for {price}."
-      :cut => "Cut {name_places(done)}, for {wood.with_noun("load")} of wood."
-    })
-  }
-
-  for refusal, plots in refused { lines.push(refusal_line(plots, refusal.reason)) }
-  if not done.is_empty() { lines.append(warning_lines(before, @state)) }
 
   lines
 }
 
-// The plot has work from this year, and with its refund the village has the wood that was cut
-// there.
-spec fn can_take_back(state: Game, place: Place) -> Bool {
-  state.ledger[place.strip][place.at] is some(work)
-    and state.purse.labor + state.purse.wood + work.cost >= work.wood_cut
-}
+// Each plot is done or refused by itself, in the order that they were named.
+fn Session.work(edit self, job: Job, places: [Place]) -> List<Text> {
+  var report = WorkReport {}
+  for place in places {
+    receipt = @state.order(job, place.strip, place.at) catch refusal {
+      report.refused.get_or_insert(refusal, []).push(place)
+      continue
+    }
 
-// Taking the plot back would leave the village as much labor and wood, or more.
-spec fn frees_means(state: Game, place: Place) -> Bool {
-  state.ledger[place.strip][place.at] is some(work) and work.cost >= work.wood_cut
+    report.done.push(place)
+    report.cost += receipt.cost
+    report.wood_cut += receipt.wood_cut
+  }
+
+  answers.of_work(job, report)
 }
 
 // Like a job, this goes plot by plot, and can put other plots' seedlings in danger.
@@ -190,14 +165,13 @@ fn Session.take_back(edit self, places: [Place]) -> List<Text> {
   // No plot is refused that a second undo would take back.
   claim every place in places { not can_take_back(@state, place) }
 
-  before = @state
   start = @year_starts[@state.years_passed].shore
-  var done = List<Place>(), refused = Map<TakeBackRefusal, List<Place>>()
+  var report = TakeBackReport {}
   for turn, place in places {
     invariant every tried in places[..turn] { not frees_means(@state, tried) }
 
     @state.take_back(start, place.strip, place.at) catch _ { continue }
-    done.push(place)
+    report.done.push(place)
   }
 
   // Those refunds may have freed a cut's wood. Each plot that's left yielded more than it cost, so
@@ -207,52 +181,19 @@ fn Session.take_back(edit self, places: [Place]) -> List<Text> {
     invariant every tried in places[..turn] { not can_take_back(@state, tried) }
 
     @state.take_back(start, place.strip, place.at) catch refusal {
-      if not done.has(place) { refused.get_or_insert(refusal, []).push(place) }
+      if not report.done.has(place) { report.refused.get_or_insert(refusal, []).push(place) }
       continue
     }
 
-    done.push(place)
+    report.done.push(place)
   }
 
-  refusals = refused.map((refusal, plots) => refusal_line(plots, refusal.reason))
-  if done.is_empty() { return refusals }
-  ["Took back this year's work on {name_places(done)}."] + refusals + warning_lines(before, @state)
+  answers.of_take_back(report)
 }
-
-fn refusal_line(plots: [Place], reason: Str) -> Text { "Not {name_places(plots)}: {reason}." }
 
 fn Session.sluice(edit self) -> List<Text> {
-  before = @state
   held = @state.open_sluice() catch refusal { return [refusal.reason] }
-  price = dams.sluice_cost.with_noun("day")
-  ["Opened the sluice for {dams.sluice_load} units, for {price}. The dam holds {held}."]
-    + warning_lines(before, @state)
-}
-
-fn warning_lines(before: Game, after: Game) -> List<Text> {
-  warnings = outlook.warnings(before, after)
-  remedy = if storms.is_great_year(after.year()) {
-    "a fence there or beyond outlasts the storm"
-  } else {
-    "you fence there or farther out"
-  }
-
-  var lines = List<Text>()
-  for danger in Danger.all {
-    for (risk, verb) in [(Risk.certain, "will"), (Risk.possible, "may")] {
-      alike = warnings.filter(warning => warning.danger == danger and warning.risk == risk)
-      if alike.is_empty() { continue }
-      plots = name_places(alike.map(warning => warning.place))
-      lines.push(match danger {
-        :torn_out => "The great storm {verb} tear out {plots}."
-        :rough_water => "Waves {verb} wash out {plots}, unless {remedy}."
-        :too_dry => "Seedlings {verb} be too dry on {plots} by the year's end."
-        :too_wet => "Seedlings {verb} be too wet on {plots} by the year's end."
-      })
-    }
-  }
-
-  lines
+  [answers.of_sluice(held)]
 }
 
 fn Session.pass_years(edit self, years: Int) -> List<Text> {
