@@ -4,7 +4,7 @@ part specs/forecast
 import ./game { Game }
 import ./lookahead { ComingYear }
 import ./mud
-import ./shore { SeaLevel, Strip, StripIndex }
+import ./shore { SeaLevel, StripIndex }
 import ./storms { Landfall }
 import ./waves
 
@@ -18,8 +18,6 @@ pub fn trial_storm(state: Game, sea: SeaLevel) -> waves.Swell {
   storms.great_storm(storms.next_great_year(state.year()), sea)
 }
 
-fn try_storm(take strip: Strip, swell: waves.Swell) -> Landfall { storms.strike(edit strip, swell) }
-
 // What the forecast says of one ward. In the storm's own year it takes the worst that can come,
 // which is the leanest river, since more mud never makes a wave higher.
 pub fn trial_landfall(state: Game, index: StripIndex) -> Landfall {
@@ -32,13 +30,8 @@ pub fn trial_landfall(state: Game, index: StripIndex) -> Landfall {
 
   claim storms.is_toll(result.homes_lost, result.wave, state.shore.strips[index].homes)
 
-  if not storms.is_great_year(state.year()) {
-    return try_storm(state.shore.strips[index], trial_storm(state, state.shore.sea))
-  }
-
   coming = ComingYear(state)
-  try_storm(
-    coming.after_tides(coming.leanest_on_coast, index),
-    trial_storm(state, coming.risen.sea),
-  )
+  var strip = state.shore.strips[index]
+  if coming.great_storm is not none { strip = coming.after_tides(coming.leanest_on_coast, index) }
+  storms.strike(edit strip, coming.great_storm else trial_storm(state, state.shore.sea))
 }
