@@ -4,7 +4,7 @@
 part specs/outlook
 
 import ./forest { seedling_wave_limit }
-import ./game { Game, Storm, under_risen_sea, leanest_on_coast, richest_on_coast }
+import ./game { Game, Storm, leanest_on_coast, richest_on_coast, under_risen_sea }
 import ./lookahead { ComingYear }
 import ./mud
 import ./places { Place }

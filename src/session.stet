@@ -162,6 +162,9 @@ fn Session.work(edit self, job: Job, places: [Place]) -> List<Text> {
 
 // Like a job, this goes plot by plot, and can put other plots' seedlings in danger.
 fn Session.take_back(edit self, places: [Place]) -> List<Text> {
+  spec began = (old @year_starts)[old @state.years_passed].shore
+  claim @state == after_taking_back(after_taking_back(old @state, began, places), began, places)
+
   // No plot is refused that a second undo would take back.
   claim every place in places { not can_take_back(@state, place) }
 
@@ -197,11 +200,19 @@ fn Session.sluice(edit self) -> List<Text> {
 }
 
 fn Session.pass_years(edit self, years: Int) -> List<Text> {
+  require not @is_over()
+  claim @state == game.years_on(old @state, years)
+
   var reports = List<Text>()
-  for _ in 0..years {
+  for passed in 0..years {
+    invariant @state == game.years_on(old @state, passed)
+
     reports.append(news.of_year(@state.advance()))
     @year_starts.push(@state)
-    if @is_over() { break }
+    if @is_over() {
+      proof game.an_ended_game_stays_as_it_is(old @state, passed + 1, years)
+      break
+    }
   }
 
   // The news comes after the profiles, where it won't have scrolled out of sight.

@@ -111,6 +111,14 @@ pub proof fn years_add_up(state: Game, first: Int, then: Int) {
   claim years_on(years_on(state, first), then) == years_on(state, first + then)
 }
 
+pub proof fn an_ended_game_stays_as_it_is(state: Game, ended: Int, later: Int) {
+  require 0 <= ended <= later, years_on(state, ended).ending() is not none
+
+  claim years_on(state, later) == years_on(state, ended)
+
+  if later > ended { an_ended_game_stays_as_it_is(state, ended, later - 1) }
+}
+
 // `order` as a value, for claims about several plots. A refused job leaves the game as it was.
 pub fn after_order(state: Game, job: Job, index: StripIndex, at: PlotIndex) -> Game {
   var later = state
