@@ -38,7 +38,7 @@ pub spec fn is_in_range(kind: Species, flooding: Int) -> Bool {
 }
 
 // Seedlings of this species establish here, fail, or are washed out.
-pub fn seedling_fate(kind: Species, flooding: Percent, wave: Height) -> Fate {
+fn seedling_fate(kind: Species, flooding: Percent, wave: Height) -> Fate {
   claim (result == :established) == (is_in_range(kind, flooding) and wave <= seedling_wave_limit)
 
   if flooding > kind.wettest { return :too_wet }

@@ -71,10 +71,6 @@ fn wave_risk(danger: Danger, state: Game, index: StripIndex, at: PlotIndex) -> R
 fn floodings(state: Game, index: StripIndex, at: PlotIndex) -> List<Percent> {
   require state.ending() is none
   claim result.size == 401
-  claim every step, percent in result {
-    percent == coming_flooding(state, leanest_on_coast(state) + step, index, at)
-  }
-
   claim every river in leanest_on_coast(state)..=richest_on_coast(state) {
     result[river - leanest_on_coast(state)] == coming_flooding(state, river, index, at)
   }

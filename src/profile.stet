@@ -70,13 +70,11 @@ fn tide_mark(row: Int, sea: SeaLevel) -> Str {
 }
 
 // A line with three columns for each plot.
-pub fn plot_row(label: Str, column: fn(PlotIndex) -> Text) -> Text {
+fn plot_row(label: Str, column: fn(PlotIndex) -> Text) -> Text {
   var line = "{label.pad_start(label_width - 1)} "
   for at in 0..shore.plot_count { line.add(column(at).pad_start(2).pad_end(3)) }
   line.trim_end()
 }
-
-pub fn plot_numbers() -> Text { plot_row("plot", at => "{at + 1}") }
 
 // The letters of the species whose range includes a plot's flooding.
 pub fn suited_letters(strip: Strip, at: PlotIndex, sea: SeaLevel) -> Text {
@@ -109,7 +107,7 @@ pub fn draw(strip: Strip, index: StripIndex, sea: SeaLevel) -> List<Text> {
     lines.push(plot_row("creek", at => if strip.plots[at].has_creek { "===" } else { "" }))
   }
 
-  lines.push(plot_numbers())
+  lines.push(plot_row("plot", at => "{at + 1}"))
   lines.push(plot_row("wet %", at => flooding_label(strip, at, sea)))
   lines.push(plot_row("suits", at => suited_letters(strip, at, sea)))
   lines

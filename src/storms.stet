@@ -45,8 +45,6 @@ pub spec fn is_toll(lost: Int, wave: Int, homes: Int) -> Bool {
 
 pub fn homes_taken(wave: Height, homes: Homes) -> Homes {
   claim is_toll(result, wave, homes)
-  claim result <= homes
-  claim (result > 0) == (wave > safe_wave and homes > 0)
 
   min(max(wave - safe_wave, 0).ceil_div(wave_per_home), homes)
 }
@@ -98,7 +96,6 @@ pub fn strike(edit strip: Strip, swell: Swell) -> Landfall {
   claim is_toll(result.homes_lost, result.wave, (old strip).homes)
   claim result.wave == waves.across((old strip).plots, swell)
   claim strip.homes == (old strip).homes - result.homes_lost
-  claim if result.wave <= safe_wave { strip.homes == (old strip).homes }
   claim every at in 0..plot_count { strip.plots[at].ground == (old strip).plots[at].ground }
 
   before = copy strip

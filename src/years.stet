@@ -19,9 +19,28 @@ pub fn Game.advance(edit self) -> YearReport {
   require @ending() is none
   spec start = old @shore
 
-  // Over the whole year, the ground gains what the river brought, less what the ebb took away.
+  // SPEC.md's three rules come first. Mud that settles is taken from the supply, unit for unit: the
+  // ground gains what the river brought, less what the ebb took away.
   claim mud.volume(@shore) == mud.volume(old @shore) + result.budget.river - result.budget.to_sea
   claim mud_is_shared(start, @shore, result.budget)
+
+  // Seedlings establish only within their range. The second claim covers the first, which stays
+  // because it gives that rule by itself.
+  claim every index, end in @shore.strips {
+    seedlings_keep_to_range(start.strips[index], end, @shore.sea)
+  }
+
+  claim every index, end in @shore.strips {
+    forest_has_grown(start.strips[index], end, @shore.sea, result.storm)
+  }
+
+  // A ward's wave is weakened only by what lies along its own strip, and nothing else takes homes.
+  claim every index, end in @shore.strips {
+    ward_pays_for_its_wave(after_mud(start.strips[index], end), end.homes, index, result.storm)
+  }
+
+  // The river keeps to the range that the warnings and the forecast go by. This stays beside the
+  // exact claim below, since that one only bounds it through `weather`.
   claim leanest_on_coast(old self) <= result.budget.river <= richest_on_coast(old self)
 
   // Every coast gets the seed's storm, and its own river goes up and down with the bay's.
@@ -37,24 +56,6 @@ pub fn Game.advance(edit self) -> YearReport {
       and passage.held == mud_behind(@dam)
       and @dam?.held == passage.held
       and passage.held == ((old @dam)?.held else 0) + 1000
-  }
-
-  claim every index in 0..strip_count {
-    if @shore.strips[index].homes != (old @shore).strips[index].homes {
-      result.storm is some(storm) and storm.landfalls[index].wave > storms.safe_wave
-    }
-  }
-
-  claim every index, end in @shore.strips {
-    ward_pays_for_its_wave(after_mud(start.strips[index], end), end.homes, index, result.storm)
-  }
-
-  claim every index, end in @shore.strips {
-    seedlings_keep_to_range(start.strips[index], end, @shore.sea)
-  }
-
-  claim every index, end in @shore.strips {
-    forest_has_grown(start.strips[index], end, @shore.sea, result.storm)
   }
 
   // The great storm comes when the forecast said, on the year's new sea.
@@ -129,17 +130,6 @@ fn strike_all(edit shore: Shore, swell: Swell) -> Storm {
   }
 
   claim mud.volume(shore) == mud.volume(old shore)
-
-  // Each ward meets what's left of the waves after its own strip, whatever grows on the others.
-  claim every index in 0..strip_count {
-    result.landfalls[index].wave == waves.across((old shore).strips[index].plots, swell)
-  }
-
-  claim every index in 0..strip_count {
-    if result.landfalls[index].wave <= storms.safe_wave {
-      shore.strips[index].homes == (old shore).strips[index].homes
-    }
-  }
 
   var landfalls = [Landfall { wave: 0, homes_lost: 0, wrecked: [] }; strip_count]
   for index in 0..strip_count {
