@@ -2,7 +2,7 @@
 import ./dams
 import ./game
 import ./places { Place }
-import ./shore { PlotIndex, StripIndex, plot_count, strip_count }
+import ./shore { PlotIndex, StripIndex, plot_count }
 import ./species { Species }
 import ./works { Job }
 
@@ -23,9 +23,9 @@ pub type Command =
 pub table Mistake  | advice: Str {
   unknown_command  | "That isn't a command. Type help to list them."
   no_species       | "Name apple, red or cedar, and then plots, as in: plant red A7-9."
-  bad_plots        | "Name plots by strip (A, B, C) and number (1 to 20), as in: A7, A7-9 or ABC7."
+  bad_plots        | "Name plots by strip (A, B, C) and number (1 to {plot_count}), as in: A7, A7-9 or ABC7."
   bad_strips       | "Name strips by their letters, as in: B or AC."
-  bad_years        | "Give a number of years from 1 to 30, as in: next 3."
+  bad_years        | "Give a number of years from 1 to {game.last_year}, as in: next 3."
   quit_not_alone   | "Type quit by itself. It ends the game, and nothing is saved."
   sluice_not_alone | "Type sluice by itself. It lets {dams.sluice_load} units through, for {dams.sluice_cost} days."
 }
