@@ -53,6 +53,14 @@ expect rules_say("no grip on mud where the tide alone covers under 24% of the ti
 expect rules_say("Storm waves over 1.20 m tear out fences and trees under three years old.")
 expect rules_say("creeks silt up every third year")
 
+const help_page: [u8] = embed "expected/help.txt"
+const rules_page: [u8] = embed "expected/rules.txt"
+
+test "the help and the rules are word for word as recorded" {
+  expect help_page.utf8() == "{help()}\n"
+  expect rules_page.utf8() == "{rules()}\n"
+}
+
 test "the opening names its coast, and gives advice that suits it" {
   (coast, title, advice) = each(
     (

@@ -1,5 +1,5 @@
 import ./players { Style, give_orders }
-import ./typing { after_typing, answer, news_in, play_a_year, type_in }
+import ./typing { after_typing, answer, news_in, play_a_year, story, type_in }
 
 // Lets any test look at the game in a session, or give it orders without typing them.
 pub fn game_of(sitting: Session) -> edit Game { sitting.state }
@@ -24,6 +24,14 @@ test "an order for several plots is each plot's order in turn" (
   }
 
   expect together.state == in_turn
+}
+
+test "short forms, capitals, commas and reversed ranges play the same game" {
+  var terse = Session.new(1), plain = Session.new(1)
+  expect type_in(edit terse, ["P R c5-3", "f c8, b9", "Cut a1", "creek B9-3"])
+    == type_in(edit plain, ["plant red C3-5", "fence B9 C8", "cut A1", "creek B3-9"])
+  expect type_in(edit terse, ["s c", "n 2", "l c a"])
+    == type_in(edit plain, ["survey C", "next 2", "look CA"])
 }
 
 test "several years at once are so many single years, in the game and in the news" (
@@ -79,6 +87,18 @@ test "any commands can be played to the end" (seed: u32, played: List<Command>) 
 // Lines that change nothing.
 
 expect answer([""]) == ""
+
+test "each mistake is answered with its advice" {
+  typed: [Str] = ["dance", "", "plant oak A1", "fence", "cut D1", "look A1", "next 31"]
+  expect story(typed, coast: :ponds) == """
+    That isn't a command. Type help to list them.
+    Name apple, red or cedar, and then plots, as in: plant red A7-9.
+    Name plots by strip (A, B, C) and number (1 to 20), as in: A7, A7-9 or ABC7.
+    Name plots by strip (A, B, C) and number (1 to 20), as in: A7, A7-9 or ABC7.
+    Name strips by their letters, as in: B or AC.
+    Give a number of years from 1 to 30, as in: next 3.
+    """
+}
 
 test "looking, mistakes and refused orders change nothing" {
   var sitting = after_typing(["next 2", "fence A9"])
@@ -171,6 +191,17 @@ test "each view shows the strips asked for, as they stand after this year's orde
 test "the history has the start and each year since" {
   expect answer(["next 2", "cut A1", "history"]).lines()[1..4].map(line => line[..9])
     == ["   0  CCC", "   1  CCC", "   2  CCC"]
+}
+
+test "the history follows seedlings, fences and ailing trees" {
+  expect answer(["plant red C3-5", "fence C8", "next 3", "cut A1", "history"], seed: 5) == """
+    year  strip A               strip B               strip C               homes
+       0  CCC.RR..........~~~~  .....R.A......~~~~~~  .R..........~~~~~~~~     60
+       1  CCCrRR..........~~~~  .....RrA......~~~~~~  .Rrrr..#...~~~~~~~~~     60
+       2  CCCr!R..........~~~~  .....!!!......~~~~~~  .Rrrr..#...~~~~~~~~~     60
+       3  CCCr!!.........~~~~~  ....~!!!......~~~~~~  .!rrr.~#...~~~~~~~~~     60
+          R grown   r young   ! ailing   # fence   . mud   ~ too wet for trees
+    """
 }
 
 test "a page is shown whatever follows its name" (text: Text) {

@@ -1,6 +1,7 @@
 import ./model
 import ./players { each_year }
 import ./species { Species }
+import ./typing { answer }
 
 test "a survey lists what's on each plot" {
   var state = Game.new(1)
@@ -15,6 +16,16 @@ test "a survey lists what's on each plot" {
     B7     0.19  40%  ar     calm   1.00   red seedlings
     B8     0.15  42%= ar     calm   1.07   apple 12y, 3 wood, fence 4y
     B9     0.09  45%= a      rough  1.17
+    """
+}
+
+test "a survey shows ailing trees, a fence and a creek on one plot" {
+  typed: [Str] = ["next", "fence B8", "creek B8", "plant red B7", "survey B"]
+  expect answer(typed).lines()[6..10].join("\n") == """
+    B6     0.50  25%  rc     calm   0.85   red 13y, 5 wood
+    B7     0.19  43%* ar     calm   0.97   red seedlings
+    B8     0.23  39%= r      calm   1.02   apple 12y, 2 wood, ailing 1/3, fence 4y
+    B9     0.09  45%= a      rough  1.18
     """
 }
 

@@ -33,10 +33,9 @@ pub fn answer(typed: [Str], seed: u32 = 1, coast: Coast = :bay) -> Text {
 // A new game's answers to all of these lines, without the profiles and the status lines.
 pub fn story(typed: [Str], seed: u32 = 1, coast: Coast = :bay) -> Text {
   var sitting = Session.new(seed, coast), told = List<Text>()
-  for turn, lines in type_in(edit sitting, typed) {
-    told.append(
-      if typed[turn].starts_with("next") { news_in(lines) } else { without_status(lines) }
-    )
+  for lines in type_in(edit sitting, typed) {
+    has_news = lines.any(line => line.starts_with("== Year"))
+    told.append(if has_news { news_in(lines) } else { without_status(lines) })
   }
 
   told.join("\n")

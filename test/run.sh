@@ -11,6 +11,10 @@ tail -n 1 won | grep -qxF 'The sea rose 0.53 m, and 57 of 60 homes still stand. 
 echo 'next 30' | "$PROGRAM" --seed 1 > lost
 tail -n 1 lost | grep -q 'You lose'
 
+# A game can be won with orders in only every third year.
+"$PROGRAM" --seed 4 < "$here/every-third-year-orders.txt" > won
+tail -n 1 won | grep -qxF 'The sea rose 0.53 m, and 46 of 60 homes still stand. You win.'
+
 # Bytes that aren't text, a very long line and a last line with no newline are all answered.
 {
   printf '\377\000\n'
