@@ -30,8 +30,12 @@ pub fn trial_landfall(state: Game, index: StripIndex) -> Landfall {
 
   claim storms.is_toll(result.homes_lost, result.wave, state.shore.strips[index].homes)
 
-  coming = ComingYear(state)
-  var strip = state.shore.strips[index]
-  if coming.great_storm is not none { strip = coming.after_tides(coming.leanest_on_coast, index) }
-  storms.strike(edit strip, coming.great_storm else trial_storm(state, state.shore.sea))
+  var strip = state.shore.strips[index], sea = state.shore.sea
+  if storms.is_great_year(state.year()) {
+    coming = ComingYear(state)
+    strip = coming.after_tides(coming.leanest_on_coast, index)
+    sea = coming.risen.sea
+  }
+
+  storms.strike(edit strip, trial_storm(state, sea))
 }

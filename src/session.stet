@@ -130,21 +130,19 @@ fn Session.profiles(self, strips: [StripIndex]) -> List<Text> {
 
 fn Session.history(self) -> List<Text> { chronicle.draw(@year_starts.map(start => start.shore)) }
 
+// What an order has to say for itself, and whether all of it was refused.
+data Outcome { lines: List<Text>, is_refused: Bool }
+
 // Carries out an order, and ends its answer with the dangers that it made surer.
-fn Session.with_warnings(edit self, carry_out: fn(edit Session) -> List<Text>) -> List<Text> {
+fn Session.with_warnings(edit self, carry_out: fn(edit Session) -> Outcome) -> List<Text> {
   before = @state
-  var lines = carry_out(edit self)
-
-  // Looking ahead is costly, and an order that changed nothing has nothing to warn of.
-  if @state != before {
-    lines.append(answers.of_warnings(outlook.warnings(before, @state), @state.year()))
-  }
-
-  lines
+  Outcome { lines, is_refused } = carry_out(edit self)
+  if is_refused { return lines }  // It changed nothing, and looking ahead is costly.
+  lines + answers.of_warnings(outlook.warnings(before, @state), @state.year())
 }
 
 // Each plot is done or refused by itself, in the order that they were named.
-fn Session.work(edit self, job: Job, places: [Place]) -> List<Text> {
+fn Session.work(edit self, job: Job, places: [Place]) -> Outcome {
   var report = WorkReport {}
   for place in places {
     receipt = @state.order(job, place.strip, place.at) catch refusal {
@@ -157,11 +155,11 @@ fn Session.work(edit self, job: Job, places: [Place]) -> List<Text> {
     report.wood_cut += receipt.wood_cut
   }
 
-  answers.of_work(job, report)
+  Outcome { lines: answers.of_work(job, report), is_refused: report.done.is_empty() }
 }
 
 // Like a job, this goes plot by plot, and can put other plots' seedlings in danger.
-fn Session.take_back(edit self, places: [Place]) -> List<Text> {
+fn Session.take_back(edit self, places: [Place]) -> Outcome {
   spec began = (old @year_starts)[old @state.years_passed].shore
   claim @state == after_taking_back(after_taking_back(old @state, began, places), began, places)
 
@@ -191,12 +189,15 @@ fn Session.take_back(edit self, places: [Place]) -> List<Text> {
     report.done.push(place)
   }
 
-  answers.of_take_back(report)
+  Outcome { lines: answers.of_take_back(report), is_refused: report.done.is_empty() }
 }
 
-fn Session.sluice(edit self) -> List<Text> {
-  held = @state.open_sluice() catch refusal { return [refusal.reason] }
-  [answers.of_sluice(held)]
+fn Session.sluice(edit self) -> Outcome {
+  held = @state.open_sluice() catch refusal {
+    return Outcome { lines: [refusal.reason], is_refused: true }
+  }
+
+  Outcome { lines: [answers.of_sluice(held)], is_refused: false }
 }
 
 fn Session.pass_years(edit self, years: Int) -> List<Text> {
