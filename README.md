@@ -170,10 +170,10 @@ numbers.
   year then does, and each wave's printed height against its toll. The dam's line is checked against
   books kept from what's printed. The profiles, the history, the reasons for refusals and the other
   pages have examples.
-- **So is the reading of options and commands.** That includes putting a creek's plots in the
-  cheapest order, and refusing `sluice` or `quit` with a word after it, or `undo` with one that
+- **Reading what you type is only tested.** That includes the options, putting a creek's plots in
+  the cheapest order, and refusing `sluice` or `quit` with a word after it, or `undo` with one that
   names no plots.
-- **So are many of the game's numbers.** These are the height of the sea and of its waves, just how
+- **Many numbers are only tested.** These are the height of the sea and of its waves, just how
   much each obstacle takes off a wave, and how water, roots, fences and creeks set a plot's pull on
   the mud. They also include the prices, the yield of a cut, how often trees seed and lesser storms
   come, and the forecast in a year with no great storm.

@@ -179,6 +179,8 @@ fn Session.take_back(edit self, places: [Place]) -> Outcome {
   // it can't free another, and one more try is enough.
   for turn, place in places {
     invariant every named in places { not frees_means(@state, named) }
+
+    // A plot that is refused now stays refused.
     invariant every tried in places[..turn] { not can_take_back(@state, tried) }
 
     @state.take_back(start, place.strip, place.at) catch refusal {
