@@ -1,5 +1,6 @@
 // These tests run the real main on a simulated machine.
 import server/scenarios { run_command }
+import ./typing { type_in }
 
 fn with_game(scene: fn()) { scenarios.run(main, autostart: false, scene) }
 
@@ -42,7 +43,7 @@ test "every line is answered and printed, until the game is lost" with scenarios
     var sitting = Session.new(7)
     typed: [Str] = ["help", "", "fence C8", "dance", "undo", "next 30"]
     var lines = sitting.opening()
-    for line in typed { lines.append(sitting.respond(line)) }
+    for answer in type_in(edit sitting, typed) { lines.append(answer) }
 
     run = run_command("--seed 7", input: typed.join("\r\n") + "\nnext\n")
     expect run.exit_code == 0 and run.stderr == ""
